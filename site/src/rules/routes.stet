@@ -1,0 +1,159 @@
+// How offices learn their routes. No office sees the map. In each round of news, it hears what its
+// neighbors are willing to tell it, and keeps the offer that suits it best.
+import ./treaties { Office, Role, Treaties, office_count, will_carry }
+
+// The offices that a letter will visit, ending with its addressee's. An office's path to itself is
+// empty.
+pub type Path = List<Office>
+
+// Each office's path to each addressee, if it knows of one. After a treaty changes, these are out
+// of date until the news has spread.
+pub type Routes { paths: List<List<Path?>> } where paths.size == office_count
+  claim every row in @paths { row.size == office_count }
+
+// At first, an office knows only the way to itself.
+pub fn Routes.new() -> Routes {
+  Routes.of((office, addressee) => if office == addressee { some(Path()) } else { none })
+}
+
+fn Routes.of(path: pure fn(Office, Office) -> Path?) -> Routes {
+  Routes {
+    paths: List.filled_by(office_count, office => {
+      List.filled_by(office_count, addressee => path(office, addressee))
+    }),
+  }
+}
+
+pub fn Routes.path(self, office: Office, addressee: Office) -> read Path? {
+  @paths[office][addressee]
+}
+
+pub fn Routes.next_stop(self, office: Office, addressee: Office) -> Office? {
+  (try @path(office, addressee)).first()
+}
+
+// Whether `teller` tells `listener` about its route to `addressee`.
+pub fn Routes.tells(
+  self,
+  treaties: Treaties,
+  teller: Office,
+  listener: Office,
+  addressee: Office,
+) -> Bool {
+  // A route that isn't the office's own is only told of if a customer is at one end of it.
+  claim if result and @next_stop(teller, addressee) is some(next) {
+    treaties.role(teller, listener) == :customer or treaties.role(teller, next) == :customer
+  }
+
+  path = @path(teller, addressee) else return false
+  next = path.first() else return treaties.links(teller, listener)
+  will_carry(treaties.role(teller, listener), treaties.role(teller, next))
+}
+
+// A route that an office has been told of, through its neighbor `via`.
+data Offer { via: Office, role: Role, length: Size }
+
+fn Offer.beats(self, other: Offer) -> Bool {
+  @role.rank < other.role.rank or (@role == other.role and @length < other.length)
+}
+
+// An office ignores a route that would come back through itself.
+fn Routes.offer(
+  self,
+  treaties: Treaties,
+  office: Office,
+  via: Office,
+  addressee: Office,
+) -> Offer? {
+  if not @tells(treaties, via, office, addressee) { return none }
+  path = try @path(via, addressee)
+  if path.has(office) { return none }
+  Offer { via, role: treaties.role(office, via), length: path.size }
+}
+
+// A customer's offer is best, then an equal's, and then a supplier's. Length only settles a tie.
+fn Routes.best_offer(self, treaties: Treaties, office: Office, addressee: Office) -> Offer? {
+  claim if result is some(best) { @offer(treaties, office, best.via, addressee) == best }
+  claim every via: Office {
+    if @offer(treaties, office, via, addressee) is some(offer) {
+      result is some(best)
+        and best.role.rank <= offer.role.rank
+        and (best.role != offer.role or best.length <= offer.length)
+    }
+  }
+
+  var best: Offer? = none
+  for via in 0..office_count {
+    offer = @offer(treaties, office, via, addressee) else continue
+    if best is some(leader) and not offer.beats(leader) { continue }
+    best = offer
+  }
+
+  best
+}
+
+fn Routes.choose(self, treaties: Treaties, office: Office, addressee: Office) -> Path? {
+  if office == addressee { return Path() }
+  best = try @best_offer(treaties, office, addressee)
+  var path: Path = [best.via]
+  path.extend(try @path(best.via, addressee))
+  path
+}
+
+// What every office knows after one more round of news.
+pub fn Routes.after_news(self, treaties: Treaties) -> Routes {
+  claim every office: Office {
+    every addressee: Office {
+      result.path(office, addressee) == @choose(treaties, office, addressee)
+    }
+  }
+
+  Routes.of((office, addressee) => @choose(treaties, office, addressee))
+}
+
+// The routes that these treaties come to, once there's no more news.
+pub fn Routes.settled(treaties: Treaties) -> Routes {
+  var routes = Routes()
+  loop {
+    next = routes.after_news(treaties)
+    if next == routes { return routes }
+    routes = next
+  }
+}
+
+// How many other offices this one knows no way to.
+pub fn Routes.unreachable_from(self, office: Office) -> Size {
+  @paths[office].count(path => path is none)
+}
+
+// How many senders and addressees, taken in pairs, have no route from the one to the other.
+pub fn Routes.stranded_pairs(self) -> Int { @paths.sum(row => row.count(path => path is none)) }
+
+// Once the news has stopped, a route leads to its addressee along treaties that are in force, and
+// every office on the way has a customer on one side.
+pub proof fn settled_routes_are_sound(
+  routes: Routes,
+  treaties: Treaties,
+  sender: Office,
+  addressee: Office,
+  path: Path,
+) {
+  require every a: Office {
+    every b: Office { routes.path(a, b) == routes.choose(treaties, a, b) }
+  }
+
+  require routes.path(sender, addressee) == path
+  claim (path.last() else sender) == addressee
+  claim if path.size > 0 { treaties.links(sender, path[0]) }
+  claim every i in 1..path.size {
+    treaties.links(path[i - 1], path[i])
+      and (treaties.role(path[i - 1], if i == 1 { sender } else { path[i - 2] }) == :customer
+        or treaties.role(path[i - 1], path[i]) == :customer)
+  }
+
+  decreases path.size
+
+  if path.size > 0 and routes.path(path[0], addressee) is some(rest) {
+    settled_routes_are_sound(routes, treaties, path[0], addressee, rest)
+  }
+}
