@@ -1,0 +1,94 @@
+// What happens to one letter, a tick at a time.
+import ./routes { Routes }
+import ./treaties { Office, Treaties, office_count, will_carry }
+
+pub const ticks_per_second = 60
+
+// A letter that's held away from home waits this long for a route before it's sent back.
+pub const patience = 4 * ticks_per_second
+
+pub type Ticks = Int where 0 <= it <= 60 * ticks_per_second
+
+// How long it takes to get from each office to each other.
+pub type Timetable = [[Ticks; office_count]; office_count]
+
+// A letter is `returning` while a pigeon flies it back to its sender. No office carries it then.
+pub type Stage = held | crossing(to: Office) | returning | delivered
+
+pub data Envelope { serial: Int, sender: Office, addressee: Office }
+
+// `at` is the office that has the letter or that it last left, and `came_from` is the one before
+// that. `ticks` counts from the start of the stage.
+pub data Letter {
+  envelope: Envelope,
+  at: Office,
+  came_from: Office? = none,
+  stage: Stage = :held,
+  ticks: Ticks = 0,
+}
+
+// Whether the office that has this letter may hand it to `next`.
+pub fn Letter.may_go_to(self, next: Office, treaties: Treaties) -> Bool {
+  from = @came_from else return treaties.links(@at, next)
+  will_carry(treaties.role(@at, from), treaties.role(@at, next))
+}
+
+pub fn Letter.is_lawful(self, treaties: Treaties) -> Bool {
+  match @stage {
+    :crossing(next) => @may_go_to(next, treaties)
+    else => true
+  }
+}
+
+// Only a letter that has never left its sender, or has been sent back, has come from nowhere.
+pub fn Letter.has_honest_history(self) -> Bool { @came_from is not none or @at == @envelope.sender }
+
+fn Letter.begin(self, stage: Stage) -> Letter { Letter { ..self, stage, ticks: 0 } }
+
+// The office's routes may be out of date, or may have changed since the letter was sent to it. So
+// it looks at its treaties again for each letter.
+fn Letter.sort(self, treaties: Treaties, routes: Routes) -> Letter {
+  if @at == @envelope.addressee { return @begin(:delivered) }
+  if routes.next_stop(@at, @envelope.addressee) is some(next) and @may_go_to(next, treaties) {
+    return @begin(:crossing(next))
+  }
+
+  if @came_from is not none and @ticks >= patience { return @begin(:returning) }
+  Letter { ..self, ticks: min(@ticks + 1, patience) }
+}
+
+// The letter a tick later.
+pub fn Letter.advance(self, treaties: Treaties, routes: Routes, timetable: Timetable) -> Letter {
+  claim result.envelope == @envelope
+  claim if result.stage == :delivered and @stage != :delivered { result.at == @envelope.addressee }
+
+  // It sets out only for the next stop on its office's route, and is held only if it can't.
+  claim if result.stage is :crossing(next) and result.ticks == 0 {
+    routes.next_stop(result.at, @envelope.addressee) == next
+  }
+
+  claim if result.stage == :held
+      and routes.next_stop(result.at, @envelope.addressee) is some(next) {
+    not result.may_go_to(next, treaties)
+  }
+
+  // It moves only to the end of its crossing, where the office knows who sent it on, or back home.
+  claim (result.at, result.came_from) == (@at, @came_from)
+    or (@stage == :crossing(result.at) and result.came_from == @at)
+    or (@stage == :returning and result.at == @envelope.sender and result.came_from is none)
+
+  match @stage {
+    :held => @sort(treaties, routes)
+    :crossing(next) if @ticks + 1 >= timetable[@at][next] =>
+      Letter { envelope: @envelope, at: next, came_from: @at }.sort(treaties, routes)
+    :returning if @ticks + 1 >= timetable[@at][@envelope.sender] =>
+      Letter { envelope: @envelope, at: @envelope.sender }.sort(treaties, routes)
+    :crossing(_) | :returning => Letter { ..self, ticks: @ticks + 1 }
+    :delivered => self
+  }
+}
+
+// If new treaties forbid the crossing that a letter is on, it goes back to the office that it left.
+pub fn Letter.under(self, treaties: Treaties) -> Letter {
+  if @is_lawful(treaties) { self } else { @begin(:held) }
+}

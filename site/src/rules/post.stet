@@ -1,0 +1,92 @@
+// The whole postal system. Other modules can change a Post only through these methods, so its
+// claims hold whatever the player does.
+import ./letters { Envelope, Letter, Timetable }
+import ./routes { Routes }
+import ./treaties { Office, Treaties }
+
+pub type Post {
+  pub readonly treaties: Treaties,
+  pub readonly routes: Routes,
+  pub readonly letters: List<Letter> = [],
+  pub readonly posted: Int = 0,
+  pub readonly delivered: Int = 0,
+}
+  // Every letter is delivered, traveling or held.
+  claim @posted == @delivered + @letters.size
+  claim every letter in @letters { letter.stage != :delivered }
+
+  // A letter only ever crosses by a treaty that's in force. Unless it's the sender's own, the
+  // office that carries it has a customer on one side.
+  claim every letter in @letters {
+    if letter.stage is :crossing(next) {
+      @treaties.links(letter.at, next) and match letter.came_from {
+        some(from) => @treaties.role(letter.at, from) == :customer
+          or @treaties.role(letter.at, next) == :customer
+        none => letter.at == letter.envelope.sender
+      }
+    }
+  }
+  claim every letter in @letters { letter.has_honest_history() }
+
+pub fn Post.new(take treaties: Treaties) -> Post {
+  Post { routes: Routes.settled(treaties), treaties }
+}
+
+pub fn Post.send(edit self, sender: Office, addressee: Office) {
+  claim @letters
+    == old @letters
+      + [Letter { envelope: Envelope { serial: old @posted, sender, addressee }, at: sender }]
+
+  @letters.push(Letter { envelope: Envelope { serial: @posted, sender, addressee }, at: sender })
+  @posted += 1
+}
+
+// The offices learn what this means for their routes only as the news spreads.
+pub fn Post.set_treaties(edit self, take treaties: Treaties) {
+  claim @letters.size == old @letters.size
+  claim every i, letter in old @letters { @letters[i].envelope == letter.envelope }
+
+  @letters = @letters.map(letter => letter.under(treaties))
+  @treaties = treaties
+}
+
+pub fn Post.spread_news(edit self) {
+  claim @letters == old @letters
+
+  @routes = @routes.after_news(@treaties)
+}
+
+// Moves every letter on by a tick, and returns those that were delivered.
+pub fn Post.step(edit self, timetable: Timetable) -> List<Letter> {
+  // No letter leaves the post but by reaching its addressee.
+  claim every letter in result { letter.at == letter.envelope.addressee }
+  claim @delivered == old @delivered + result.size and @posted == old @posted
+  claim every before in old @letters {
+    (any after in @letters { after.envelope == before.envelope })
+      or (any after in result { after.envelope == before.envelope })
+  }
+
+  var arrived = List<Letter>(), remaining = List<Letter>()
+  for done, letter in @letters {
+    invariant arrived.size + remaining.size == done
+    invariant every before in @letters[..done] {
+      (any after in remaining { after.envelope == before.envelope })
+        or (any after in arrived { after.envelope == before.envelope })
+    }
+
+    moved = letter.advance(@treaties, @routes, timetable)
+    if moved.stage == :delivered { arrived.push(moved) } else { remaining.push(moved) }
+  }
+
+  @letters = remaining
+  @delivered += arrived.size
+  arrived
+}
+
+pub fn Post.held(self) -> Size { @letters.count(letter => letter.stage == :held) }
+
+pub fn Post.traveling(self) -> Size {
+  claim @posted == @delivered + result + @held()
+
+  @letters.count(letter => letter.stage is :crossing(_) | :returning)
+}
