@@ -32,6 +32,11 @@ pub fn Routes.next_stop(self, office: Office, addressee: Office) -> Office? {
   (try @path(office, addressee)).first()
 }
 
+// How many treaties the route crosses.
+pub fn Routes.length(self, office: Office, addressee: Office) -> Size? {
+  @path(office, addressee)?.size
+}
+
 // Whether `teller` tells `listener` about its route to `addressee`.
 pub fn Routes.tells(
   self,
