@@ -1,0 +1,31 @@
+// Helpers for tests that open the page on a GPU, and look at its picture.
+import shading { Vec2, vec2 }
+import test_tabs { BrowserTab, TestColor, css, open_blank_tab, wait }
+
+// The GPU is software, and slow. So it draws only when a test is about to look.
+pub fn open_album(width: Int = 1100, height: Int = 640) -> BrowserTab {
+  tab = open_blank_tab()
+  tab.add_gpu()
+  tab.resize(width, height)
+  tab.visit("/")
+  develop(tab)
+  tab
+}
+
+pub fn develop(tab: BrowserTab) {
+  tab.set_gpu_drawing(true)
+  wait(40ms)
+  tab.set_gpu_drawing(false)
+}
+
+// Where a place on the map should be on the canvas, when the whole map is in view.
+pub fn on_canvas(tab: BrowserTab, place: Vec2) -> (F64, F64) {
+  box = tab.bounding_box(css("canvas"))
+  scale = min(box.width / 182.0, box.height / 138.0)
+  (box.width / 2.0 + F64(place.x) * scale, box.height / 2.0 + F64(place.y) * scale)
+}
+
+pub fn color_on_map(tab: BrowserTab, place: Vec2) -> TestColor {
+  (x, y) = on_canvas(tab, place)
+  tab.color_at(css("canvas"), x, y)
+}

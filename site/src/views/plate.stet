@@ -1,0 +1,59 @@
+// The map: a canvas that the GPU draws, with the countries' names over it.
+import browser
+import gpu
+import graphics
+import shading { vec2 }
+import ../desk
+import ../draw/painter { Painter }
+import ../rules/treaties { office_count }
+
+var screen: HTMLCanvasElement? = none
+var has_gpu: Bool? = none
+
+// A browser may take its GPU away, as after a long sleep, and then have none for a while.
+task find_gpu {
+  loop {
+    @has_gpu = await gpu.start()
+    if @has_gpu == true {
+      await gpu.lost()
+      @has_gpu = none
+    }
+
+    await sleep(2s)
+  }
+}
+
+task play {
+  run while @has_gpu == true and @screen is some(canvas)
+
+  var painter = Painter()
+  loop {
+    _ = await Window.next_frame()
+    graphics.resize_to_display(canvas)
+    desk.resize(vec2(F32(max(canvas.client_width, 1)), F32(max(canvas.client_height, 1))))
+    painter.draw(canvas, desk.world, desk.lens)
+  }
+}
+
+pub view Plate() {
+  <div class="plate">
+    <canvas
+      role="img"
+      aria-label="A map of invented countries, with stamps streaming between their post offices."
+      on.mount={@screen = element}
+    ></canvas>
+    if @has_gpu == true { <Names/> }
+    if @has_gpu == false { <p class="no-gpu">"This page needs WebGPU."</p> }
+  </div>
+}
+
+view Names() {
+  live atlas = desk.world.atlas
+
+  <div class="names" style.font-size="{(desk.lens.scale() * 2.3).clamp(8, 22)}px">
+    for office in 0..office_count {
+      at = desk.lens.to_screen(@atlas.place(office) + vec2(0, 6))
+      <span style.left="{at.x}px" style.top="{at.y}px">{@atlas.name(office)}</span>
+    }
+  </div>
+}
