@@ -1,6 +1,8 @@
 import shading { vec2 }
 import test_tabs { css, open_tab }
-import ./looking { color_on_map, open_album }
+import ./draw/inks
+import ./looking { along, color_on_map, count_ink, is_like, open_album }
+import ./map/clearings
 import ./map/founding { Founding }
 import ./rules/treaties { office_count }
 
@@ -16,12 +18,31 @@ test "the map has a blue sea, a compass, and countries with their own tints and 
   expect lit.r > dark.r + 80
 
   // The first country's ink is red, and the third's is green.
-  red = color_on_map(tab, atlas.place(0) + vec2(0, -7))
-  green = color_on_map(tab, atlas.place(2) + vec2(0, -7))
+  clear = clearings.find(atlas)
+  red = color_on_map(tab, clear[0].name)
+  green = color_on_map(tab, clear[2].name)
   expect red.r > red.g + 25 and green.g > green.r + 10
 
   expect tab.texts(css(".names > *"))
     == List<Text>.filled_by(office_count, office => atlas.name(office))
+}
+
+test "each office has a seal in its own ink, and each kind of treaty has its own ribbon" {
+  set_time_limit(2m)
+  (tab, Founding { atlas, treaties, shortcut }) = (open_album(1400, 900), Founding(1))
+  for office in 0..office_count {
+    rim = [vec2(-1.95, -0.5), vec2(1.95, -0.5), vec2(0, 2)].map(spot => atlas.place(office) + spot)
+    expect count_ink(tab, rim, inks.of(office)) >= 2
+  }
+
+  expect is_like(color_on_map(tab, atlas.place(3)), inks.stamp_paper)  // This is the sun's middle.
+
+  equal = atlas.road(shortcut.from, shortcut.to)
+  expect count_ink(tab, along(equal, right: -0.45), inks.navy) > 3
+  expect count_ink(tab, along(equal), inks.gold) == 0
+
+  paid = treaties.list().first_where(treaty => treaty.role == :supplier) else panic("none pays")
+  expect count_ink(tab, along(atlas.road(paid.first, paid.second)), inks.gold) > 3
 }
 
 test "a browser that has no GPU is told so" {

@@ -1,6 +1,7 @@
 // Helpers for tests that open the page on a GPU, and look at its picture.
-import shading { Vec2, vec2 }
+import shading { Rgb, Vec2 }
 import test_tabs { BrowserTab, TestColor, css, open_blank_tab, wait }
+import ./map/road { Road }
 
 // The GPU is software, and slow. So it draws only when a test is about to look.
 pub fn open_album(width: Int = 1100, height: Int = 640) -> BrowserTab {
@@ -28,4 +29,26 @@ pub fn on_canvas(tab: BrowserTab, place: Vec2) -> (F64, F64) {
 pub fn color_on_map(tab: BrowserTab, place: Vec2) -> TestColor {
   (x, y) = on_canvas(tab, place)
   tab.color_at(css("canvas"), x, y)
+}
+
+// Whether a pixel has this ink, give or take some smoothing at its edges.
+pub fn is_like(color: TestColor, ink: Rgb) -> Bool {
+  wanted = ink.to_srgb() * 255
+  (F32(color.r) - wanted.r).abs()
+      + (F32(color.g) - wanted.g).abs()
+      + (F32(color.b) - wanted.b).abs()
+    < 48
+}
+
+// How many of the places have this ink.
+pub fn count_ink(tab: BrowserTab, places: [Vec2], ink: Rgb) -> Int {
+  places.count(place => is_like(color_on_map(tab, place), ink))
+}
+
+// Places along the middle of a road, at a distance to its right.
+pub fn along(road: Road, right: F32 = 0) -> List<Vec2> {
+  List.filled_by(24, k => {
+    progress = 0.25 + F32(k) / 48
+    road.point(progress) + road.heading(progress).perpendicular() * right
+  })
 }

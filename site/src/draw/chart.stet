@@ -5,7 +5,7 @@ import shading { Rgb, Vec2, abs, direction, exp, floor, fract, noise, random, ro
 import shading { smoothstep, sqrt, step, vec2, white }
 import ../map/land { Ground, Land }
 import ./inks
-import ./shapes { disc, inside, peak, segment, stroke }
+import ./shapes { disc, folded, inside, peak, segment, stroke }
 
 // `pixel` is the width of one pixel, in the map's units.
 pub fn color_at(land: Land, fragment: Fragment, pixel: F32) -> Rgb {
@@ -72,11 +72,6 @@ fn sea(at: Vec2, ground: Ground, slope: F32, pixel: F32) -> Rgb {
   rhumbs = rhumb_lines(at, pixel) * smoothstep(1, 6, offshore) * 0.3
   water = inks.sea.mix(inks.deep_sea, shallows + rhumbs).mix(inks.deep_sea, waterlines * 0.85)
   compass(water, at, pixel)
-}
-
-// Turns a place about the origin, until it's within half a step of the x axis.
-fn folded(at: Vec2, steps: F32) -> Vec2 {
-  at.rotate(direction(-round(at.y.atan2(at.x + 1e-6) / tau * steps) * tau / steps))
 }
 
 fn rhumb_lines(at: Vec2, pixel: F32) -> F32 { stroke(folded(at, 32).y, 0.11, pixel) }

@@ -7,6 +7,9 @@ pub const stamp_paper = srgb(0xfffcf2)
 pub const sepia = srgb(0x3a2a20)
 pub const sea = srgb(0xb4d2cc)
 pub const deep_sea = srgb(0x3f7482)
+pub const gold = srgb(0xf4c445)
+pub const bronze = srgb(0x5e3510)
+pub const navy = srgb(0x1b3572)
 pub const red = srgb(0xc4202a)
 
 const country_inks: [Rgb; office_count] = [

@@ -1,12 +1,16 @@
 // Draws the world on a canvas, from the bottom layer to the top.
 import browser
+import gpu
 import graphics { Frame, RenderPass, Texture }
 import shading { Camera2d, transparent }
 import ../lens { Lens }
 import ../map/land { Land }
+import ../rules/treaties { office_count }
 import ../world { World }
 import ./chart
 import ./inks
+import ./ribbons { Ribbon }
+import ./seals { Seal }
 
 // All that the chart's picture depends on.
 data Sheet { land: Land, camera: Camera2d, width: graphics.Extent, height: graphics.Extent }
@@ -19,11 +23,34 @@ pub fn Painter.new() -> Painter { Painter {} }
 pub fn Painter.draw(edit self, canvas: HTMLCanvasElement, world: World, lens: Lens) {
   frame = Frame.new(canvas)
   camera = lens.camera()
+  pixel_width = camera.size.x / F32(frame.width)
   map = @chart(Sheet { land: world.atlas.land, camera, width: frame.width, height: frame.height })
   frame.render_to_screen(inks.paper, (edit pass) => {
     pass.camera = camera
     pass.fill(pixel => map.load(pixel.column(), pixel.row()).rgb())
+    draw_ribbons(edit pass, world, pixel_width)
+    draw_seals(edit pass, world, pixel_width)
   })
+}
+
+fn draw_ribbons(edit pass: RenderPass, world: World, pixel_width: F32) {
+  ribbons = world.post.treaties.list().map(treaty => Ribbon.of(treaty, world.atlas))
+  pass.draw_quads(
+    gpu.Buffer.of(ribbons),
+    :premultiplied,
+    ribbon => ribbon.quad(),
+    (pixel, ribbon) => ribbon.color_at(pixel.position_2d(), 0, pixel_width),
+  )
+}
+
+fn draw_seals(edit pass: RenderPass, world: World, pixel_width: F32) {
+  seals = List.filled_by(office_count, office => Seal { office, center: world.atlas.place(office) })
+  pass.draw_quads(
+    gpu.Buffer.of(seals),
+    :premultiplied,
+    seal => seal.quad(),
+    (pixel, seal) => seal.color_at(pixel.position_2d(), pixel_width),
+  )
 }
 
 fn Painter.chart(edit self, sheet: Sheet) -> Texture {

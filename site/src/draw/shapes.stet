@@ -1,5 +1,9 @@
 // Shapes for shaders to cut out. Each gives the distance to its outline, which is negative inside.
-import shading { Vec2, abs, saturate, vec2 }
+import math { tau }
+import shading { Rgb, Rgba, Vec2, abs, direction, round, saturate, smoothstep, vec2 }
+
+// A thing that lies on the map casts its shadow this far.
+pub const shadow_fall = vec2(0.2, 0.35)
 
 // How much of a pixel lies inside an outline, given the pixel's width.
 pub fn inside(distance: F32, pixel: F32) -> F32 { saturate(0.5 - distance / pixel) }
@@ -25,4 +29,16 @@ pub fn segment(at: Vec2, from: Vec2, to: Vec2) -> F32 {
 // side.
 pub fn peak(at: Vec2, size: Vec2) -> F32 {
   max(vec2(abs(at.x), at.y).dot(vec2(size.y, -size.x)) / size.length(), at.y - size.y)
+}
+
+// Turns a place about the origin, until it's within half a step of the x axis.
+pub fn folded(at: Vec2, steps: F32) -> Vec2 {
+  at.rotate(direction(-round(at.y.atan2(at.x + 1e-6) / tau * steps) * tau / steps))
+}
+
+// A shape and its soft shadow, as one premultiplied color.
+pub fn with_shadow(color: Rgb, outline: F32, shadow_outline: F32, pixel: F32) -> Rgba {
+  cover = inside(outline, pixel)
+  shadow = smoothstep(0.7, -0.3, shadow_outline) * 0.55
+  (color * cover).with_alpha(cover + shadow * (1 - cover))
 }

@@ -5,6 +5,7 @@ import ../rules/letters { Timetable, ticks_per_second }
 import ../rules/treaties { Office, office_count }
 import ./capitals
 import ./land { Land }
+import ./road { Road }
 
 const country_names: List<Text> = [
   "Orvia", "Pell", "Tessaly", "Brume", "Quillon", "Marrow", "Vesper", "Ister", "Calder", "Dunmere",
@@ -44,6 +45,8 @@ pub fn Atlas.invent(edit rng: Rng) -> Atlas {
 pub fn Atlas.name(self, office: Office) -> Str { @names[office] }
 
 pub fn Atlas.place(self, office: Office) -> Vec2 { @land.capitals[office] }
+
+pub fn Atlas.road(self, from: Office, to: Office) -> Road { Road.between(@place(from), @place(to)) }
 
 // Two countries are next door if they're close, and no third lies between them.
 pub fn Atlas.are_next_door(self, a: Office, b: Office) -> Bool {

@@ -52,7 +52,7 @@ view Names() {
 
   <div class="names" style.font-size="{(desk.lens.scale() * 2.3).clamp(8, 22)}px">
     for office in 0..office_count {
-      at = desk.lens.to_screen(@atlas.place(office) + vec2(0, 6))
+      at = desk.lens.to_screen(desk.world.clearings[office].name)
       <span style.left="{at.x}px" style.top="{at.y}px">{@atlas.name(office)}</span>
     }
   </div>
