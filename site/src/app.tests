@@ -1,16 +1,16 @@
 import shading { vec2 }
-import test_tabs { css, open_tab }
+import test_tabs { css, open_tab, wait }
 import ./draw/inks
-import ./looking { along, color_on_map, count_ink, is_like, open_album }
+import ./looking { along, color_on_map, count_ink, develop, first_atlas, is_like, open_album }
+import ./looking { colors_on_map, road_between }
 import ./map/clearings
-import ./map/founding { Founding }
 import ./rules/treaties { office_count }
 
 with test_tabs
 
 test "the map has a blue sea, a compass, and countries with their own tints and names" {
   set_time_limit(2m)
-  (tab, atlas) = (open_album(), Founding(1).atlas)
+  (tab, atlas) = (open_album(), first_atlas())
   sea = color_on_map(tab, vec2(-86, -62))
   expect sea.b > sea.r + 15 and sea.g > sea.r + 15
 
@@ -29,7 +29,7 @@ test "the map has a blue sea, a compass, and countries with their own tints and 
 
 test "each office has a seal in its own ink, and each kind of treaty has its own ribbon" {
   set_time_limit(2m)
-  (tab, Founding { atlas, treaties, shortcut }) = (open_album(1400, 900), Founding(1))
+  (tab, atlas) = (open_album(1400, 900), first_atlas())
   for office in 0..office_count {
     rim = [vec2(-1.95, -0.5), vec2(1.95, -0.5), vec2(0, 2)].map(spot => atlas.place(office) + spot)
     expect count_ink(tab, rim, inks.of(office)) >= 2
@@ -37,12 +37,25 @@ test "each office has a seal in its own ink, and each kind of treaty has its own
 
   expect is_like(color_on_map(tab, atlas.place(3)), inks.stamp_paper)  // This is the sun's middle.
 
-  equal = atlas.road(shortcut.from, shortcut.to)
-  expect count_ink(tab, along(equal, right: -0.45), inks.navy) > 3
+  equal = road_between("Orvia", "Paravel")
+  expect count_ink(tab, along(equal, right: -0.42), inks.navy) > 3
   expect count_ink(tab, along(equal), inks.gold) == 0
 
-  paid = treaties.list().first_where(treaty => treaty.role == :supplier) else panic("none pays")
-  expect count_ink(tab, along(atlas.road(paid.first, paid.second)), inks.gold) > 3
+  expect count_ink(tab, along(road_between("Paravel", "Corvane")), inks.gold) > 3
+}
+
+test "stamps move along the treaties, and don't stray out to sea" {
+  set_time_limit(2m)
+  tab = open_album()
+
+  // These two are the great powers of the first page, so their treaty is always busy.
+  lane = along(road_between("Lumley", "Ister"), right: 2.6)
+  sea = [vec2(-20, -5), vec2(20, 5), vec2(70, 55)]
+  (lane_before, sea_before) = (colors_on_map(tab, lane), colors_on_map(tab, sea))
+  wait(1s)
+  develop(tab)
+  expect colors_on_map(tab, lane).count(color => not lane_before.has(color)) > 4
+  expect colors_on_map(tab, sea) == sea_before
 }
 
 test "a browser that has no GPU is told so" {

@@ -9,3 +9,5 @@ pub var lens = Lens {}
 pub fn resize(size: Vec2) {
   if size != @lens.size { @lens.size = size }
 }
+
+pub fn step() { @world.step() }

@@ -1,7 +1,12 @@
 // Helpers for tests that open the page on a GPU, and look at its picture.
 import shading { Rgb, Vec2 }
-import test_tabs { BrowserTab, TestColor, css, open_blank_tab, wait }
+import test_tabs { BoundingBox, BrowserTab, TestColor, css, open_blank_tab, wait }
+import ./map/atlas { Atlas }
+import ./map/founding { Founding }
 import ./map/road { Road }
+import ./rules/treaties { Office, office_count }
+
+pub fn first_atlas() -> Atlas { Founding(1).atlas }
 
 // The GPU is software, and slow. So it draws only when a test is about to look.
 pub fn open_album(width: Int = 1100, height: Int = 640) -> BrowserTab {
@@ -19,17 +24,21 @@ pub fn develop(tab: BrowserTab) {
   tab.set_gpu_drawing(false)
 }
 
-// Where a place on the map should be on the canvas, when the whole map is in view.
-pub fn on_canvas(tab: BrowserTab, place: Vec2) -> (F64, F64) {
-  box = tab.bounding_box(css("canvas"))
+// Where a place on the map should be on a canvas of this size, when the whole map is in view.
+fn on_canvas(box: BoundingBox, place: Vec2) -> (F64, F64) {
   scale = min(box.width / 182.0, box.height / 138.0)
   (box.width / 2.0 + F64(place.x) * scale, box.height / 2.0 + F64(place.y) * scale)
 }
 
-pub fn color_on_map(tab: BrowserTab, place: Vec2) -> TestColor {
-  (x, y) = on_canvas(tab, place)
-  tab.color_at(css("canvas"), x, y)
+pub fn colors_on_map(tab: BrowserTab, places: [Vec2]) -> List<TestColor> {
+  box = tab.bounding_box(css("canvas"))
+  places.map(place => {
+    (x, y) = on_canvas(box, place)
+    tab.color_at(css("canvas"), x, y)
+  })
 }
+
+pub fn color_on_map(tab: BrowserTab, place: Vec2) -> TestColor { colors_on_map(tab, [place])[0] }
 
 // Whether a pixel has this ink, give or take some smoothing at its edges.
 pub fn is_like(color: TestColor, ink: Rgb) -> Bool {
@@ -42,13 +51,24 @@ pub fn is_like(color: TestColor, ink: Rgb) -> Bool {
 
 // How many of the places have this ink.
 pub fn count_ink(tab: BrowserTab, places: [Vec2], ink: Rgb) -> Int {
-  places.count(place => is_like(color_on_map(tab, place), ink))
+  colors_on_map(tab, places).count(color => is_like(color, ink))
 }
 
 // Places along the middle of a road, at a distance to its right.
 pub fn along(road: Road, right: F32 = 0) -> List<Vec2> {
-  List.filled_by(24, k => {
-    progress = 0.25 + F32(k) / 48
+  List.filled_by(16, k => {
+    progress = 0.25 + F32(k) / 32
     road.point(progress) + road.heading(progress).perpendicular() * right
   })
 }
+
+pub fn office(name: Str) -> Office {
+  atlas = first_atlas()
+  for candidate in 0..office_count {
+    if atlas.name(candidate) == name { return candidate }
+  }
+
+  panic("the first page has no such country")
+}
+
+pub fn road_between(from: Str, to: Str) -> Road { first_atlas().road(office(from), office(to)) }

@@ -8,9 +8,11 @@ import ../map/land { Land }
 import ../rules/treaties { office_count }
 import ../world { World }
 import ./chart
+import ./flock { Flock }
 import ./inks
 import ./ribbons { Ribbon }
 import ./seals { Seal }
+import ./stamps { Stamp }
 
 // All that the chart's picture depends on.
 data Sheet { land: Land, camera: Camera2d, width: graphics.Extent, height: graphics.Extent }
@@ -20,7 +22,7 @@ pub type Painter { kept: (Sheet, Texture)? = none }
 
 pub fn Painter.new() -> Painter { Painter {} }
 
-pub fn Painter.draw(edit self, canvas: HTMLCanvasElement, world: World, lens: Lens) {
+pub fn Painter.draw(edit self, canvas: HTMLCanvasElement, world: World, flock: Flock, lens: Lens) {
   frame = Frame.new(canvas)
   camera = lens.camera()
   pixel_width = camera.size.x / F32(frame.width)
@@ -29,17 +31,28 @@ pub fn Painter.draw(edit self, canvas: HTMLCanvasElement, world: World, lens: Le
     pass.camera = camera
     pass.fill(pixel => map.load(pixel.column(), pixel.row()).rgb())
     draw_ribbons(edit pass, world, pixel_width)
+    draw_stamps(edit pass, flock.stamps(), world.seconds(), pixel_width)
     draw_seals(edit pass, world, pixel_width)
   })
 }
 
 fn draw_ribbons(edit pass: RenderPass, world: World, pixel_width: F32) {
+  time = world.seconds()
   ribbons = world.post.treaties.list().map(treaty => Ribbon.of(treaty, world.atlas))
   pass.draw_quads(
     gpu.Buffer.of(ribbons),
     :premultiplied,
     ribbon => ribbon.quad(),
-    (pixel, ribbon) => ribbon.color_at(pixel.position_2d(), 0, pixel_width),
+    (pixel, ribbon) => ribbon.color_at(pixel.position_2d(), time, pixel_width),
+  )
+}
+
+fn draw_stamps(edit pass: RenderPass, stamps: [Stamp], time: F32, pixel_width: F32) {
+  pass.draw_quads(
+    gpu.Buffer.of(stamps),
+    :premultiplied,
+    stamp => stamp.quad(),
+    (pixel, stamp) => stamp.color_at(pixel.position_2d(), time, pixel_width),
   )
 }
 

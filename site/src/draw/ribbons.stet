@@ -7,7 +7,7 @@ import ../rules/treaties { Treaty }
 import ./inks
 import ./shapes { inside, stroke, with_shadow }
 
-const half_width: F32 = 0.68
+const half_width: F32 = 0.6
 
 // If `is_paid`, the road runs from the customer to the supplier.
 pub data Ribbon { road: Road, is_paid: Bool }

@@ -1,7 +1,7 @@
 // One page's geography: the countries, their names, and the roads that mail takes between them.
 import random { Rng }
 import shading { Vec2, vec2 }
-import ../rules/letters { Timetable, ticks_per_second }
+import ../rules/letters { Envelope, Timetable, ticks_per_second }
 import ../rules/treaties { Office, office_count }
 import ./capitals
 import ./land { Land }
@@ -21,6 +21,10 @@ const mail_speed: F32 = 11
 const farthest_next_door: F32 = 37
 
 pub data Pair { from: Office, to: Office }
+
+pub fn Pair.matches(self, envelope: Envelope) -> Bool {
+  envelope.sender == @from and envelope.addressee == @to
+}
 
 pub type Atlas { pub readonly land: Land, names: List<Text>, pub readonly timetable: Timetable }
 

@@ -4,8 +4,12 @@ import gpu
 import graphics
 import shading { vec2 }
 import ../desk
+import ../draw/flock { Flock }
 import ../draw/painter { Painter }
+import ../rules/letters { ticks_per_second }
 import ../rules/treaties { office_count }
+
+const tick_seconds = 1.0 / F64(ticks_per_second)
 
 var screen: HTMLCanvasElement? = none
 var has_gpu: Bool? = none
@@ -26,12 +30,23 @@ task find_gpu {
 task play {
   run while @has_gpu == true and @screen is some(canvas)
 
-  var painter = Painter()
+  var painter = Painter(), flock = Flock()
+  var last_frame = await Window.next_frame(), unspent = tick_seconds / 4.0
   loop {
-    _ = await Window.next_frame()
+    now = await Window.next_frame()
+
+    // Ticks are all the same length. A hidden tab gets no frames, so the gap is limited.
+    seconds = min((now - last_frame) / 1000.0, 0.25)
+    (last_frame, unspent) = (now, unspent + seconds)
+    while unspent >= tick_seconds {
+      desk.step()
+      unspent -= tick_seconds
+    }
+
+    flock.follow(desk.world, F32(seconds))
     graphics.resize_to_display(canvas)
     desk.resize(vec2(F32(max(canvas.client_width, 1)), F32(max(canvas.client_height, 1))))
-    painter.draw(canvas, desk.world, desk.lens)
+    painter.draw(canvas, desk.world, flock, desk.lens)
   }
 }
 

@@ -1,0 +1,60 @@
+// The people who write the letters. Each country fills one mailbag at a time, for one addressee, so
+// its stamps set out in little trains.
+import random { Rng }
+import ./map/atlas { Atlas, Pair }
+import ./rules/letters { ticks_per_second }
+import ./rules/post { Post }
+import ./rules/treaties { Office, office_count }
+
+const ticks_between_letters = 20
+
+// People stop writing to a country once this many of their letters to it are held. Without a limit,
+// a stranded page would fill with mail for ever.
+pub const most_held = 6
+
+// `wait` is the number of ticks until the next letter.
+data Bag { addressee: Office, letters_left: Int = 0, wait: Int }
+
+pub type Writers { bags: List<Bag>, rng: Rng }
+
+pub fn Writers.new(seed: Int) -> Writers {
+  Writers {
+    bags: List.filled_by(office_count, office => Bag { addressee: office, wait: office * 13 }),
+    rng: random.new(seed),
+  }
+}
+
+pub fn Writers.step(edit self, edit post: Post, atlas: Atlas) {
+  for sender, edit bag in @bags {
+    bag.wait -= 1
+    if bag.wait > 0 { continue }
+    if bag.letters_left == 0 {
+      bag = next_bag(edit @rng, sender, atlas)
+    } else {
+      write(edit post, Pair { from: sender, to: bag.addressee }, most_held)
+      bag.letters_left -= 1
+      bag.wait = ticks_between_letters
+    }
+  }
+}
+
+// About half of all mail is for next door.
+fn next_bag(edit rng: Rng, sender: Office, atlas: Atlas) -> Bag {
+  is_local = rng.chance(0.5)
+  var addressees = List<Office>()
+  for other in 0..office_count {
+    if other != sender and atlas.are_next_door(sender, other) == is_local { addressees.push(other) }
+  }
+
+  Bag {
+    addressee: rng.choice(addressees) else (sender + 1) % office_count,
+    letters_left: rng.between(4, 7),
+    wait: rng.between(ticks_per_second, 4 * ticks_per_second),
+  }
+}
+
+// Posts a letter, unless `limit` like it are held already.
+pub fn write(edit post: Post, pair: Pair, limit: Int) {
+  held = post.letters.count(letter => letter.stage == :held and pair.matches(letter.envelope))
+  if held < limit { post.send(pair.from, pair.to) }
+}
