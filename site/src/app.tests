@@ -2,7 +2,7 @@ import shading { vec2 }
 import test_tabs { css, open_tab, wait }
 import ./draw/inks
 import ./looking { along, color_on_map, count_ink, develop, first_atlas, is_like, open_album }
-import ./looking { colors_on_map, road_between }
+import ./looking { click_on_map, colors_on_map, road_between }
 import ./map/clearings
 import ./rules/treaties { office_count }
 
@@ -56,6 +56,21 @@ test "stamps move along the treaties, and don't stray out to sea" {
   develop(tab)
   expect colors_on_map(tab, lane).count(color => not lane_before.has(color)) > 4
   expect colors_on_map(tab, sea) == sea_before
+}
+
+test "a click tears a treaty up, and the bad news travels outward from it" {
+  set_time_limit(2m)
+  (tab, torn) = (open_album(), road_between("Lumley", "Mirabel"))
+  click_on_map(tab, torn.point(0.5))
+  wait(200ms)
+  develop(tab)
+  onward = road_between("Mirabel", "Belisar")
+  expect count_ink(tab, along(onward, right: 0.8), inks.red) > 0
+
+  wait(1s)
+  develop(tab)
+  expect count_ink(tab, along(torn), inks.gold) == 0
+  expect count_ink(tab, along(onward), inks.gold) > 3
 }
 
 test "a browser that has no GPU is told so" {

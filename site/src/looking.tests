@@ -72,3 +72,14 @@ pub fn office(name: Str) -> Office {
 }
 
 pub fn road_between(from: Str, to: Str) -> Road { first_atlas().road(office(from), office(to)) }
+
+pub fn point_on_map(tab: BrowserTab, place: Vec2) {
+  (x, y) = on_canvas(tab.bounding_box(css("canvas")), place)
+  tab.point_at(css("canvas"), x, y)
+}
+
+pub fn click_on_map(tab: BrowserTab, place: Vec2) {
+  point_on_map(tab, place)
+  tab.pointer_down()
+  tab.pointer_up()
+}

@@ -2,8 +2,11 @@
 import ./map/atlas { Atlas }
 import ./map/clearings { Clearing }
 import ./map/founding { Founding }
+import ./marks { Mark, ticks_per_round }
 import ./rules/letters { ticks_per_second }
+import ./rules/news { Affairs }
 import ./rules/post { Post }
+import ./rules/treaties { Treaties }
 import ./writers { Writers }
 
 // A page runs for this long before it's shown, so that it opens with mail on the move.
@@ -15,7 +18,9 @@ pub type World {
   pub readonly clearings: List<Clearing>,
   pub readonly post: Post,
   pub readonly ticks: Int = 0,
+  pub readonly marks: List<Mark> = [],
   writers: Writers,
+  next_round: Int? = none,  // This is the tick when the news that's on its way will arrive.
 }
 
 pub fn World.new(page: Int) -> World {
@@ -35,9 +40,47 @@ pub fn World.new(page: Int) -> World {
 // Moves the world on by one tick.
 pub fn World.step(edit self) {
   @ticks += 1
+  marks.grow_older(edit @marks)
+  if @next_round == @ticks { @spread_news() }
   @writers.step(edit @post, @atlas)
-  _ = @post.step(@atlas.timetable)
+  for letter in @post.step(@atlas.timetable) {
+    @marks.push(Mark { event: :delivered(letter.envelope) })
+  }
 }
+
+// Puts these treaties in force.
+pub fn World.adopt(edit self, take treaties: Treaties) {
+  (before, after) = (@post.treaties.list(), treaties.list())
+  for treaty in before {
+    if not after.has(treaty) { @marks.push(Mark { event: :torn(treaty) }) }
+  }
+
+  for treaty in after {
+    if not before.has(treaty) { @marks.push(Mark { event: :signed(treaty) }) }
+  }
+
+  known = @affairs()
+  @post.set_treaties(treaties)
+  @announce(known)
+  if @next_round is none { @next_round = @ticks + ticks_per_round }
+}
+
+fn World.spread_news(edit self) {
+  known = @affairs()
+  @post.spread_news()
+  @announce(known)
+  @next_round = if @post.routes == known.routes { none } else { @ticks + ticks_per_round }
+}
+
+fn World.affairs(self) -> Affairs { Affairs { treaties: @post.treaties, routes: @post.routes } }
+
+// The notices that set out now are what the offices will act on in the next round.
+fn World.announce(edit self, known: Affairs) {
+  for notice in news.notices(known, @affairs()) { @marks.push(Mark { event: :told(notice) }) }
+}
+
+// Whether every office has heard all that it's going to.
+pub fn World.is_settled(self) -> Bool { @next_round is none }
 
 // The time for animations. It starts again each hour, since an F32 has few digits.
 pub fn World.seconds(self) -> F32 { F32(@ticks % (3600 * ticks_per_second)) / ticks_per_second }

@@ -16,10 +16,10 @@ pub fn Stamp.color_at(self, place: Vec2, time: F32, map_pixel: F32) -> Rgba {
   (at, pixel) = ((place - @center).rotate(direction(-@angle)) / @size, map_pixel / @size)
   half = half_size(@country)
   sheet = max(box(at, half), -holes(at, half))
-  outline = min(sheet, wing(at, time * 14 + @angle * 40, @wings))
-  shadow = box(at - shadow_fall.rotate(direction(-@angle)), half - 0.15)
+  wings = wing(at, time * 14 + @angle * 40, @wings)
+  shadow = min(box(at - shadow_fall.rotate(direction(-@angle)), half - 0.15), wings + 0.1)
   color = inks.stamp_paper.mix(picture(@country, at, pixel), inside(box(at, half - 0.33), pixel))
-  with_shadow(color, outline, shadow, pixel)
+  with_shadow(color, min(sheet, wings), shadow, pixel)
 }
 
 // Most countries print upright stamps, and some print wide ones.

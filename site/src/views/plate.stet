@@ -6,6 +6,7 @@ import shading { vec2 }
 import ../desk
 import ../draw/flock { Flock }
 import ../draw/painter { Painter }
+import ../draw/scene { Scene }
 import ../rules/letters { ticks_per_second }
 import ../rules/treaties { office_count }
 
@@ -46,7 +47,7 @@ task play {
     flock.follow(desk.world, F32(seconds))
     graphics.resize_to_display(canvas)
     desk.resize(vec2(F32(max(canvas.client_width, 1)), F32(max(canvas.client_height, 1))))
-    painter.draw(canvas, desk.world, flock, desk.lens)
+    painter.draw(canvas, Scene.of(desk.world, flock, desk.hovered), desk.lens.camera())
   }
 }
 
@@ -55,7 +56,13 @@ pub view Plate() {
     <canvas
       role="img"
       aria-label="A map of invented countries, with stamps streaming between their post offices."
+      class.pointing={desk.hovered != :nothing}
       on.mount={@screen = element}
+      on.pointerdown={desk.press(event)}
+      on.pointermove={desk.move(event)}
+      on.pointerup={desk.lift(event)}
+      on.pointercancel={desk.cancel(event)}
+      on.pointerleave={desk.leave()}
     ></canvas>
     if @has_gpu == true { <Names/> }
     if @has_gpu == false { <p class="no-gpu">"This page needs WebGPU."</p> }
