@@ -62,3 +62,49 @@ h1 { margin: 0; font-size: 2rem; font-weight: 400; font-variant: small-caps; let
   -webkit-text-stroke: 0.25em #f6edd6d0;
   paint-order: stroke;
 }
+
+.hint {
+  position: absolute;
+  top: 0.6rem;
+  left: 50%;
+  translate: -50%;
+  width: max-content;
+  max-width: 90%;
+  margin: 0;
+  padding: 0.2rem 0.8rem;
+  border: 1px solid var(--ink);
+  background: var(--paper);
+  text-align: center;
+  pointer-events: none;
+}
+
+/* The margin */
+
+aside { grid-area: margin; display: flex; flex-direction: column; gap: 0.8rem; overflow-y: auto; padding: 0 3px 3px; }
+aside section { display: grid; gap: 0.4rem; }
+aside p { margin: 0; line-height: 1.3; }
+.aside { color: var(--faded); font-size: 0.87rem; font-style: italic; }
+
+h2 {
+  display: flex;
+  align-items: center;
+  gap: 0.6rem;
+  margin: 0;
+  font-size: 0.74rem;
+  letter-spacing: 0.16em;
+  text-transform: uppercase;
+}
+
+h2::before, h2::after { content: ""; flex: 1; border-top: 1px solid #3a2a2070; }
+button, select { border: 1px solid #3a2a2070; color: var(--ink); background-color: #fffaea; box-shadow: none; }
+button[aria-pressed="true"] { border-color: var(--ink); background: #fff; box-shadow: 0 0 0 1.5px var(--ink); }
+
+.pens { display: grid; grid-template-columns: 1fr 1fr auto; gap: 0.5rem; }
+.pens button:not(.icon) { padding-inline: 0.4rem; }
+.swatch { flex: none; width: 2rem; height: 9px; box-sizing: border-box; border-block: 1px solid #5e3510; }
+.swatch:not(.equal) {
+  background:
+    repeating-linear-gradient(45deg, #f4c445 0 5px, #5e3510 0 7px) top / 100% 50% no-repeat,
+    repeating-linear-gradient(135deg, #f4c445 0 5px, #5e3510 0 7px) bottom / 100% 50% no-repeat;
+}
+.swatch.equal { border-block: 3px solid #1b3572; background: #fffcf2; }

@@ -1,4 +1,5 @@
 // The album page: a title, the map, and a margin to write in.
+import ./views/pens { Pens }
 import ./views/plate { Plate }
 
 view Page() {
@@ -7,5 +8,8 @@ view Page() {
       <h1>"Mail by Treaty"</h1>
     </header>
     <Plate/>
+    <aside>
+      <Pens/>
+    </aside>
   </main>
 }

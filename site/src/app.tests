@@ -2,7 +2,7 @@ import shading { vec2 }
 import test_tabs { css, open_tab, wait }
 import ./draw/inks
 import ./looking { along, color_on_map, count_ink, develop, first_atlas, is_like, open_album }
-import ./looking { click_on_map, colors_on_map, road_between }
+import ./looking { click_on_map, colors_on_map, point_on_map, road_between, seal }
 import ./map/clearings
 import ./rules/treaties { office_count }
 
@@ -71,6 +71,39 @@ test "a click tears a treaty up, and the bad news travels outward from it" {
   develop(tab)
   expect count_ink(tab, along(torn), inks.gold) == 0
   expect count_ink(tab, along(onward), inks.gold) > 3
+}
+
+test "a drag from a seal signs a treaty with the chosen pen, and Undo takes it back" {
+  set_time_limit(2m)
+  (tab, crossing) = (open_album(), road_between("Rooke", "Fennick"))
+  expect tab.is_disabled("Undo")
+  tab.click("Equals")
+  point_on_map(tab, seal("Rooke"))
+  tab.pointer_down()
+  point_on_map(tab, crossing.point(0.5))
+  expect tab.is_visible("Drag to another country.")
+  point_on_map(tab, seal("Fennick") + vec2(0, -7))
+  expect tab.is_visible("Let go to sign: Rooke and Fennick are equals.")
+  tab.pointer_up()
+  wait(500ms)
+  develop(tab)
+  expect count_ink(tab, along(crossing, right: 0.42), inks.navy) > 3
+
+  tab.click("Undo")
+  wait(1s)
+  develop(tab)
+  expect count_ink(tab, along(crossing, right: 0.42), inks.navy) == 0 and tab.is_disabled("Undo")
+}
+
+test "the office that a drag starts from is the one that pays" {
+  set_time_limit(2m)
+  tab = open_album()
+  point_on_map(tab, seal("Fennick"))
+  tab.pointer_down()
+  point_on_map(tab, seal("Rooke"))
+  tab.pointer_up()
+  point_on_map(tab, road_between("Rooke", "Fennick").point(0.5))
+  expect tab.is_visible("Fennick pays Rooke. Click to tear it up.")
 }
 
 test "a browser that has no GPU is told so" {

@@ -1,15 +1,21 @@
 // The page's state, and the things that the player can do to it.
 import shading { Vec2, vec2 }
 import extra/gestures
-import ./hand { Target }
+import extra/undo { History }
+import ./hand { Draft, Target }
 import ./lens { Lens }
-import ./rules/treaties { Office, Role }
+import ./rules/treaties { Role, Treaties, Treaty }
 import ./world { World }
 
 pub var world = World(1)
 pub var lens = Lens {}
 pub var hovered = Target.nothing
+pub var draft: Draft? = none
+pub var pen = Role.supplier
 var pointers = gestures.Pointers.new()
+var history = History<Treaties>.new()
+
+pub live can_undo = @history.can_undo()
 
 pub fn resize(size: Vec2) {
   if size != @lens.size { @lens.size = size }
@@ -17,11 +23,22 @@ pub fn resize(size: Vec2) {
 
 pub fn step() { @world.step() }
 
-// Makes `other` this to `office`, in place of any treaty that they have.
-pub fn set_treaty(office: Office, other: Office, role: Role) {
+// ## Treaties
+
+pub fn choose_pen(role: Role) { @pen = role }
+
+// Replaces any treaty that the two have. A treaty of strangers tears it up.
+pub fn sign(treaty: Treaty) {
   var treaties = @world.post.treaties
-  treaties.set(office, other, role)
+  treaties.set(treaty.first, treaty.second, treaty.role)
+  if treaties == @world.post.treaties { return }
+  @history.record(@world.post.treaties)
   @world.adopt(treaties)
+}
+
+pub fn take_back() {
+  var treaties = @world.post.treaties
+  if @history.undo(edit treaties) { @world.adopt(treaties) }
 }
 
 // ## The pointer
@@ -29,22 +46,33 @@ pub fn set_treaty(office: Office, other: Office, role: Role) {
 fn place_of(event: PointerEvent) -> Vec2 { @lens.to_map(vec2(F32(event.x), F32(event.y))) }
 
 pub fn press(event: PointerEvent) {
-  if event.button == 0 { @pointers.press(event) }
+  if event.button != 0 { return }
+  @pointers.press(event)
+  @hovered = hand.target_at(@world, place_of(event))
+  @draft = none
 }
 
+// While a pointer is down, `hovered` stays what it first pressed on.
 pub fn move(event: PointerEvent) {
-  _ = @pointers.move(event)
-  @hovered = hand.target_at(@world, place_of(event))
+  if @pointers.count() == 0 { @hovered = hand.target_at(@world, place_of(event)) }
+  motion = @pointers.move(event) else return
+  if motion.pointer_count == 1 and @hovered is :office(from) {
+    var drawn = Draft { from, role: @pen, tip: place_of(event) }
+    drawn.reach(@world, place_of(event))
+    @draft = drawn
+  }
 }
 
 pub fn lift(event: PointerEvent) {
-  if @pointers.lift(event) and hand.target_at(@world, place_of(event)) is :treaty(treaty) {
-    set_treaty(treaty.first, treaty.second, :stranger)
-  }
-
-  @hovered = :nothing
+  is_tap = @pointers.lift(event)
+  if @draft?.treaty() is some(treaty) { sign(treaty) }
+  if is_tap and @hovered is :treaty(treaty) { sign(Treaty { ..treaty, role: :stranger }) }
+  let_go()
 }
 
-pub fn cancel(event: PointerEvent) { @pointers.cancel(event) }
+pub fn cancel(event: PointerEvent) {
+  @pointers.cancel(event)
+  let_go()
+}
 
-pub fn leave() { @hovered = :nothing }
+pub fn let_go() { (@hovered, @draft) = (:nothing, none) }

@@ -1,6 +1,6 @@
-// What the pointer is over.
+// What the pointer is over, and the treaty that it's drawing.
 import shading { Vec2 }
-import ./rules/treaties { Office, Treaty, office_count }
+import ./rules/treaties { Office, Role, Treaty, office_count }
 import ./world { World }
 
 // These are a little larger than the seals and ribbons, to suit a finger.
@@ -22,3 +22,19 @@ pub fn target_at(world: World, place: Vec2) -> Target {
 
   target
 }
+
+// A treaty that's being drawn from an office. `to` is the other country that it has reached, and
+// `tip` is where its ribbon ends.
+pub data Draft { from: Office, role: Role, tip: Vec2, to: Office? = none }
+
+pub fn Draft.reach(edit self, world: World, place: Vec2) {
+  country = match target_at(world, place) {
+    :office(office) => some(office)
+    else => world.atlas.land.country_at(place)
+  }
+
+  @to = if country == @from { none } else { country }
+  @tip = @to.map(office => world.atlas.place(office)) else place
+}
+
+pub fn Draft.treaty(self) -> Treaty? { Treaty { first: @from, second: try @to, role: @role } }

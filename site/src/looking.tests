@@ -83,3 +83,5 @@ pub fn click_on_map(tab: BrowserTab, place: Vec2) {
   tab.pointer_down()
   tab.pointer_up()
 }
+
+pub fn seal(name: Str) -> Vec2 { first_atlas().place(office(name)) }

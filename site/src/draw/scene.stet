@@ -1,6 +1,7 @@
 // All that one frame shows, as plain values for the GPU.
-import ../hand { Target }
+import ../hand { Draft, Target }
 import ../map/land { Land }
+import ../map/road { Road }
 import ../rules/treaties { office_count }
 import ../world { World }
 import ./flock { Flock }
@@ -18,11 +19,17 @@ pub data Scene {
   seals: List<Seal>,
 }
 
-pub fn Scene.of(world: World, flock: Flock, hovered: Target) -> Scene {
+pub fn Scene.of(world: World, flock: Flock, hovered: Target, draft: Draft?) -> Scene {
+  var treaties = ribbons.all(world, if hovered is :treaty(treaty) { treaty } else { none })
+  if draft is some(drawn) {
+    road = Road.between(world.atlas.place(drawn.from), drawn.tip)
+    treaties.push(Ribbon { road, is_paid: drawn.role != :equal })
+  }
+
   Scene {
     time: world.seconds(),
     land: world.atlas.land,
-    ribbons: ribbons.all(world, if hovered is :treaty(treaty) { treaty } else { none }),
+    ribbons: treaties,
     stamps: flock.stamps(),
     signals: world.marks.filter_map(mark => Signal.of(mark, world.atlas)),
     seals: List.filled_by(office_count, office => Seal {

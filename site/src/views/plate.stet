@@ -9,6 +9,7 @@ import ../draw/painter { Painter }
 import ../draw/scene { Scene }
 import ../rules/letters { ticks_per_second }
 import ../rules/treaties { office_count }
+import ../words
 
 const tick_seconds = 1.0 / F64(ticks_per_second)
 
@@ -47,7 +48,8 @@ task play {
     flock.follow(desk.world, F32(seconds))
     graphics.resize_to_display(canvas)
     desk.resize(vec2(F32(max(canvas.client_width, 1)), F32(max(canvas.client_height, 1))))
-    painter.draw(canvas, Scene.of(desk.world, flock, desk.hovered), desk.lens.camera())
+    scene = Scene.of(desk.world, flock, desk.hovered, desk.draft)
+    painter.draw(canvas, scene, desk.lens.camera())
   }
 }
 
@@ -62,9 +64,10 @@ pub view Plate() {
       on.pointermove={desk.move(event)}
       on.pointerup={desk.lift(event)}
       on.pointercancel={desk.cancel(event)}
-      on.pointerleave={desk.leave()}
+      on.pointerleave={desk.let_go()}
     ></canvas>
     if @has_gpu == true { <Names/> }
+    if words.hint(desk.world, desk.hovered, desk.draft) is some(hint) { <p class="hint">{hint}</p> }
     if @has_gpu == false { <p class="no-gpu">"This page needs WebGPU."</p> }
   </div>
 }
