@@ -63,6 +63,17 @@ h1 { margin: 0; font-size: 2rem; font-weight: 400; font-variant: small-caps; let
   paint-order: stroke;
 }
 
+.names :is(.sender, .addressee) {
+  padding: 0.2em 0.35em 0.15em;
+  color: #fffcf2;
+  background: var(--ink);
+  -webkit-text-stroke: 0;
+}
+
+.names :is(.sender, .addressee)::before { display: block; font-size: 0.7em; text-align: center; }
+.names .sender::before { content: "from"; }
+.names .addressee::before { content: "to"; }
+
 .hint {
   position: absolute;
   top: 0.6rem;
@@ -108,3 +119,9 @@ button[aria-pressed="true"] { border-color: var(--ink); background: #fff; box-sh
     repeating-linear-gradient(135deg, #f4c445 0 5px, #5e3510 0 7px) bottom / 100% 50% no-repeat;
 }
 .swatch.equal { border-block: 3px solid #1b3572; background: #fffcf2; }
+
+.ends { display: grid; grid-template-columns: 1fr auto 1fr; gap: 0.4rem; }
+aside select { width: 100%; min-width: 0; }
+.verdict { font-size: 1.25rem; text-align: center; }
+.verdict.stranded { color: var(--red); }
+.stops { font-size: 0.87rem; text-align: center; }

@@ -1,4 +1,5 @@
 // The album page: a title, the map, and a margin to write in.
+import ./views/journey { Journey }
 import ./views/pens { Pens }
 import ./views/plate { Plate }
 
@@ -10,6 +11,7 @@ view Page() {
     <Plate/>
     <aside>
       <Pens/>
+      <Journey/>
     </aside>
   </main>
 }

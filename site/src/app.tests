@@ -2,7 +2,8 @@ import shading { vec2 }
 import test_tabs { css, open_tab, wait }
 import ./draw/inks
 import ./looking { along, color_on_map, count_ink, develop, first_atlas, is_like, open_album }
-import ./looking { click_on_map, colors_on_map, point_on_map, road_between, seal }
+import ./looking { click_on_map, colors_on_map, office_named, point_on_map, road_between, seal }
+import ./looking { is_dark }
 import ./map/clearings
 import ./rules/treaties { office_count }
 
@@ -104,6 +105,58 @@ test "the office that a drag starts from is the one that pays" {
   tab.pointer_up()
   point_on_map(tab, road_between("Rooke", "Fennick").point(0.5))
   expect tab.is_visible("Fennick pays Rooke. Click to tear it up.")
+}
+
+test "tearing up the shortcut sends next-door mail around the world" {
+  set_time_limit(2m)
+  (tab, detour) = (open_album(), road_between("Orvia", "Fennick"))
+  expect tab.texts(css(".verdict, .stops")) == ["Direct, by one treaty", "Orvia › Paravel"]
+  expect tab.texts(css(".sender, .addressee")) == ["Paravel", "Orvia"]
+  expect colors_on_map(tab, along(detour, right: -3.8)).count(is_dark) < 4
+
+  click_on_map(tab, road_between("Orvia", "Paravel").point(0.5))
+  wait(5s)
+  develop(tab)
+  expect tab.is_visible("Next door, by 12 treaties")
+  expect tab.has_text(css(".stops"), "Orvia › Fennick › Marrow › Saltby › Rooke › Ister › Lumley")
+  expect colors_on_map(tab, along(detour, right: -3.8)).count(is_dark) > 8
+  expect count_ink(tab, along(detour, right: 2.6), inks.of(office_named("Orvia"))) > 0
+}
+
+test "countries with no route to the addressee turn gray" {
+  set_time_limit(2m)
+  (tab, clear) = (open_album(), clearings.find(first_atlas()))
+  click_on_map(tab, road_between("Lumley", "Mirabel").point(0.5))
+  wait(5s)
+  develop(tab)
+  expect tab.is_visible("Next door, and stranded")
+  cut_off = color_on_map(tab, clear[office_named("Ebrin")].name)
+  joined = color_on_map(tab, clear[office_named("Saltby")].name)
+  expect cut_off.b < cut_off.g < cut_off.r < cut_off.b + 35 and joined.r > joined.b + 40
+}
+
+test "a click on one seal and then another follows the mail between them" {
+  set_time_limit(2m)
+  tab = open_album()
+  click_on_map(tab, seal("Korvat"))
+  point_on_map(tab, seal("Rooke"))
+  expect tab.is_visible("Drag to draw a treaty, or click to follow mail from Korvat to Rooke.")
+  click_on_map(tab, seal("Rooke"))
+  expect tab.texts(css(".stops")) == ["Korvat › Ister › Rooke"]
+}
+
+test "mail can be followed and treaties signed from the margin" {
+  set_time_limit(2m)
+  tab = open_album()
+  tab.type("From", "Nimue")
+  tab.type("To", "Ysolde")
+  tab.type("Their treaty", "Ysolde pays Nimue")
+  wait(1s)
+  tab.click("Swap")
+  expect tab.texts(css(".stops")) == ["Ysolde › Nimue"] and tab.value("Their treaty") == "supplier"
+
+  tab.type("To", "Ysolde")
+  expect tab.texts(css(".stops")) == ["Nimue › Ysolde"]
 }
 
 test "a browser that has no GPU is told so" {

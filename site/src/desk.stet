@@ -4,7 +4,8 @@ import extra/gestures
 import extra/undo { History }
 import ./hand { Draft, Target }
 import ./lens { Lens }
-import ./rules/treaties { Role, Treaties, Treaty }
+import ./map/atlas { Pair }
+import ./rules/treaties { Office, Role, Treaties, Treaty }
 import ./world { World }
 
 pub var world = World(1)
@@ -23,6 +24,11 @@ pub fn resize(size: Vec2) {
 
 pub fn step() { @world.step() }
 
+// To choose one country for both ends swaps them.
+pub fn follow(from: Office, to: Office) {
+  @world.followed = if from == to { @world.followed.reversed() } else { Pair { from, to } }
+}
+
 // ## Treaties
 
 pub fn choose_pen(role: Role) { @pen = role }
@@ -33,7 +39,16 @@ pub fn sign(treaty: Treaty) {
   treaties.set(treaty.first, treaty.second, treaty.role)
   if treaties == @world.post.treaties { return }
   @history.record(@world.post.treaties)
+  was = @world.post.treaties.role(treaty.first, treaty.second)
   @world.adopt(treaties)
+
+  // It's the customer whose mail is most likely to have changed.
+  if @world.followed.joins(treaty.first, treaty.second) { return }
+  if was == :customer {
+    follow(treaty.second, treaty.first)
+  } else {
+    follow(treaty.first, treaty.second)
+  }
 }
 
 pub fn take_back() {
@@ -67,6 +82,7 @@ pub fn lift(event: PointerEvent) {
   is_tap = @pointers.lift(event)
   if @draft?.treaty() is some(treaty) { sign(treaty) }
   if is_tap and @hovered is :treaty(treaty) { sign(Treaty { ..treaty, role: :stranger }) }
+  if is_tap and @hovered is :office(office) { @world.followed = @world.followed.passed_on(office) }
   let_go()
 }
 

@@ -62,7 +62,7 @@ pub fn along(road: Road, right: F32 = 0) -> List<Vec2> {
   })
 }
 
-pub fn office(name: Str) -> Office {
+pub fn office_named(name: Str) -> Office {
   atlas = first_atlas()
   for candidate in 0..office_count {
     if atlas.name(candidate) == name { return candidate }
@@ -71,7 +71,9 @@ pub fn office(name: Str) -> Office {
   panic("the first page has no such country")
 }
 
-pub fn road_between(from: Str, to: Str) -> Road { first_atlas().road(office(from), office(to)) }
+pub fn road_between(from: Str, to: Str) -> Road {
+  first_atlas().road(office_named(from), office_named(to))
+}
 
 pub fn point_on_map(tab: BrowserTab, place: Vec2) {
   (x, y) = on_canvas(tab.bounding_box(css("canvas")), place)
@@ -84,4 +86,6 @@ pub fn click_on_map(tab: BrowserTab, place: Vec2) {
   tab.pointer_up()
 }
 
-pub fn seal(name: Str) -> Vec2 { first_atlas().place(office(name)) }
+pub fn seal(name: Str) -> Vec2 { first_atlas().place(office_named(name)) }
+
+pub fn is_dark(color: TestColor) -> Bool { color.r + color.g + color.b < 320 }

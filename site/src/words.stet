@@ -23,7 +23,28 @@ pub fn hint(world: World, hovered: Target, draft: Draft?) -> Text? {
 
   match hovered {
     :treaty(treaty) => "{terms(treaty, world.atlas)}. Click to tear it up."
-    :office(office) => "Drag from {world.atlas.name(office)} to draw a treaty."
+    :office(office) => {
+      pair = world.followed.passed_on(office)
+      (from, to) = (world.atlas.name(pair.from), world.atlas.name(pair.to))
+      "Drag to draw a treaty, or click to follow mail from {from} to {to}."
+    }
     :nothing => none
   }
+}
+
+// How far the mail that's being followed has to go.
+pub fn verdict(world: World) -> Text {
+  is_next_door = world.atlas.are_next_door(world.followed.from, world.followed.to)
+  path = world.followed_path() else {
+    return if is_next_door { "Next door, and stranded" } else { "Stranded" }
+  }
+
+  if path.size == 1 { return "Direct, by one treaty" }
+  if is_next_door { "Next door, by {path.size} treaties" } else { "By {path.size} treaties" }
+}
+
+pub fn stops(world: World) -> Text {
+  path = world.followed_path() else return ""
+  names = path.map(office => world.atlas.name(office))
+  "{world.atlas.name(world.followed.from)} › {names.join(" › ")}"
 }

@@ -1,11 +1,12 @@
 // One page of the album, and all that happens on it.
-import ./map/atlas { Atlas }
+import ./map/atlas { Atlas, Pair }
 import ./map/clearings { Clearing }
 import ./map/founding { Founding }
 import ./marks { Mark, ticks_per_round }
 import ./rules/letters { ticks_per_second }
 import ./rules/news { Affairs }
 import ./rules/post { Post }
+import ./rules/routes { Path }
 import ./rules/treaties { Treaties }
 import ./writers { Writers }
 
@@ -17,6 +18,7 @@ pub type World {
   pub readonly atlas: Atlas,
   pub readonly clearings: List<Clearing>,
   pub readonly post: Post,
+  pub followed: Pair,
   pub readonly ticks: Int = 0,
   pub readonly marks: List<Mark> = [],
   writers: Writers,
@@ -24,12 +26,13 @@ pub type World {
 }
 
 pub fn World.new(page: Int) -> World {
-  Founding { atlas, treaties, .. } = Founding(page)
+  Founding { atlas, treaties, shortcut } = Founding(page)
   var world = World {
     page,
     clearings: clearings.find(atlas),
     atlas,
     post: Post(treaties),
+    followed: shortcut,
     writers: Writers(page),
   }
 
@@ -43,6 +46,7 @@ pub fn World.step(edit self) {
   marks.grow_older(edit @marks)
   if @next_round == @ticks { @spread_news() }
   @writers.step(edit @post, @atlas)
+  writers.keep_up(edit @post, @followed, @ticks)
   for letter in @post.step(@atlas.timetable) {
     @marks.push(Mark { event: :delivered(letter.envelope) })
   }
@@ -81,6 +85,8 @@ fn World.announce(edit self, known: Affairs) {
 
 // Whether every office has heard all that it's going to.
 pub fn World.is_settled(self) -> Bool { @next_round is none }
+
+pub fn World.followed_path(self) -> Path? { @post.routes.path(@followed.from, @followed.to) }
 
 // The time for animations. It starts again each hour, since an F32 has few digits.
 pub fn World.seconds(self) -> F32 { F32(@ticks % (3600 * ticks_per_second)) / ticks_per_second }

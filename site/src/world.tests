@@ -1,5 +1,3 @@
-import ./rules/routes { Routes }
-
 fn run(edit world: World, seconds: Int) {
   for _ in 0..seconds * ticks_per_second { world.step() }
 }
@@ -17,6 +15,6 @@ test "after a treaty is torn up, the news goes round and then stops" {
   expect world.marks.any(mark => mark.event is :told(_))
 
   run(edit world, 10)
-  expect world.is_settled() and world.post.routes == Routes.settled(treaties)
+  expect world.is_settled() and world.post.routes == routes.Routes.settled(treaties)
   expect world.marks.all(mark => mark.event is :delivered(_))
 }

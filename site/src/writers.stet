@@ -10,7 +10,7 @@ const ticks_between_letters = 20
 
 // People stop writing to a country once this many of their letters to it are held. Without a limit,
 // a stranded page would fill with mail for ever.
-pub const most_held = 6
+const most_held = 6
 
 // `wait` is the number of ticks until the next letter.
 data Bag { addressee: Office, letters_left: Int = 0, wait: Int }
@@ -53,8 +53,13 @@ fn next_bag(edit rng: Rng, sender: Office, atlas: Atlas) -> Bag {
   }
 }
 
+// The mail that's being followed is a steady stream, so that its whole route can be seen.
+pub fn keep_up(edit post: Post, followed: Pair, ticks: Int) {
+  if ticks % (ticks_per_second / 2) == 0 { write(edit post, followed, 4 * most_held) }
+}
+
 // Posts a letter, unless `limit` like it are held already.
-pub fn write(edit post: Post, pair: Pair, limit: Int) {
+fn write(edit post: Post, pair: Pair, limit: Int) {
   held = post.letters.count(letter => letter.stage == :held and pair.matches(letter.envelope))
   if held < limit { post.send(pair.from, pair.to) }
 }

@@ -1,14 +1,16 @@
 // The map under the mail: hand-tinted countries in an engraved sea.
 import graphics { Fragment }
 import math { tau }
-import shading { Rgb, Vec2, abs, direction, exp, floor, fract, noise, random, round, sin }
+import shading { Rgb, Rgba, Vec2, abs, direction, exp, floor, fract, noise, random, round, sin }
 import shading { smoothstep, sqrt, step, vec2, white }
 import ../map/land { Ground, Land }
+import ../rules/treaties { office_count }
 import ./inks
 import ./shapes { disc, folded, inside, peak, segment, stroke }
 
-// `pixel` is the width of one pixel, in the map's units.
-pub fn color_at(land: Land, fragment: Fragment, pixel: F32) -> Rgb {
+// `pixel` is the width of one pixel, in the map's units. The alpha says which country is here, for
+// `shaded`, and is negative at sea.
+pub fn color_at(land: Land, fragment: Fragment, pixel: F32) -> Rgba {
   at = fragment.position_2d()
   ground = land.ground_at(at)
 
@@ -18,7 +20,16 @@ pub fn color_at(land: Land, fragment: Fragment, pixel: F32) -> Rgb {
   bare = if is_land { country(land, at, ground, pixel) } else { sea(at, ground, slope, pixel) }
   coast = stroke(ground.inland / slope, 0.27, pixel)
   fibers = 0.955 + noise(at * 4.1) * 0.04 + noise(at * vec2(0.9, 1.7)) * 0.03
-  bare.mix(inks.sepia, coast * 0.9) * fibers
+  color = bare.mix(inks.sepia, coast * 0.9) * fibers
+  color.with_alpha(if is_land { F32(ground.country) } else { -1 })
+}
+
+// A country that's cut off loses its tint, and is hatched.
+pub fn shaded(painted: Rgba, is_cut_off: [Bool; office_count], at: Vec2, pixel: F32) -> Rgb {
+  owner = round(painted.a).to_int_clamped(0, office_count - 1)
+  if painted.a < 0 or not is_cut_off[owner] { return painted.rgb() }
+  hatching = stroke((fract((at.x + at.y) / 1.6) - 0.5) * 1.13, 0.2, pixel)
+  inks.paper * ((painted.r + painted.g + painted.b) / 3 * (1.15 - hatching * 0.5))
 }
 
 // The colorist gave each country a pale wash, and a stronger band along its edges.

@@ -10,6 +10,7 @@ import ./stamps { Stamp }
 pub const lane: F32 = 2.6
 
 const usual_size: F32 = 1.18
+const followed_size: F32 = 1.55
 
 // Turning by this much for each stamp packs a heap evenly.
 const golden_angle: F32 = 2.4
@@ -23,10 +24,11 @@ pub type Flock { fliers: Map<Int, Flier> = Map() }
 
 pub fn Flock.new() -> Flock { Flock {} }
 
+// The larger ones, which are being followed, come last and so lie on top.
 pub fn Flock.stamps(self) -> List<Stamp> {
   claim result.size == @fliers.size
 
-  @fliers.values().map(flier => flier.stamp)
+  @fliers.values().map(flier => flier.stamp).sorted_by(stamp => stamp.size > usual_size + 0.1)
 }
 
 // Gives every letter in the post one stamp, and moves those on by some seconds.
@@ -64,6 +66,7 @@ fn goal_for(letter: Letter, world: World, heaped: Int) -> Stamp {
   (country, serial) = (letter.envelope.sender, letter.envelope.serial)
   tilt = random(serial) - 0.5
   sway = sin(world.seconds() * 3 + tilt * 60)
+  size = if world.followed.matches(letter.envelope) { followed_size } else { usual_size }
   match letter.stage {
     :crossing(next) => {
       (road, progress) = (world.atlas.road(letter.at, next), progress_to(next, letter, world))
@@ -71,12 +74,7 @@ fn goal_for(letter: Letter, world: World, heaped: Int) -> Stamp {
       // The lanes meet at each office, so a stamp slips under its seal.
       beside =
         road.heading(progress).perpendicular() * (lane * min(progress * (1 - progress) * 8, 1))
-      Stamp {
-        country,
-        center: road.point(progress) + beside,
-        angle: tilt * 0.4 + sway * 0.1,
-        size: usual_size,
-      }
+      Stamp { country, center: road.point(progress) + beside, angle: tilt * 0.4 + sway * 0.1, size }
     }
     :returning => {
       center = world.atlas.road(letter.at, country).point(progress_to(country, letter, world))
@@ -84,7 +82,7 @@ fn goal_for(letter: Letter, world: World, heaped: Int) -> Stamp {
         country,
         center: center + direction(tilt * 60) * 3,
         angle: sway * 0.2,
-        size: usual_size,
+        size,
         wings: 1,
       }
     }

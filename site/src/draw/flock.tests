@@ -5,7 +5,7 @@ test "each letter has a stamp of its sender's, in the right-hand lane of its tre
     flock.follow(world, 1.0 / 60.0)
   }
 
-  stamps = flock.stamps()
+  stamps = world.post.letters.map(letter => flock.fliers[letter.envelope.serial].stamp)
   expect stamps.map(stamp => stamp.country)
     == world.post.letters.map(letter => letter.envelope.sender)
   for i, letter in world.post.letters {

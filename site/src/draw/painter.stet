@@ -18,16 +18,32 @@ pub fn Painter.new() -> Painter { Painter {} }
 
 pub fn Painter.draw(edit self, canvas: HTMLCanvasElement, scene: Scene, camera: Camera2d) {
   frame = Frame.new(canvas)
+  pixel_width = camera.size.x / F32(frame.width)
   map = @chart(Sheet { land: scene.land, camera, width: frame.width, height: frame.height })
   frame.render_to_screen(inks.paper, (edit pass) => {
     pass.camera = camera
-    pass.fill(pixel => map.load(pixel.column(), pixel.row()).rgb())
-    draw_scene(edit pass, scene, camera.size.x / F32(canvas.width))
+    is_cut_off = scene.is_cut_off
+    pass.fill(pixel => {
+      chart.shaded(
+        map.load(pixel.column(), pixel.row()),
+        is_cut_off,
+        pixel.position_2d(),
+        pixel_width,
+      )
+    })
+
+    draw_scene(edit pass, scene, pixel_width)
   })
 }
 
 fn draw_scene(edit pass: RenderPass, scene: Scene, pixel_width: F32) {
   time = scene.time
+  pass.draw_quads(
+    gpu.Buffer.of(scene.highlights),
+    :alpha,
+    highlight => highlight.quad(),
+    (pixel, highlight) => highlight.color_at(pixel.position_2d(), time, pixel_width),
+  )
   pass.draw_quads(
     gpu.Buffer.of(scene.ribbons),
     :premultiplied,
@@ -71,5 +87,5 @@ fn Painter.chart(edit self, sheet: Sheet) -> Texture {
 fn paint_chart(edit pass: RenderPass, sheet: Sheet) {
   (land, pixel_width) = (sheet.land, sheet.camera.size.x / F32(sheet.width))
   pass.camera = sheet.camera
-  pass.fill(pixel => chart.color_at(land, pixel, pixel_width))
+  pass.fill_with_alpha(:replace, pixel => chart.color_at(land, pixel, pixel_width))
 }

@@ -5,14 +5,18 @@ import ../map/road { Road }
 import ../rules/treaties { office_count }
 import ../world { World }
 import ./flock { Flock }
+import ./highlights { Highlight }
 import ./ribbons { Ribbon }
 import ./seals { Seal }
 import ./signals { Signal }
 import ./stamps { Stamp }
 
+// A country `is_cut_off` if it has no route to the addressee of the mail that's being followed.
 pub data Scene {
   time: F32,
   land: Land,
+  is_cut_off: [Bool; office_count],
+  highlights: List<Highlight>,
   ribbons: List<Ribbon>,
   stamps: List<Stamp>,
   signals: List<Signal>,
@@ -26,9 +30,16 @@ pub fn Scene.of(world: World, flock: Flock, hovered: Target, draft: Draft?) -> S
     treaties.push(Ribbon { road, is_paid: drawn.role != :equal })
   }
 
+  var is_cut_off = [false; office_count]
+  for office, edit flag in is_cut_off {
+    flag = world.post.routes.path(office, world.followed.to) is none
+  }
+
   Scene {
     time: world.seconds(),
     land: world.atlas.land,
+    is_cut_off,
+    highlights: highlights.along_route(world),
     ribbons: treaties,
     stamps: flock.stamps(),
     signals: world.marks.filter_map(mark => Signal.of(mark, world.atlas)),

@@ -20,7 +20,18 @@ const mail_speed: F32 = 11
 
 const farthest_next_door: F32 = 37
 
-pub data Pair { from: Office, to: Office }
+pub data Pair { from: Office, to: Office } where from != to
+
+pub fn Pair.reversed(self) -> Pair { Pair { from: @to, to: @from } }
+
+// The addressee writes next, to `office`. If that's the addressee itself, it writes back.
+pub fn Pair.passed_on(self, office: Office) -> Pair {
+  if office == @to { @reversed() } else { Pair { from: @to, to: office } }
+}
+
+pub fn Pair.joins(self, a: Office, b: Office) -> Bool {
+  (@from, @to) == (a, b) or (@from, @to) == (b, a)
+}
 
 pub fn Pair.matches(self, envelope: Envelope) -> Bool {
   envelope.sender == @from and envelope.addressee == @to

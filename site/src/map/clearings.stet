@@ -16,9 +16,12 @@ pub fn find(atlas: Atlas) -> List<Clearing> {
   for office in 0..office_count {
     // Whatever has been placed already is in the way too.
     var obstacles = roads + found.map(other => span(other.name))
-    name = roomiest(atlas, office, vec2(10.5, 6), half_name, obstacles)
+    name = roomiest(atlas, office, vec2(11.5, 6.8), half_name, obstacles)
     obstacles.push(span(name))
-    found.push(Clearing { name, heap: roomiest(atlas, office, vec2(8, 8), Vec2.zero(), obstacles) })
+    found.push(Clearing {
+      name,
+      heap: roomiest(atlas, office, vec2(8.5, 8.5), Vec2.zero(), obstacles),
+    })
   }
 
   found
@@ -35,7 +38,7 @@ fn roomiest(atlas: Atlas, office: Office, radii: Vec2, half: Vec2, obstacles: [R
   for k in 0..16 {
     place = atlas.place(office) + direction(tau / 4 + F32(k) * tau / 16) * radii
     room = [place - half, place, place + half].map(spot => room_at(spot, obstacles)).min() else 0
-    score = min(room, 5.5) + (if atlas.land.country_at(place) == office { 1 } else { 0 })
+    score = min(room, 6.5) + (if atlas.land.country_at(place) == office { 1 } else { 0 })
     if score > best_score { (best, best_score) = (place, score) }
   }
 

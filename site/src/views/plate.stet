@@ -78,7 +78,14 @@ view Names() {
   <div class="names" style.font-size="{(desk.lens.scale() * 2.3).clamp(8, 22)}px">
     for office in 0..office_count {
       at = desk.lens.to_screen(desk.world.clearings[office].name)
-      <span style.left="{at.x}px" style.top="{at.y}px">{@atlas.name(office)}</span>
+      <span
+        class.sender={office == desk.world.followed.from}
+        class.addressee={office == desk.world.followed.to}
+        style.left="{at.x}px"
+        style.top="{at.y}px"
+      >
+        {@atlas.name(office)}
+      </span>
     }
   </div>
 }
