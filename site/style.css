@@ -124,4 +124,4 @@ button[aria-pressed="true"] { border-color: var(--ink); background: #fff; box-sh
 aside select { width: 100%; min-width: 0; }
 .verdict { font-size: 1.25rem; text-align: center; }
 .verdict.stranded { color: var(--red); }
-.stops { font-size: 0.87rem; text-align: center; }
+.stops, .reason { font-size: 0.87rem; text-align: center; }

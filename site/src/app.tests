@@ -115,6 +115,7 @@ test "tearing up the shortcut sends next-door mail around the world" {
   expect colors_on_map(tab, along(detour, right: -3.8)).count(is_dark) < 4
 
   click_on_map(tab, road_between("Orvia", "Paravel").point(0.5))
+  expect tab.is_visible("The news is still spreading…")
   wait(5s)
   develop(tab)
   expect tab.is_visible("Next door, by 12 treaties")
@@ -130,6 +131,8 @@ test "countries with no route to the addressee turn gray" {
   wait(5s)
   develop(tab)
   expect tab.is_visible("Next door, and stranded")
+  expect tab.texts(css(".reason"))
+    == ["Orvia won't carry it from Paravel to Fennick, since neither is its customer."]
   cut_off = color_on_map(tab, clear[office_named("Ebrin")].name)
   joined = color_on_map(tab, clear[office_named("Saltby")].name)
   expect cut_off.b < cut_off.g < cut_off.r < cut_off.b + 35 and joined.r > joined.b + 40

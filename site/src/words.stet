@@ -1,6 +1,7 @@
 // The sentences that the page shows.
 import ./hand { Draft, Target }
 import ./map/atlas { Atlas }
+import ./rules/reasons
 import ./rules/treaties { Treaty }
 import ./world { World }
 
@@ -47,4 +48,18 @@ pub fn stops(world: World) -> Text {
   path = world.followed_path() else return ""
   names = path.map(office => world.atlas.name(office))
   "{world.atlas.name(world.followed.from)} › {names.join(" › ")}"
+}
+
+pub fn reason(world: World) -> Text {
+  if not world.is_settled() { return "The news is still spreading…" }
+  (atlas, pair) = (world.atlas, world.followed)
+  match reasons.explain(world.post.treaties, world.post.routes, pair.from, pair.to) {
+    :shortest => "No chain of treaties is shorter."
+    :no_chain => "No chain of treaties joins them."
+    :unpaid(carrier, from, to) =>
+      "{atlas.name(carrier)} won't carry it from {atlas.name(from)} to {atlas.name(to)}, since "
+        + "neither is its customer."
+    :preferred(office, via, role) =>
+      "{atlas.name(office)} knows a shorter way, but prefers its {role.name}, {atlas.name(via)}."
+  }
 }

@@ -29,6 +29,7 @@ pub view Journey() {
       {words.verdict(desk.world)}
     </p>
     <p class="stops">{words.stops(desk.world)}</p>
+    <p class="aside reason">{words.reason(desk.world)}</p>
   </section>
 }
 
