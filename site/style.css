@@ -19,7 +19,7 @@ html, body { margin: 0; color: var(--ink); background: #43201e; }
 .album {
   box-sizing: border-box;
   display: grid;
-  grid-template: "plate title" auto "plate margin" minmax(0, 1fr) / minmax(0, 1fr) 19.5rem;
+  grid-template: "plate title" auto "plate margin" minmax(0, 1fr) "footer margin" auto / minmax(0, 1fr) 19.5rem;
   gap: 0.5rem 1.5rem;
   height: calc(100dvh - 16px);
   margin: 8px;
@@ -49,7 +49,7 @@ h1 { margin: 0; font-size: 2rem; font-weight: 400; font-variant: small-caps; let
 .plate canvas.pointing { cursor: pointer; }
 .no-gpu { position: absolute; inset: 45% 0 auto; text-align: center; }
 
-.names span {
+.labels span {
   position: absolute;
   translate: -50% -50%;
   font-weight: 700;
@@ -63,16 +63,26 @@ h1 { margin: 0; font-size: 2rem; font-weight: 400; font-variant: small-caps; let
   paint-order: stroke;
 }
 
-.names :is(.sender, .addressee) {
+.labels :is(.sender, .addressee) {
   padding: 0.2em 0.35em 0.15em;
   color: #fffcf2;
   background: var(--ink);
   -webkit-text-stroke: 0;
 }
 
-.names :is(.sender, .addressee)::before { display: block; font-size: 0.7em; text-align: center; }
-.names .sender::before { content: "from"; }
-.names .addressee::before { content: "to"; }
+.labels :is(.sender, .addressee)::before { display: block; font-size: 0.7em; text-align: center; }
+.labels .sender::before { content: "from"; }
+.labels .addressee::before { content: "to"; }
+
+.labels .held {
+  translate: -50% 0.7em;
+  rotate: -7deg;
+  padding: 0.15em 0.3em 0.1em;
+  color: #fffcf2;
+  background: var(--red);
+  font-size: 0.8em;
+  -webkit-text-stroke: 0;
+}
 
 .hint {
   position: absolute;
@@ -88,6 +98,17 @@ h1 { margin: 0; font-size: 2rem; font-weight: 400; font-variant: small-caps; let
   text-align: center;
   pointer-events: none;
 }
+
+/* Under the map */
+
+.album > footer { grid-area: footer; display: flex; align-items: center; gap: 0.3rem 1.5rem; margin: 0.2rem 0 -0.6rem; }
+.tally { display: flex; margin: 0; font-variant-numeric: lining-nums tabular-nums; }
+.tally div { position: relative; display: flex; flex-direction: column-reverse; width: 5rem; text-align: center; }
+.tally dd { margin: 0; font-size: 1.2rem; line-height: 1.1; }
+.tally dt { color: var(--faded); font-size: 0.8rem; font-style: italic; font-weight: 400; line-height: 1.1; }
+.tally div + div::before { content: "+"; position: absolute; top: 0; left: 0; translate: -50%; color: var(--faded); }
+.tally div:nth-child(2)::before { content: "="; }
+.stranded { color: var(--red); }
 
 /* The margin */
 
@@ -123,5 +144,4 @@ button[aria-pressed="true"] { border-color: var(--ink); background: #fff; box-sh
 .ends { display: grid; grid-template-columns: 1fr auto 1fr; gap: 0.4rem; }
 aside select { width: 100%; min-width: 0; }
 .verdict { font-size: 1.25rem; text-align: center; }
-.verdict.stranded { color: var(--red); }
 .stops, .reason { font-size: 0.87rem; text-align: center; }

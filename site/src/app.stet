@@ -2,6 +2,7 @@
 import ./views/journey { Journey }
 import ./views/pens { Pens }
 import ./views/plate { Plate }
+import ./views/tally { Tally }
 
 view Page() {
   <main class="album">
@@ -9,6 +10,7 @@ view Page() {
       <h1>"Mail by Treaty"</h1>
     </header>
     <Plate/>
+    <footer><Tally/></footer>
     <aside>
       <Pens/>
       <Journey/>

@@ -1,5 +1,5 @@
-import shading { vec2 }
-import test_tabs { css, open_tab, wait }
+import shading { direction, vec2 }
+import test_tabs { BrowserTab, css, open_tab, wait }
 import ./draw/inks
 import ./looking { along, color_on_map, count_ink, develop, first_atlas, is_like, open_album }
 import ./looking { click_on_map, colors_on_map, office_named, point_on_map, road_between, seal }
@@ -24,8 +24,7 @@ test "the map has a blue sea, a compass, and countries with their own tints and 
   green = color_on_map(tab, clear[2].name)
   expect red.r > red.g + 25 and green.g > green.r + 10
 
-  expect tab.texts(css(".names > *"))
-    == List<Text>.filled_by(office_count, office => atlas.name(office))
+  expect tab.texts(css(".name")) == List<Text>.filled_by(office_count, office => atlas.name(office))
 }
 
 test "each office has a seal in its own ink, and each kind of treaty has its own ribbon" {
@@ -136,6 +135,31 @@ test "countries with no route to the addressee turn gray" {
   cut_off = color_on_map(tab, clear[office_named("Ebrin")].name)
   joined = color_on_map(tab, clear[office_named("Saltby")].name)
   expect cut_off.b < cut_off.g < cut_off.r < cut_off.b + 35 and joined.r > joined.b + 40
+}
+
+fn tally(tab: BrowserTab) -> List<Int> {
+  tab.texts(css(".tally dd")).filter_map(figure => figure.replace(",", "").to_int())
+}
+
+test "stranded letters lie in heaps with tags, and the tally accounts for every one" {
+  set_time_limit(2m)
+  tab = open_album()
+  expect tab.count(css(".held")) == 0 and tally(tab)[3] == 0
+  click_on_map(tab, road_between("Lumley", "Mirabel").point(0.5))
+  wait(8s)
+  develop(tab)
+  [posted, delivered, traveling, held] = tally(tab) else panic("the tally has four figures")
+  expect posted == delivered + traveling + held and delivered > traveling > 0 and held > 40
+  tags = tab.texts(css(".held")).filter_map(tag => tag.replace(" held", "").to_int())
+  expect tags.sum() == held
+
+  heap = clearings.find(first_atlas())[office_named("Mirabel")].heap
+  spots = List.filled_by(16, k => heap + direction(F32(k)) * (F32(k) / 7))
+  expect count_ink(tab, spots, inks.stamp_paper) > 0
+
+  tab.click("Undo")
+  wait(12s)
+  expect tab.count(css(".held")) == 0 and tally(tab)[3] == 0
 }
 
 test "a click on one seal and then another follows the mail between them" {

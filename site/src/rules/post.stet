@@ -2,7 +2,7 @@
 // claims hold whatever the player does.
 import ./letters { Envelope, Letter, Timetable }
 import ./routes { Routes }
-import ./treaties { Office, Treaties }
+import ./treaties { Office, Treaties, office_count }
 
 pub type Post {
   pub readonly treaties: Treaties,
@@ -84,6 +84,20 @@ pub fn Post.step(edit self, timetable: Timetable) -> List<Letter> {
 }
 
 pub fn Post.held(self) -> Size { @letters.count(letter => letter.stage == :held) }
+
+pub fn Post.held_by_office(self) -> List<Int> {
+  claim result.size == office_count and result.sum() == @held()
+  claim every office: Office {
+    result[office] == @letters.count(letter => letter.stage == :held and letter.at == office)
+  }
+
+  var counts = List.filled(office_count, 0)
+  for letter in @letters {
+    if letter.stage == :held { counts[letter.at] += 1 }
+  }
+
+  counts
+}
 
 pub fn Post.traveling(self) -> Size {
   claim @posted == @delivered + result + @held()

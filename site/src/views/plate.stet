@@ -8,8 +8,8 @@ import ../draw/flock { Flock }
 import ../draw/painter { Painter }
 import ../draw/scene { Scene }
 import ../rules/letters { ticks_per_second }
-import ../rules/treaties { office_count }
 import ../words
+import ./labels { Labels }
 
 const tick_seconds = 1.0 / F64(ticks_per_second)
 
@@ -66,26 +66,8 @@ pub view Plate() {
       on.pointercancel={desk.cancel(event)}
       on.pointerleave={desk.let_go()}
     ></canvas>
-    if @has_gpu == true { <Names/> }
+    if @has_gpu == true { <Labels/> }
     if words.hint(desk.world, desk.hovered, desk.draft) is some(hint) { <p class="hint">{hint}</p> }
     if @has_gpu == false { <p class="no-gpu">"This page needs WebGPU."</p> }
-  </div>
-}
-
-view Names() {
-  live atlas = desk.world.atlas
-
-  <div class="names" style.font-size="{(desk.lens.scale() * 2.3).clamp(8, 22)}px">
-    for office in 0..office_count {
-      at = desk.lens.to_screen(desk.world.clearings[office].name)
-      <span
-        class.sender={office == desk.world.followed.from}
-        class.addressee={office == desk.world.followed.to}
-        style.left="{at.x}px"
-        style.top="{at.y}px"
-      >
-        {@atlas.name(office)}
-      </span>
-    }
   </div>
 }
