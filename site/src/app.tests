@@ -167,9 +167,22 @@ test "a click on one seal and then another follows the mail between them" {
   tab = open_album()
   click_on_map(tab, seal("Korvat"))
   point_on_map(tab, seal("Rooke"))
-  expect tab.is_visible("Drag to draw a treaty, or click to follow mail from Korvat to Rooke.")
+  expect tab.has_text(css(".hint"), "or click to follow mail from Korvat to Rooke.")
   click_on_map(tab, seal("Rooke"))
   expect tab.texts(css(".stops")) == ["Korvat › Ister › Rooke"]
+}
+
+test "an office that others pay is in profit, and has a gold rim" {
+  set_time_limit(2m)
+  tab = open_album(1400, 900)
+  rim = List.filled_by(6, k => direction(F32(k)) * 3.3)
+  expect count_ink(tab, rim.map(spot => seal("Ister") + spot), inks.gold) > 3
+  expect count_ink(tab, rim.map(spot => seal("Korvat") + spot), inks.stamp_paper) > 3
+
+  point_on_map(tab, seal("Ister"))
+  expect tab.has_text(css(".hint"), "Ister is up ")
+  point_on_map(tab, seal("Korvat"))
+  expect tab.has_text(css(".hint"), "Korvat is down ")
 }
 
 test "mail can be followed and treaties signed from the margin" {

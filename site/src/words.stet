@@ -2,7 +2,7 @@
 import ./hand { Draft, Target }
 import ./map/atlas { Atlas }
 import ./rules/reasons
-import ./rules/treaties { Treaty }
+import ./rules/treaties { Office, Treaty }
 import ./world { World }
 
 pub fn terms(treaty: Treaty, atlas: Atlas) -> Text {
@@ -27,10 +27,16 @@ pub fn hint(world: World, hovered: Target, draft: Draft?) -> Text? {
     :office(office) => {
       pair = world.followed.passed_on(office)
       (from, to) = (world.atlas.name(pair.from), world.atlas.name(pair.to))
-      "Drag to draw a treaty, or click to follow mail from {from} to {to}."
+      "{purse(world, office)} Drag to draw a treaty, or click to follow mail from {from} to {to}."
     }
     :nothing => none
   }
+}
+
+fn purse(world: World, office: Office) -> Text {
+  (name, pence) = (world.atlas.name(office), world.post.purses.of(office))
+  amount = pence.abs().with_noun("penny", "pence")
+  if pence < 0 { "{name} is down {amount}." } else { "{name} is up {amount}." }
 }
 
 // How far the mail that's being followed has to go.

@@ -46,6 +46,8 @@ pub fn Scene.of(world: World, flock: Flock, hovered: Target, draft: Draft?) -> S
     seals: List.filled_by(office_count, office => Seal {
       office,
       center: world.atlas.place(office),
+      in_profit: world.post.purses.of(office) > 0,
+      size: if hovered == :office(office) or draft?.to == office { 1.25 } else { 1 },
     }),
   }
 }

@@ -1,12 +1,14 @@
 // The whole postal system. Other modules can change a Post only through these methods, so its
 // claims hold whatever the player does.
 import ./letters { Envelope, Letter, Timetable }
+import ./purses { Purses }
 import ./routes { Routes }
 import ./treaties { Office, Treaties, office_count }
 
 pub type Post {
   pub readonly treaties: Treaties,
   pub readonly routes: Routes,
+  pub readonly purses: Purses = Purses(),
   pub readonly letters: List<Letter> = [],
   pub readonly posted: Int = 0,
   pub readonly delivered: Int = 0,
@@ -75,6 +77,10 @@ pub fn Post.step(edit self, timetable: Timetable) -> List<Letter> {
     }
 
     moved = letter.advance(@treaties, @routes, timetable)
+    if letter.stage == :crossing(moved.at) {
+      @purses.pay_for_crossing(@treaties, letter.at, moved.at)
+    }
+
     if moved.stage == :delivered { arrived.push(moved) } else { remaining.push(moved) }
   }
 

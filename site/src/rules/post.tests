@@ -52,6 +52,17 @@ test "a letter on a treaty that's torn up goes back, waits for news, and takes t
   expect journey(edit post) == [0, 2, 4, 3, 1]
 }
 
+test "the two ends pay for a letter, and the office at the top collects" {
+  var post = Post(horseshoe())
+  post.send(0, 1)
+  run(edit post, 20)
+  expect post.purses == Purses()
+
+  post.send(0, 3)
+  run(edit post, 20)
+  expect [0, 1, 2, 3, 4].map(office => post.purses.of(office)) == [-1, 0, 0, -1, 2]
+}
+
 test "a stranded letter is held for as long as it takes" {
   var post = Post(treaties_from([equals(0, 1), equals(1, 2)]))
   post.send(0, 2)
