@@ -19,7 +19,7 @@ html, body { margin: 0; color: var(--ink); background: #43201e; }
 .album {
   box-sizing: border-box;
   display: grid;
-  grid-template: "plate title" auto "plate margin" minmax(0, 1fr) "footer margin" auto / minmax(0, 1fr) 19.5rem;
+  grid-template: "plate title" auto "plate margin" minmax(0, 1fr) "footer margin" 2.4rem / minmax(0, 1fr) 19.5rem;
   gap: 0.5rem 1.5rem;
   height: calc(100dvh - 16px);
   margin: 8px;
@@ -102,13 +102,16 @@ h1 { margin: 0; font-size: 2rem; font-weight: 400; font-variant: small-caps; let
 /* Under the map */
 
 .album > footer { grid-area: footer; display: flex; align-items: center; gap: 0.3rem 1.5rem; margin: 0.2rem 0 -0.6rem; }
+.gazette { flex: 1; min-width: 0; }
+.gazette p { margin: 0; overflow: hidden; line-height: 1.2; text-overflow: ellipsis; white-space: nowrap; }
+.headline { font-size: clamp(0.9rem, 1.3vw, 1.15rem); }
 .tally { display: flex; margin: 0; font-variant-numeric: lining-nums tabular-nums; }
-.tally div { position: relative; display: flex; flex-direction: column-reverse; width: 5rem; text-align: center; }
+.tally div { position: relative; display: flex; flex-direction: column-reverse; width: 4.4rem; text-align: center; }
 .tally dd { margin: 0; font-size: 1.2rem; line-height: 1.1; }
 .tally dt { color: var(--faded); font-size: 0.8rem; font-style: italic; font-weight: 400; line-height: 1.1; }
 .tally div + div::before { content: "+"; position: absolute; top: 0; left: 0; translate: -50%; color: var(--faded); }
 .tally div:nth-child(2)::before { content: "="; }
-.stranded { color: var(--red); }
+.album .stranded { color: var(--red); }
 
 /* The margin */
 
@@ -145,3 +148,6 @@ button[aria-pressed="true"] { border-color: var(--ink); background: #fff; box-sh
 aside select { width: 100%; min-width: 0; }
 .verdict { font-size: 1.25rem; text-align: center; }
 .stops, .reason { font-size: 0.87rem; text-align: center; }
+
+.controls { margin-top: auto; }
+.controls label { justify-content: center; font-weight: 400; }

@@ -1,4 +1,6 @@
 // The album page: a title, the map, and a margin to write in.
+import ./views/controls { Controls }
+import ./views/gazette { Gazette }
 import ./views/journey { Journey }
 import ./views/pens { Pens }
 import ./views/plate { Plate }
@@ -10,10 +12,11 @@ view Page() {
       <h1>"Mail by Treaty"</h1>
     </header>
     <Plate/>
-    <footer><Tally/></footer>
+    <footer><Gazette/><Tally/></footer>
     <aside>
       <Pens/>
       <Journey/>
+      <Controls/>
     </aside>
   </main>
 }

@@ -130,6 +130,7 @@ test "countries with no route to the addressee turn gray" {
   wait(5s)
   develop(tab)
   expect tab.is_visible("Next door, and stranded")
+  expect tab.is_visible("With 26 treaties, 190 of the 380 routes are cut.")
   expect tab.texts(css(".reason"))
     == ["Orvia won't carry it from Paravel to Fennick, since neither is its customer."]
   cut_off = color_on_map(tab, clear[office_named("Ebrin")].name)
@@ -197,6 +198,27 @@ test "mail can be followed and treaties signed from the margin" {
 
   tab.type("To", "Ysolde")
   expect tab.texts(css(".stops")) == ["Nimue › Ysolde"]
+}
+
+test "the diplomats act while the player watches, and stop when the player does something" {
+  set_time_limit(2m)
+  tab = open_album()
+  tab.set_frame_rate(5)
+  expect tab.texts(css(".gazette p")) == [
+    "Try tearing up the treaty between Orvia and Paravel.",
+    "With 27 treaties, all mail gets through.",
+  ]
+  wait(19s)
+  expect tab.is_visible("Paravel and Orvia tear up their treaty.")
+
+  tab.type("Their treaty", "Orvia pays Paravel")
+  wait(40s)
+  expect tab.is_visible("Signed: Orvia pays Paravel.")
+    and not tab.is_checked("Let the diplomats meddle")
+
+  tab.click("Let the diplomats meddle")
+  wait(1s)
+  expect not tab.is_visible("Signed: Orvia pays Paravel.")
 }
 
 test "a browser that has no GPU is told so" {

@@ -24,8 +24,12 @@ pub fn resize(size: Vec2) {
 
 pub fn step() { @world.step() }
 
+// The diplomats stand aside as soon as the player does anything, and come back when they're asked.
+pub fn set_diplomats(are_wanted: Bool) { @world.has_diplomats = are_wanted }
+
 // To choose one country for both ends swaps them.
 pub fn follow(from: Office, to: Office) {
+  set_diplomats(false)
   @world.followed = if from == to { @world.followed.reversed() } else { Pair { from, to } }
 }
 
@@ -35,23 +39,14 @@ pub fn choose_pen(role: Role) { @pen = role }
 
 // Replaces any treaty that the two have. A treaty of strangers tears it up.
 pub fn sign(treaty: Treaty) {
-  var treaties = @world.post.treaties
-  treaties.set(treaty.first, treaty.second, treaty.role)
-  if treaties == @world.post.treaties { return }
+  set_diplomats(false)
+  if @world.post.treaties.role(treaty.first, treaty.second) == treaty.role { return }
   @history.record(@world.post.treaties)
-  was = @world.post.treaties.role(treaty.first, treaty.second)
-  @world.adopt(treaties)
-
-  // It's the customer whose mail is most likely to have changed.
-  if @world.followed.joins(treaty.first, treaty.second) { return }
-  if was == :customer {
-    follow(treaty.second, treaty.first)
-  } else {
-    follow(treaty.first, treaty.second)
-  }
+  @world.adopt(@world.post.treaties.amended(treaty))
 }
 
 pub fn take_back() {
+  set_diplomats(false)
   var treaties = @world.post.treaties
   if @history.undo(edit treaties) { @world.adopt(treaties) }
 }
@@ -82,7 +77,11 @@ pub fn lift(event: PointerEvent) {
   is_tap = @pointers.lift(event)
   if @draft?.treaty() is some(treaty) { sign(treaty) }
   if is_tap and @hovered is :treaty(treaty) { sign(Treaty { ..treaty, role: :stranger }) }
-  if is_tap and @hovered is :office(office) { @world.followed = @world.followed.passed_on(office) }
+  if is_tap and @hovered is :office(office) {
+    next = @world.followed.passed_on(office)
+    follow(next.from, next.to)
+  }
+
   let_go()
 }
 

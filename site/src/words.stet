@@ -2,7 +2,7 @@
 import ./hand { Draft, Target }
 import ./map/atlas { Atlas }
 import ./rules/reasons
-import ./rules/treaties { Office, Treaty }
+import ./rules/treaties { Office, Treaty, office_count }
 import ./world { World }
 
 pub fn terms(treaty: Treaty, atlas: Atlas) -> Text {
@@ -13,6 +13,25 @@ pub fn terms(treaty: Treaty, atlas: Atlas) -> Text {
     :equal => "{first} and {second} are equals"
     :stranger => "{first} and {second} have no treaty"
   }
+}
+
+// What was last done to the treaties, or else something to try.
+pub fn headline(world: World) -> Text {
+  atlas = world.atlas
+  match world.latest {
+    some(:signed(treaty)) => "Signed: {terms(treaty, atlas)}."
+    some(:torn(treaty)) =>
+      "{atlas.name(treaty.first)} and {atlas.name(treaty.second)} tear up their treaty."
+    else => "Try tearing up the treaty between {atlas.name(world.shortcut.from)} and "
+      + "{atlas.name(world.shortcut.to)}."
+  }
+}
+
+pub fn state_of_the_post(world: World) -> Text {
+  stranded = world.post.routes.stranded_pairs()
+  treaties = world.post.treaties.list().size.with_noun("treaty", "treaties")
+  if stranded == 0 { return "With {treaties}, all mail gets through." }
+  "With {treaties}, {stranded} of the {office_count * (office_count - 1)} routes are cut."
 }
 
 // What the pointer would do, if anything.

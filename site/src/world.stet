@@ -1,26 +1,36 @@
 // One page of the album, and all that happens on it.
+import ./diplomats { Diplomats }
 import ./map/atlas { Atlas, Pair }
 import ./map/clearings { Clearing }
 import ./map/founding { Founding }
-import ./marks { Mark, ticks_per_round }
+import ./marks { Event, Mark, ticks_per_round }
 import ./rules/letters { ticks_per_second }
 import ./rules/news { Affairs }
 import ./rules/post { Post }
 import ./rules/routes { Path }
-import ./rules/treaties { Treaties }
+import ./rules/treaties { Treaties, Treaty }
 import ./writers { Writers }
 
 // A page runs for this long before it's shown, so that it opens with mail on the move.
 const head_start = 15 * ticks_per_second
 
+// The diplomats wait this long after each change, so that its effects can be seen.
+const diplomatic_pause = 18 * ticks_per_second
+
+// `latest` is the last treaty that was signed or torn up, and `changed_at` is the tick when.
 pub type World {
   pub readonly page: Int,
   pub readonly atlas: Atlas,
   pub readonly clearings: List<Clearing>,
   pub readonly post: Post,
+  pub readonly shortcut: Pair,
   pub followed: Pair,
   pub readonly ticks: Int = 0,
   pub readonly marks: List<Mark> = [],
+  pub readonly latest: Event? = none,
+  pub has_diplomats: Bool = true,
+  changed_at: Int = head_start,
+  diplomats: Diplomats,
   writers: Writers,
   next_round: Int? = none,  // This is the tick when the news that's on its way will arrive.
 }
@@ -32,7 +42,9 @@ pub fn World.new(page: Int) -> World {
     clearings: clearings.find(atlas),
     atlas,
     post: Post(treaties),
+    shortcut,
     followed: shortcut,
+    diplomats: Diplomats(page, shortcut),
     writers: Writers(page),
   }
 
@@ -44,6 +56,7 @@ pub fn World.new(page: Int) -> World {
 pub fn World.step(edit self) {
   @ticks += 1
   marks.grow_older(edit @marks)
+  if @has_diplomats and @ticks >= @changed_at + diplomatic_pause { @negotiate() }
   if @next_round == @ticks { @spread_news() }
   @writers.step(edit @post, @atlas)
   writers.keep_up(edit @post, @followed, @ticks)
@@ -56,17 +69,30 @@ pub fn World.step(edit self) {
 pub fn World.adopt(edit self, take treaties: Treaties) {
   (before, after) = (@post.treaties.list(), treaties.list())
   for treaty in before {
-    if not after.has(treaty) { @marks.push(Mark { event: :torn(treaty) }) }
+    if not after.has(treaty) { @report(:torn(treaty), treaty) }
   }
 
   for treaty in after {
-    if not before.has(treaty) { @marks.push(Mark { event: :signed(treaty) }) }
+    if not before.has(treaty) { @report(:signed(treaty), treaty) }
   }
 
   known = @affairs()
   @post.set_treaties(treaties)
   @announce(known)
   if @next_round is none { @next_round = @ticks + ticks_per_round }
+}
+
+// The mail that's most likely to change is the customer's, so that's what is followed next.
+fn World.report(edit self, event: Event, treaty: Treaty) {
+  @marks.push(Mark { event })
+  (@latest, @changed_at) = (event, @ticks)
+  Treaty { first, second, .. } = treaty.from_customer()
+  if not @followed.joins(first, second) { @followed = Pair { from: first, to: second } }
+}
+
+fn World.negotiate(edit self) {
+  @changed_at = @ticks
+  if @diplomats.propose(@post, @atlas) is some(treaty) { @adopt(@post.treaties.amended(treaty)) }
 }
 
 fn World.spread_news(edit self) {

@@ -32,15 +32,8 @@ pub fn all(world: World, threatened: Treaty?) -> List<Ribbon> {
 }
 
 fn Ribbon.of(treaty: Treaty, atlas: Atlas) -> Ribbon {
-  (first, second) = (treaty.first, treaty.second)
-  Ribbon {
-    road: if treaty.role == :customer {
-      atlas.road(second, first)
-    } else {
-      atlas.road(first, second)
-    },
-    is_paid: treaty.role != :equal,
-  }
+  Treaty { first, second, role } = treaty.from_customer()
+  Ribbon { road: atlas.road(first, second), is_paid: role != :equal }
 }
 
 pub fn Ribbon.quad(self) -> Quad { @road.quad(2 + @torn * 6) }

@@ -71,14 +71,18 @@ pub fn Atlas.are_next_door(self, a: Office, b: Office) -> Bool {
     and @land.capitals.all(other => (from - other).dot(to - other) >= 0)
 }
 
-// Every sender and addressee who are next door, so each two countries come twice.
-pub fn Atlas.next_door_pairs(self) -> List<Pair> {
+// Every sender with every addressee, so each two countries come twice.
+pub fn Atlas.pairs(self) -> List<Pair> {
   var pairs = List<Pair>()
   for from in 0..office_count {
     for to in 0..office_count {
-      if @are_next_door(from, to) { pairs.push(Pair { from, to }) }
+      if from != to { pairs.push(Pair { from, to }) }
     }
   }
 
   pairs
+}
+
+pub fn Atlas.next_door_pairs(self) -> List<Pair> {
+  @pairs().filter(pair => @are_next_door(pair.from, pair.to))
 }

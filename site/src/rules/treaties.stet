@@ -40,7 +40,7 @@ claim every from: Role {
 }
 
 // In a treaty, `second` has this role for `first`.
-pub data Treaty { first: Office, second: Office, role: Role }
+pub data Treaty { first: Office, second: Office, role: Role } where first != second
 
 pub type Treaties { roles: [[Role; office_count]; office_count] }
   // Both sides read a treaty the same way, and nobody has one with themselves.
@@ -76,6 +76,12 @@ pub fn Treaties.set(edit self, office: Office, other: Office, role: Role) {
   @roles[other][office] = opposite(role)
 }
 
+pub fn Treaties.amended(take self, treaty: Treaty) -> Treaties {
+  var changed = self
+  changed.set(treaty.first, treaty.second, treaty.role)
+  changed
+}
+
 // Each treaty once, with its lower-numbered office first.
 pub fn Treaties.list(self) -> List<Treaty> {
   var found = List<Treaty>()
@@ -88,4 +94,9 @@ pub fn Treaties.list(self) -> List<Treaty> {
   }
 
   found
+}
+
+// The same treaty, with its customer first if it has one.
+pub fn Treaty.from_customer(self) -> Treaty {
+  if @role == :customer { Treaty { first: @second, second: @first, role: :supplier } } else { self }
 }

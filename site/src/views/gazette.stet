@@ -1,0 +1,12 @@
+// The latest change to the treaties, and what it has done to the mail.
+import ../desk
+import ../words
+
+pub view Gazette() {
+  <div class="gazette">
+    <p class="headline" role="status">{words.headline(desk.world)}</p>
+    <p class="aside" class.stranded={desk.world.post.routes.stranded_pairs() > 0}>
+      {words.state_of_the_post(desk.world)}
+    </p>
+  </div>
+}
