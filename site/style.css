@@ -151,3 +151,6 @@ aside select { width: 100%; min-width: 0; }
 
 .controls { margin-top: auto; }
 .controls label { justify-content: center; font-weight: 400; }
+
+.toasts { --toasts-inset: auto auto 5rem 2.5rem; }
+.toast { border: 1px solid var(--ink); color: var(--ink); background: var(--paper); }

@@ -1,4 +1,6 @@
 // The album page: a title, the map, and a margin to write in.
+import widgets/toasts
+import ./views/collection { Collection }
 import ./views/controls { Controls }
 import ./views/gazette { Gazette }
 import ./views/journey { Journey }
@@ -16,7 +18,9 @@ view Page() {
     <aside>
       <Pens/>
       <Journey/>
+      <Collection/>
       <Controls/>
     </aside>
+    <toasts.ToastList/>
   </main>
 }

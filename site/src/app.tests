@@ -118,6 +118,9 @@ test "tearing up the shortcut sends next-door mail around the world" {
   wait(5s)
   develop(tab)
   expect tab.is_visible("Next door, by 12 treaties")
+  expect tab.texts(css(".collected")) == ["Around the World"]
+  expect tab.is_visible("A new stamp for the album: Around the World")
+  expect tab.is_visible("Dead Letters: Have 200 letters held at once.")
   expect tab.has_text(css(".stops"), "Orvia › Fennick › Marrow › Saltby › Rooke › Ister › Lumley")
   expect colors_on_map(tab, along(detour, right: -3.8)).count(is_dark) > 8
   expect count_ink(tab, along(detour, right: 2.6), inks.of(office_named("Orvia"))) > 0
@@ -208,7 +211,8 @@ test "the diplomats act while the player watches, and stop when the player does 
     "Try tearing up the treaty between Orvia and Paravel.",
     "With 27 treaties, all mail gets through.",
   ]
-  wait(19s)
+  wait(25s)
+  expect tab.count(css(".collected")) == 0 and tab.is_visible("Next door, by 12 treaties")
   expect tab.is_visible("Paravel and Orvia tear up their treaty.")
 
   tab.type("Their treaty", "Orvia pays Paravel")

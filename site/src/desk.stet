@@ -2,6 +2,8 @@
 import shading { Vec2, vec2 }
 import extra/gestures
 import extra/undo { History }
+import widgets/toasts
+import ./commemoratives { Commemorative }
 import ./hand { Draft, Target }
 import ./lens { Lens }
 import ./map/atlas { Pair }
@@ -13,6 +15,8 @@ pub var lens = Lens {}
 pub var hovered = Target.nothing
 pub var draft: Draft? = none
 pub var pen = Role.supplier
+pub var collected = Set<Commemorative>()
+var is_players_doing = false  // What the diplomats bring about earns nothing.
 var pointers = gestures.Pointers.new()
 var history = History<Treaties>.new()
 
@@ -22,10 +26,24 @@ pub fn resize(size: Vec2) {
   if size != @lens.size { @lens.size = size }
 }
 
-pub fn step() { @world.step() }
+pub fn step() {
+  @world.step()
+  if @is_players_doing and @world.ticks % 20 == 0 { award_commemoratives() }
+}
+
+fn award_commemoratives() {
+  for issue in Commemorative.all {
+    if @collected.has(issue) or not issue.is_earned(@world) { continue }
+    @collected.add(issue)
+    toasts.show("A new stamp for the album: {issue.title}")
+  }
+}
 
 // The diplomats stand aside as soon as the player does anything, and come back when they're asked.
-pub fn set_diplomats(are_wanted: Bool) { @world.has_diplomats = are_wanted }
+pub fn set_diplomats(are_wanted: Bool) {
+  @world.has_diplomats = are_wanted
+  if are_wanted { @is_players_doing = false }
+}
 
 // To choose one country for both ends swaps them.
 pub fn follow(from: Office, to: Office) {
@@ -39,16 +57,20 @@ pub fn choose_pen(role: Role) { @pen = role }
 
 // Replaces any treaty that the two have. A treaty of strangers tears it up.
 pub fn sign(treaty: Treaty) {
-  set_diplomats(false)
   if @world.post.treaties.role(treaty.first, treaty.second) == treaty.role { return }
   @history.record(@world.post.treaties)
-  @world.adopt(@world.post.treaties.amended(treaty))
+  adopt(@world.post.treaties.amended(treaty))
 }
 
 pub fn take_back() {
-  set_diplomats(false)
   var treaties = @world.post.treaties
-  if @history.undo(edit treaties) { @world.adopt(treaties) }
+  if @history.undo(edit treaties) { adopt(treaties) }
+}
+
+fn adopt(take treaties: Treaties) {
+  set_diplomats(false)
+  @is_players_doing = true
+  @world.adopt(treaties)
 }
 
 // ## The pointer

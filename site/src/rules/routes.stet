@@ -131,6 +131,11 @@ pub fn Routes.unreachable_from(self, office: Office) -> Size {
   @paths[office].count(path => path is none)
 }
 
+// How many treaties the longest route of all crosses.
+pub fn Routes.longest(self) -> Size {
+  @paths.flat_map(row => row.map(path => path?.size else 0)).max() else 0
+}
+
 // How many senders and addressees, taken in pairs, have no route from the one to the other.
 pub fn Routes.stranded_pairs(self) -> Int { @paths.sum(row => row.count(path => path is none)) }
 
