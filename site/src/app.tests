@@ -225,6 +225,29 @@ test "the diplomats act while the player watches, and stop when the player does 
   expect not tab.is_visible("Signed: Orvia pays Paravel.")
 }
 
+test "zooming in moves the picture, the names and the pointer's reach together" {
+  set_time_limit(2m)
+  tab = open_album()
+  tab.set_gpu_drawing(true)  // The chart is painted only once for each view.
+  tab.click("Zoom in")
+  develop(tab)
+  expect color_on_map(tab, vec2(11, 0.6)).r > color_on_map(tab, vec2(11, -0.6)).r + 80
+
+  // Orvia is near the middle of the map, so it's still in view at twice the distance.
+  rim = [vec2(-2.05, -0.5), vec2(2.05, -0.5), vec2(0, 2.1)].map(spot => (seal("Orvia") + spot) * 2)
+  expect count_ink(tab, rim, inks.of(office_named("Orvia"))) == 3
+  point_on_map(tab, seal("Orvia") * 2)
+  expect tab.has_text(css(".hint"), "Orvia is down")
+
+  before = tab.bounding_box(css(".name", text: "Orvia"))
+  point_on_map(tab, vec2(0, 0))
+  tab.pointer_down()
+  point_on_map(tab, vec2(0, -20))
+  tab.pointer_up()
+  after = tab.bounding_box(css(".name", text: "Orvia"))
+  expect after.x == before.x and 70.0 < before.y - after.y < 90.0
+}
+
 test "a browser that has no GPU is told so" {
   expect open_tab("/").is_visible("This page needs WebGPU.")
 }

@@ -27,14 +27,17 @@ pub fn target_at(world: World, place: Vec2) -> Target {
 // `tip` is where its ribbon ends.
 pub data Draft { from: Office, role: Role, tip: Vec2, to: Office? = none }
 
-pub fn Draft.reach(edit self, world: World, place: Vec2) {
+pub fn Draft.reaching(place: Vec2, from: Office, role: Role, world: World) -> Draft {
   country = match target_at(world, place) {
     :office(office) => some(office)
     else => world.atlas.land.country_at(place)
   }
 
-  @to = if country == @from { none } else { country }
-  @tip = @to.map(office => world.atlas.place(office)) else place
+  if country is some(to) and to != from {
+    return Draft { from, role, tip: world.atlas.place(to), to }
+  }
+
+  Draft { from, role, tip: place }
 }
 
 pub fn Draft.treaty(self) -> Treaty? { Treaty { first: @from, second: try @to, role: @role } }

@@ -2,7 +2,7 @@
 import browser
 import gpu
 import graphics { Frame, RenderPass, Texture }
-import shading { Camera2d, transparent }
+import shading { Camera2d }
 import ../map/land { Land }
 import ./chart
 import ./inks
@@ -72,16 +72,19 @@ fn draw_scene(edit pass: RenderPass, scene: Scene, pixel_width: F32) {
 
 fn Painter.chart(edit self, sheet: Sheet) -> Texture {
   if @kept is some((painted, texture)) and painted == sheet { return texture }
-  texture = graphics.create_texture_by_drawing(
-    sheet.width,
-    sheet.height,
-    transparent,
-    sampler: graphics.Sampler { mipmaps: false },
-    draw: (edit pass) => paint_chart(edit pass, sheet),
-  )
-
+  texture = @texture_for(sheet)
+  texture.redraw(none, (edit pass) => paint_chart(edit pass, sheet))
   @kept = (sheet, texture)
   texture
+}
+
+// Each frame of a zoom paints the chart again, so the old picture's memory is used if it fits.
+fn Painter.texture_for(self, sheet: Sheet) -> Texture {
+  if @kept is some((_, kept)) and (kept.width, kept.height) == (sheet.width, sheet.height) {
+    return kept
+  }
+
+  graphics.create_writable_texture(sheet.width, sheet.height)
 }
 
 fn paint_chart(edit pass: RenderPass, sheet: Sheet) {

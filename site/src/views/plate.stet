@@ -3,10 +3,14 @@ import browser
 import gpu
 import graphics
 import shading { vec2 }
+import extra/gestures
+import extra/zoomable/buttons
 import ../desk
 import ../draw/flock { Flock }
 import ../draw/painter { Painter }
 import ../draw/scene { Scene }
+import ../lens { most_zoom }
+import ../pointer
 import ../rules/letters { ticks_per_second }
 import ../words
 import ./labels { Labels }
@@ -47,9 +51,9 @@ task play {
 
     flock.follow(desk.world, F32(seconds))
     graphics.resize_to_display(canvas)
-    desk.resize(vec2(F32(max(canvas.client_width, 1)), F32(max(canvas.client_height, 1))))
-    scene = Scene.of(desk.world, flock, desk.hovered, desk.draft)
-    painter.draw(canvas, scene, desk.lens.camera())
+    pointer.resize(vec2(F32(max(canvas.client_width, 1)), F32(max(canvas.client_height, 1))))
+    scene = Scene.of(desk.world, flock, pointer.hovered, pointer.draft)
+    painter.draw(canvas, scene, pointer.lens.camera())
   }
 }
 
@@ -58,16 +62,26 @@ pub view Plate() {
     <canvas
       role="img"
       aria-label="A map of invented countries, with stamps streaming between their post offices."
-      class.pointing={desk.hovered != :nothing}
+      class.pointing={pointer.hovered != :nothing}
       on.mount={@screen = element}
-      on.pointerdown={desk.press(event)}
-      on.pointermove={desk.move(event)}
-      on.pointerup={desk.lift(event)}
-      on.pointercancel={desk.cancel(event)}
-      on.pointerleave={desk.let_go()}
+      on.pointerdown={pointer.press(event)}
+      on.pointermove={pointer.move(event)}
+      on.pointerup={pointer.lift(event)}
+      on.pointercancel={pointer.cancel(event)}
+      on.pointerleave={pointer.let_go()}
+      on.wheel.prevent={pointer.move_lens(gestures.wheel(event, always_zooms: true))}
     ></canvas>
-    if @has_gpu == true { <Labels/> }
-    if words.hint(desk.world, desk.hovered, desk.draft) is some(hint) { <p class="hint">{hint}</p> }
+    if @has_gpu == true {
+      <Labels/>
+      <buttons.Buttons
+        can_zoom_in={pointer.lens.zoom < most_zoom}
+        can_zoom_out={pointer.lens.zoom > 1}
+        on.zoom={pointer.zoom(value)}
+      />
+    }
+    if words.hint(desk.world, pointer.hovered, pointer.draft) is some(hint) {
+      <p class="hint">{hint}</p>
+    }
     if @has_gpu == false { <p class="no-gpu">"This page needs WebGPU."</p> }
   </div>
 }
