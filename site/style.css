@@ -17,6 +17,7 @@ html, body { margin: 0; color: var(--ink); background: #43201e; }
 
 /* A leaf of faintly squared paper, in a leather cover. */
 .album {
+  position: relative;
   box-sizing: border-box;
   display: grid;
   grid-template: "plate title" auto "plate margin" minmax(0, 1fr) "footer margin" 2.4rem / minmax(0, 1fr) 19.5rem;
@@ -34,6 +35,8 @@ html, body { margin: 0; color: var(--ink); background: #43201e; }
 }
 
 .album > header { grid-area: title; text-align: center; }
+.album > header p { margin: 0; }
+.folio { position: absolute; right: 0.9rem; top: 0.25rem; margin: 0; color: var(--faded); font-size: 0.72rem; font-style: italic; }
 h1 { margin: 0; font-size: 2rem; font-weight: 400; font-variant: small-caps; letter-spacing: 0.05em; }
 
 .plate {
@@ -113,12 +116,17 @@ h1 { margin: 0; font-size: 2rem; font-weight: 400; font-variant: small-caps; let
 .tally div:nth-child(2)::before { content: "="; }
 .album .stranded { color: var(--red); }
 
+/* These change all the time, so they get layers of their own, and the paper isn't painted again. */
+.tally, .labels { will-change: transform; }
+.labels { position: absolute; inset: 0; contain: strict; pointer-events: none; }
+
 /* The margin */
 
-aside { grid-area: margin; display: flex; flex-direction: column; gap: 0.8rem; overflow-y: auto; padding: 0 3px 3px; }
+aside { grid-area: margin; display: flex; flex-direction: column; gap: 0.6rem; overflow-y: auto; padding: 0 3px 3px; }
 aside section { display: grid; gap: 0.4rem; }
 aside p { margin: 0; line-height: 1.3; }
-.aside { color: var(--faded); font-size: 0.87rem; font-style: italic; }
+.aside { color: var(--faded); font-size: 0.87rem; font-style: italic; line-height: 1.3; }
+aside .aside { text-align: center; }
 
 h2 {
   display: flex;
@@ -147,10 +155,29 @@ button[aria-pressed="true"] { border-color: var(--ink); background: #fff; box-sh
 .ends { display: grid; grid-template-columns: 1fr auto 1fr; gap: 0.4rem; }
 aside select { width: 100%; min-width: 0; }
 .verdict { font-size: 1.25rem; text-align: center; }
-.stops, .reason { font-size: 0.87rem; text-align: center; }
+.stops { font-size: 0.87rem; text-align: center; }
 
-.controls { margin-top: auto; }
-.controls label { justify-content: center; font-weight: 400; }
+.controls label { justify-self: center; font-weight: 400; }
+.buttons { display: grid; grid-template-columns: 2fr 3fr; gap: 0.5rem; }
 
 .toasts { --toasts-inset: auto auto 5rem 2.5rem; }
 .toast { border: 1px solid var(--ink); color: var(--ink); background: var(--paper); }
+
+/* In a narrow or upright window the margin goes under the map, and the page scrolls. */
+@media (width < 56rem), (orientation: portrait) {
+  .album {
+    grid-template: "title" "plate" "footer" "margin" / minmax(0, 1fr);
+    gap: 0.8rem;
+    height: auto;
+    margin: 4px 6px 8px 0;
+    padding: 1rem 0.7rem;
+  }
+
+  .plate { width: 100%; max-height: 85dvh; aspect-ratio: 1.12; }
+  .album > footer { flex-direction: column; margin: 0; text-align: center; }
+  .gazette { max-width: 100%; }
+  .gazette p { white-space: normal; }
+  aside { justify-self: center; width: min(100%, 26rem); box-sizing: border-box; overflow: visible; }
+  .hint { font-size: 0.8rem; }
+  .toasts { --toasts-inset: auto 1rem 1rem auto; }
+}

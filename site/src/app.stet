@@ -1,5 +1,6 @@
 // The album page: a title, the map, and a margin to write in.
 import widgets/toasts
+import ./desk
 import ./views/collection { Collection }
 import ./views/controls { Controls }
 import ./views/gazette { Gazette }
@@ -12,6 +13,10 @@ view Page() {
   <main class="album">
     <header>
       <h1>"Mail by Treaty"</h1>
+      <p class="aside">
+        "An office prefers a customer, then an equal, then a supplier. It carries mail between two "
+        "neighbors only if one of them pays it."
+      </p>
     </header>
     <Plate/>
     <footer><Gazette/><Tally/></footer>
@@ -21,6 +26,7 @@ view Page() {
       <Collection/>
       <Controls/>
     </aside>
+    <p class="folio">"Page {desk.world.page}"</p>
     <toasts.ToastList/>
   </main>
 }

@@ -1,16 +1,18 @@
 import shading { direction, vec2 }
-import test_tabs { BrowserTab, css, open_tab, wait }
+import test_tabs { BrowserTab, becomes_true, css, open_tab, wait }
 import ./draw/inks
-import ./looking { along, color_on_map, count_ink, develop, first_atlas, is_like, open_album }
-import ./looking { click_on_map, colors_on_map, office_named, point_on_map, road_between, seal }
-import ./looking { is_dark }
+import ./looking {
+  along, click_on_map, color_on_map, colors_on_map, count_ink, develop, first_atlas, is_dark,
+  is_like, office_named, on_canvas, open_album, point_on_map, road_between, seal,
+}
 import ./map/clearings
+import ./map/founding { Founding }
 import ./rules/treaties { office_count }
 
 with test_tabs
 
 test "the map has a blue sea, a compass, and countries with their own tints and names" {
-  set_time_limit(2m)
+  set_time_limit(5m)
   (tab, atlas) = (open_album(), first_atlas())
   sea = color_on_map(tab, vec2(-86, -62))
   expect sea.b > sea.r + 15 and sea.g > sea.r + 15
@@ -28,7 +30,7 @@ test "the map has a blue sea, a compass, and countries with their own tints and 
 }
 
 test "each office has a seal in its own ink, and each kind of treaty has its own ribbon" {
-  set_time_limit(2m)
+  set_time_limit(5m)
   (tab, atlas) = (open_album(1400, 900), first_atlas())
   for office in 0..office_count {
     rim = [vec2(-1.95, -0.5), vec2(1.95, -0.5), vec2(0, 2)].map(spot => atlas.place(office) + spot)
@@ -45,7 +47,7 @@ test "each office has a seal in its own ink, and each kind of treaty has its own
 }
 
 test "stamps move along the treaties, and don't stray out to sea" {
-  set_time_limit(2m)
+  set_time_limit(5m)
   tab = open_album()
 
   // These two are the great powers of the first page, so their treaty is always busy.
@@ -59,10 +61,9 @@ test "stamps move along the treaties, and don't stray out to sea" {
 }
 
 test "a click tears a treaty up, and the bad news travels outward from it" {
-  set_time_limit(2m)
+  set_time_limit(5m)
   (tab, torn) = (open_album(), road_between("Lumley", "Mirabel"))
   click_on_map(tab, torn.point(0.5))
-  wait(200ms)
   develop(tab)
   onward = road_between("Mirabel", "Belisar")
   expect count_ink(tab, along(onward, right: 0.8), inks.red) > 0
@@ -74,7 +75,7 @@ test "a click tears a treaty up, and the bad news travels outward from it" {
 }
 
 test "a drag from a seal signs a treaty with the chosen pen, and Undo takes it back" {
-  set_time_limit(2m)
+  set_time_limit(5m)
   (tab, crossing) = (open_album(), road_between("Rooke", "Fennick"))
   expect tab.is_disabled("Undo")
   tab.click("Equals")
@@ -96,7 +97,7 @@ test "a drag from a seal signs a treaty with the chosen pen, and Undo takes it b
 }
 
 test "the office that a drag starts from is the one that pays" {
-  set_time_limit(2m)
+  set_time_limit(5m)
   tab = open_album()
   point_on_map(tab, seal("Fennick"))
   tab.pointer_down()
@@ -107,7 +108,7 @@ test "the office that a drag starts from is the one that pays" {
 }
 
 test "tearing up the shortcut sends next-door mail around the world" {
-  set_time_limit(2m)
+  set_time_limit(5m)
   (tab, detour) = (open_album(), road_between("Orvia", "Fennick"))
   expect tab.texts(css(".verdict, .stops")) == ["Direct, by one treaty", "Orvia › Paravel"]
   expect tab.texts(css(".sender, .addressee")) == ["Paravel", "Orvia"]
@@ -127,7 +128,7 @@ test "tearing up the shortcut sends next-door mail around the world" {
 }
 
 test "countries with no route to the addressee turn gray" {
-  set_time_limit(2m)
+  set_time_limit(5m)
   (tab, clear) = (open_album(), clearings.find(first_atlas()))
   click_on_map(tab, road_between("Lumley", "Mirabel").point(0.5))
   wait(5s)
@@ -146,7 +147,7 @@ fn tally(tab: BrowserTab) -> List<Int> {
 }
 
 test "stranded letters lie in heaps with tags, and the tally accounts for every one" {
-  set_time_limit(2m)
+  set_time_limit(5m)
   tab = open_album()
   expect tab.count(css(".held")) == 0 and tally(tab)[3] == 0
   click_on_map(tab, road_between("Lumley", "Mirabel").point(0.5))
@@ -167,7 +168,7 @@ test "stranded letters lie in heaps with tags, and the tally accounts for every 
 }
 
 test "a click on one seal and then another follows the mail between them" {
-  set_time_limit(2m)
+  set_time_limit(5m)
   tab = open_album()
   click_on_map(tab, seal("Korvat"))
   point_on_map(tab, seal("Rooke"))
@@ -177,7 +178,7 @@ test "a click on one seal and then another follows the mail between them" {
 }
 
 test "an office that others pay is in profit, and has a gold rim" {
-  set_time_limit(2m)
+  set_time_limit(5m)
   tab = open_album(1400, 900)
   rim = List.filled_by(6, k => direction(F32(k)) * 3.3)
   expect count_ink(tab, rim.map(spot => seal("Ister") + spot), inks.gold) > 3
@@ -190,7 +191,7 @@ test "an office that others pay is in profit, and has a gold rim" {
 }
 
 test "mail can be followed and treaties signed from the margin" {
-  set_time_limit(2m)
+  set_time_limit(5m)
   tab = open_album()
   tab.type("From", "Nimue")
   tab.type("To", "Ysolde")
@@ -204,9 +205,8 @@ test "mail can be followed and treaties signed from the margin" {
 }
 
 test "the diplomats act while the player watches, and stop when the player does something" {
-  set_time_limit(2m)
+  set_time_limit(5m)
   tab = open_album()
-  tab.set_frame_rate(5)
   expect tab.texts(css(".gazette p")) == [
     "Try tearing up the treaty between Orvia and Paravel.",
     "With 27 treaties, all mail gets through.",
@@ -226,7 +226,7 @@ test "the diplomats act while the player watches, and stop when the player does 
 }
 
 test "zooming in moves the picture, the names and the pointer's reach together" {
-  set_time_limit(2m)
+  set_time_limit(5m)
   tab = open_album()
   tab.set_gpu_drawing(true)  // The chart is painted only once for each view.
   tab.click("Zoom in")
@@ -246,6 +246,51 @@ test "zooming in moves the picture, the names and the pointer's reach together" 
   tab.pointer_up()
   after = tab.bounding_box(css(".name", text: "Orvia"))
   expect after.x == before.x and 70.0 < before.y - after.y < 90.0
+}
+
+test "a pause stops the mail, and turning the page brings a new map" {
+  set_time_limit(5m)
+  tab = open_album()
+  tab.click("Pause")
+  before = tally(tab)
+  wait(1s)
+  expect tally(tab) == before
+  tab.click("Resume")
+  wait(1s)
+  expect tally(tab)[0] > before[0]
+
+  tab.type("Their treaty", "Orvia pays Paravel")
+  tab.set_gpu_drawing(true)  // The chart is painted only once for each view.
+  tab.click("Turn the page")
+  develop(tab)
+  atlas = Founding(2).atlas
+  expect tab.is_visible("Page 2") and tab.is_disabled("Undo")
+  expect tab.texts(css(".name"))[0] == atlas.name(0)
+  red = color_on_map(tab, clearings.find(atlas)[0].name)
+  expect red.r > red.g + 25
+}
+
+test "the world goes on as it was after the GPU is lost" {
+  set_time_limit(5m)
+  tab = open_album()
+  tab.type("Their treaty", "Orvia pays Paravel")
+  tab.set_gpu_drawing(true)
+  tab.lose_gpu(missing_for: 1s)
+  expect becomes_true(10s, () => tab.count(css(".name")) == 0)
+  expect becomes_true(10s, () => tab.count(css(".name")) == 20)
+  develop(tab)
+  sea = color_on_map(tab, vec2(-86, -62))
+  expect sea.b > sea.r + 15 and tab.is_visible("Signed: Orvia pays Paravel.")
+}
+
+test "the page fits a phone, and a finger can tear up a treaty" {
+  set_time_limit(5m)
+  tab = open_album(390, 800)
+  expect not tab.overflows_horizontally(css("html"))
+  (x, y) = on_canvas(tab.bounding_box(css("canvas")), road_between("Orvia", "Paravel").point(0.5))
+  tab.finger_down(css("canvas"), x, y)
+  tab.finger_up()
+  expect tab.is_visible("Paravel and Orvia tear up their treaty.")
 }
 
 test "a browser that has no GPU is told so" {

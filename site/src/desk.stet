@@ -7,6 +7,7 @@ import ./rules/treaties { Office, Role, Treaties, Treaty }
 import ./world { World }
 
 pub var world = World(1)
+pub var is_paused = false
 pub var pen = Role.supplier
 pub var collected = Set<Commemorative>()
 var is_players_doing = false  // What the diplomats bring about earns nothing.
@@ -15,8 +16,18 @@ var history = History<Treaties>.new()
 pub live can_undo = @history.can_undo()
 
 pub fn step() {
+  if @is_paused { return }
   @world.step()
   if @is_players_doing and @world.ticks % 20 == 0 { award_commemoratives() }
+}
+
+pub fn toggle_pause() { @is_paused = not @is_paused }
+
+// The commemoratives stay in the album, and all else starts afresh.
+pub fn turn_page() {
+  @world = World(@world.page + 1)
+  @history.clear()
+  (@is_paused, @is_players_doing) = (false, false)
 }
 
 fn award_commemoratives() {
@@ -55,8 +66,9 @@ pub fn take_back() {
   if @history.undo(edit treaties) { adopt(treaties) }
 }
 
+// A change ends a pause, since it takes time to show.
 fn adopt(take treaties: Treaties) {
   set_diplomats(false)
-  @is_players_doing = true
+  (@is_paused, @is_players_doing) = (false, true)
   @world.adopt(treaties)
 }

@@ -8,11 +8,13 @@ import ./rules/treaties { Office, office_count }
 
 pub fn first_atlas() -> Atlas { Founding(1).atlas }
 
-// The GPU is software, and slow. So it draws only when a test is about to look.
+// The GPU is software, and slow. So there are few frames, and it draws only when a test is about to
+// look.
 pub fn open_album(width: Int = 1100, height: Int = 640) -> BrowserTab {
   tab = open_blank_tab()
   tab.add_gpu()
   tab.resize(width, height)
+  tab.set_frame_rate(10)
   tab.visit("/")
   develop(tab)
   tab
@@ -20,12 +22,12 @@ pub fn open_album(width: Int = 1100, height: Int = 640) -> BrowserTab {
 
 pub fn develop(tab: BrowserTab) {
   tab.set_gpu_drawing(true)
-  wait(40ms)
+  wait(200ms)
   tab.set_gpu_drawing(false)
 }
 
 // Where a place on the map should be on a canvas of this size, when the whole map is in view.
-fn on_canvas(box: BoundingBox, place: Vec2) -> (F64, F64) {
+pub fn on_canvas(box: BoundingBox, place: Vec2) -> (F64, F64) {
   scale = min(box.width / 182.0, box.height / 138.0)
   (box.width / 2.0 + F64(place.x) * scale, box.height / 2.0 + F64(place.y) * scale)
 }

@@ -1,3 +1,4 @@
+section { margin-top: auto; }
 .mounts { display: grid; grid-template-columns: repeat(3, 84px); justify-content: center; gap: 10px 14px; }
 .goal { min-height: 2.6em; text-align: center; }
 
@@ -45,4 +46,12 @@
 
 @media (prefers-reduced-motion: no-preference) {
   @keyframes stick { from { scale: 2; rotate: -14deg; opacity: 0; } }
+}
+
+/* A low window has room for only one row. */
+@media (height < 800px) and (width >= 56rem) {
+  .mounts { grid-template-columns: repeat(6, 42px); gap: 7px; }
+  .mount { width: 42px; height: 49px; padding: 4px; }
+  .mount span { gap: 0; font-size: 0; }
+  .mount :global(svg) { width: 22px; height: 22px; }
 }

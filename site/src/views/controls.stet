@@ -1,5 +1,7 @@
 // The controls at the foot of the margin.
+import icons { Icon }
 import ../desk
+import ../pointer
 
 pub view Controls() {
   <section class="controls" aria-label="Controls">
@@ -12,5 +14,20 @@ pub view Controls() {
       />
       "Let the diplomats meddle"
     </label>
+    <div class="buttons">
+      <button on.click={desk.toggle_pause()}>
+        if desk.is_paused {
+          <Icon name={icons.play}/>"Resume"
+        } else {
+          <Icon name={icons.pause}/>"Pause"
+        }
+      </button>
+      <button on.click={turn_page()}><Icon name={icons.book_open}/>"Turn the page"</button>
+    </div>
   </section>
+}
+
+fn turn_page() {
+  desk.turn_page()
+  pointer.zoom(0.0)
 }

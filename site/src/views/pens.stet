@@ -18,7 +18,9 @@ pub view Pens() {
         <Icon name={icons.undo_2}/>
       </button>
     </div>
-    <p class="aside">"Drag from seal to seal to sign one. Click one to tear it up."</p>
+    <p class="aside">
+      "Drag from seal to seal, payer first, to sign one. Click a treaty to tear it up."
+    </p>
   </section>
 }
 

@@ -19,6 +19,7 @@ const tick_seconds = 1.0 / F64(ticks_per_second)
 
 var screen: HTMLCanvasElement? = none
 var has_gpu: Bool? = none
+live page = desk.world.page
 
 // A browser may take its GPU away, as after a long sleep, and then have none for a while.
 task find_gpu {
@@ -35,6 +36,7 @@ task find_gpu {
 
 task play {
   run while @has_gpu == true and @screen is some(canvas)
+  restart on @page
 
   var painter = Painter(), flock = Flock()
   var last_frame = await Window.next_frame(), unspent = tick_seconds / 4.0
