@@ -29,6 +29,13 @@ pub data Letter {
 
 // Whether the office that has this letter may hand it to `next`.
 pub fn Letter.may_go_to(self, next: Office, treaties: Treaties) -> Bool {
+  claim result
+    == (treaties.links(@at, next) and match @came_from {
+      some(from) => treaties.links(@at, from)
+        and (treaties.role(@at, from) == :customer or treaties.role(@at, next) == :customer)
+      none => true
+    })
+
   from = @came_from else return treaties.links(@at, next)
   will_carry(treaties.role(@at, from), treaties.role(@at, next))
 }

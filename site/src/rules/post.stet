@@ -53,7 +53,7 @@ pub fn Post.set_treaties(edit self, take treaties: Treaties) {
 }
 
 pub fn Post.spread_news(edit self) {
-  claim @letters == old @letters
+  claim @letters == old @letters and @routes == (old @routes).after_news(@treaties)
 
   @routes = @routes.after_news(@treaties)
 }

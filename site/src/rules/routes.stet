@@ -45,10 +45,15 @@ pub fn Routes.tells(
   listener: Office,
   addressee: Office,
 ) -> Bool {
-  // A route that isn't the office's own is only told of if a customer is at one end of it.
-  claim if result and @next_stop(teller, addressee) is some(next) {
-    treaties.role(teller, listener) == :customer or treaties.role(teller, next) == :customer
-  }
+  // It tells every neighbor the way to itself. It tells of any other route just if a customer would
+  // be on one side of it.
+  claim result
+    == (treaties.links(teller, listener) and match @next_stop(teller, addressee) {
+      some(next) => treaties.links(teller, next)
+        and (treaties.role(teller, listener) == :customer
+          or treaties.role(teller, next) == :customer)
+      none => @path(teller, addressee) is not none
+    })
 
   path = @path(teller, addressee) else return false
   next = path.first() else return treaties.links(teller, listener)
@@ -81,9 +86,7 @@ fn Routes.best_offer(self, treaties: Treaties, office: Office, addressee: Office
   claim if result is some(best) { @offer(treaties, office, best.via, addressee) == best }
   claim every via: Office {
     if @offer(treaties, office, via, addressee) is some(offer) {
-      result is some(best)
-        and best.role.rank <= offer.role.rank
-        and (best.role != offer.role or best.length <= offer.length)
+      result is some(best) and not offer.beats(best)
     }
   }
 
@@ -98,6 +101,26 @@ fn Routes.best_offer(self, treaties: Treaties, office: Office, addressee: Office
 }
 
 fn Routes.choose(self, treaties: Treaties, office: Office, addressee: Office) -> Path? {
+  // An office uses only a route that a neighbor has told it of.
+  claim if office != addressee and result is some(path) {
+    path.size > 0
+      and @tells(treaties, path[0], office, addressee)
+      and @path(path[0], addressee) == path[1..].list()
+  }
+
+  // It has a route if it's told of any that doesn't loop, and none of those is one that it prefers.
+  claim every via: Office {
+    if office != addressee
+        and @tells(treaties, via, office, addressee)
+        and @path(via, addressee) is some(offered)
+        and not offered.has(office) {
+      result is some(path)
+        and treaties.role(office, path[0]).rank <= treaties.role(office, via).rank
+        and (treaties.role(office, path[0]) != treaties.role(office, via)
+          or path.size <= offered.size + 1)
+    }
+  }
+
   if office == addressee { return Path() }
   best = try @best_offer(treaties, office, addressee)
   var path: Path = [best.via]
