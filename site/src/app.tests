@@ -222,7 +222,16 @@ test "the diplomats act while the player watches, and stop when the player does 
 
   tab.click("Let the diplomats meddle")
   wait(1s)
-  expect not tab.is_visible("Signed: Orvia pays Paravel.")
+  expect not tab.is_visible("Signed: Orvia pays Paravel.") and tab.is_disabled("Undo")
+}
+
+test "the hint keeps up with a treaty that changes under a resting pointer" {
+  set_time_limit(5m)
+  tab = open_album()
+  point_on_map(tab, road_between("Orvia", "Paravel").point(0.5))
+  expect tab.is_visible("Paravel and Orvia are equals. Click to tear it up.")
+  wait(19s)
+  expect tab.count(css(".hint")) == 0
 }
 
 test "zooming in moves the picture, the names and the pointer's reach together" {
@@ -288,7 +297,7 @@ test "the page fits a phone, and a finger can tear up a treaty" {
   tab = open_album(390, 800)
   expect not tab.overflows_horizontally(css("html"))
   (x, y) = on_canvas(tab.bounding_box(css("canvas")), road_between("Orvia", "Paravel").point(0.5))
-  tab.finger_down(css("canvas"), x, y)
+  tab.finger_down(css("canvas"), x - 6.0, y + 7.0)
   tab.finger_up()
   expect tab.is_visible("Paravel and Orvia tear up their treaty.")
 }

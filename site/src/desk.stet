@@ -41,7 +41,11 @@ fn award_commemoratives() {
 // The diplomats stand aside as soon as the player does anything, and come back when they're asked.
 pub fn set_diplomats(are_wanted: Bool) {
   @world.has_diplomats = are_wanted
-  if are_wanted { @is_players_doing = false }
+  if not are_wanted { return }
+
+  // Undo would take back the diplomats' work along with the player's.
+  @history.clear()
+  @is_players_doing = false
 }
 
 // To choose one country for both ends swaps them.

@@ -3,18 +3,21 @@ import shading { Vec2 }
 import ./rules/treaties { Office, Role, Treaty, office_count }
 import ./world { World }
 
-// These are a little larger than the seals and ribbons, to suit a finger.
+// These are a little larger than the seals and ribbons.
 const office_reach: F32 = 5.5
 const treaty_reach: F32 = 3
 
 pub type Target = office(Office) | treaty(Treaty) | nothing
 
-pub fn target_at(world: World, place: Vec2) -> Target {
+// `finger` is the least reach, for a map that's drawn small.
+pub fn target_at(world: World, place: Vec2, finger: F32 = 0) -> Target {
   for office in 0..office_count {
-    if (world.atlas.place(office) - place).length() < office_reach { return :office(office) }
+    if (world.atlas.place(office) - place).length() < max(office_reach, finger) {
+      return :office(office)
+    }
   }
 
-  var target = Target.nothing, nearest = treaty_reach
+  var target = Target.nothing, nearest = max(treaty_reach, finger)
   for treaty in world.post.treaties.list() {
     distance = world.atlas.road(treaty.first, treaty.second).distance_to(place)
     if distance < nearest { (target, nearest) = (:treaty(treaty), distance) }

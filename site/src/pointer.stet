@@ -6,10 +6,18 @@ import ./hand { Draft, Target }
 import ./lens { Lens }
 import ./rules/treaties { Treaty }
 
+const finger_pixels: F32 = 13
+
 pub var lens = Lens {}
-pub var hovered = Target.nothing
 pub var draft: Draft? = none
 var pointers = gestures.Pointers.new()
+
+// Where the pointer is on the map. While it's down, this stays where it first pressed.
+var spot: Vec2? = none
+
+pub live hovered = @spot.map(
+  place => hand.target_at(desk.world, place, finger: finger_pixels / @lens.scale())
+) else Target.nothing
 
 fn point(x: F64, y: F64) -> Vec2 { vec2(F32(x), F32(y)) }
 
@@ -21,12 +29,11 @@ pub fn press(event: PointerEvent) {
 
   // A second finger begins a pinch, whatever the first was doing.
   let_go()
-  if @pointers.count() == 1 { @hovered = hand.target_at(desk.world, place_of(event)) }
+  if @pointers.count() == 1 { @spot = place_of(event) }
 }
 
-// While a pointer is down, `hovered` stays what it first pressed on.
 pub fn move(event: PointerEvent) {
-  if @pointers.count() == 0 { @hovered = hand.target_at(desk.world, place_of(event)) }
+  if @pointers.count() == 0 { @spot = place_of(event) }
   motion = @pointers.move(event) else return
   if @hovered is :office(from) {
     @draft = Draft.reaching(place_of(event), from, desk.pen, desk.world)
@@ -59,7 +66,7 @@ pub fn cancel(event: PointerEvent) {
   let_go()
 }
 
-pub fn let_go() { (@hovered, @draft) = (:nothing, none) }
+pub fn let_go() { (@spot, @draft) = (none, none) }
 
 // ## The lens
 
