@@ -6,6 +6,7 @@ import shading { smoothstep, sqrt, step, vec2, white }
 import ../map/land { Ground, Land }
 import ../rules/treaties { office_count }
 import ./inks
+import ./open_sea
 import ./shapes { disc, folded, inside, peak, segment, stroke }
 
 // `pixel` is the width of one pixel, in the map's units. The alpha says which country is here, for
@@ -17,7 +18,12 @@ pub fn color_at(land: Land, fragment: Fragment, pixel: F32) -> Rgba {
   // Dividing by the slope keeps a line along the coast at an even width.
   slope = max(fragment.derivative(_ => ground.inland).length() / pixel, 0.1)
   is_land = ground.inland > 0
-  bare = if is_land { country(land, at, ground, pixel) } else { sea(at, ground, slope, pixel) }
+  bare = if is_land {
+    country(land, at, ground, pixel)
+  } else {
+    open_sea.ornament(sea(at, ground, slope, pixel), land, at, pixel)
+  }
+
   coast = stroke(ground.inland / slope, 0.27, pixel)
   fibers = 0.955 + noise(at * 4.1) * 0.04 + noise(at * vec2(0.9, 1.7)) * 0.03
   color = bare.mix(inks.sepia, coast * 0.9) * fibers

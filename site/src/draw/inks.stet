@@ -18,7 +18,7 @@ const country_inks: [Rgb; office_count] = [
   srgb(0xc22f3c), srgb(0x2450a8), srgb(0x1f8048), srgb(0xe27310), srgb(0x74389c),
   srgb(0x0b8290), srgb(0xc43d82), srgb(0x74861a), srgb(0x96502a), srgb(0xcc9a06),
   srgb(0x2c7fc8), srgb(0xdc4a22), srgb(0x9c2c86), srgb(0x10745e), srgb(0xb87812),
-  srgb(0x92203c), srgb(0x4c9428), srgb(0x4a3ea4), srgb(0xd8566a), srgb(0x3e566e),
+  srgb(0x92203c), srgb(0x4c9428), srgb(0x4a3ea4), srgb(0xd8566a), srgb(0x24587e),
 ]
 
 // A country prints its stamps in this, and is tinted with it on the map.
