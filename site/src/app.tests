@@ -7,6 +7,7 @@ import ./looking {
 }
 import ./map/clearings
 import ./map/founding { Founding }
+import ./map/road { Road }
 import ./rules/treaties { office_count }
 
 with test_tabs
@@ -83,9 +84,15 @@ test "a drag from a seal signs a treaty with the chosen pen, and Undo takes it b
   tab.pointer_down()
   point_on_map(tab, crossing.point(0.5))
   expect tab.is_visible("Drag to another country.")
+  develop(tab)
+  drawn = Road.between(seal("Rooke"), crossing.point(0.5))
+  expect count_ink(tab, along(drawn, right: 0.42), inks.navy) > 3
+
   point_on_map(tab, seal("Fennick") + vec2(0, -7))
   expect tab.is_visible("Let go to sign: Rooke and Fennick are equals.")
   tab.pointer_up()
+  develop(tab)
+  expect count_ink(tab, along(crossing, right: 1.2), inks.green) > 0  // They trade their news.
   wait(500ms)
   develop(tab)
   expect count_ink(tab, along(crossing, right: 0.42), inks.navy) > 3
@@ -165,6 +172,33 @@ test "stranded letters lie in heaps with tags, and the tally accounts for every 
   tab.click("Undo")
   wait(12s)
   expect tab.count(css(".held")) == 0 and tally(tab)[3] == 0
+}
+
+test "pigeons fly stranded letters home across the sea" {
+  set_time_limit(5m)
+  tab = open_album()
+  tab.type("From", "Tolvay")
+  tab.type("To", "Ister")
+  wait(15s)
+  develop(tab)
+  sea = List.filled_by(32, k => vec2(22 + F32(k % 8) * 2.2, -13 + F32(k / 8) * 2.5))
+  expect count_ink(tab, sea, inks.stamp_paper) == 0
+
+  click_on_map(tab, road_between("Lumley", "Mirabel").point(0.5))
+  wait(6400ms)
+  develop(tab)
+  expect count_ink(tab, sea, inks.stamp_paper) > 2
+}
+
+test "rings spread from a seal as letters are delivered to it" {
+  set_time_limit(5m)
+  tab = open_album(1400, 900)
+
+  // No treaty leaves Paravel to the south, so nothing else moves there.
+  south = List.filled_by(12, k => seal("Paravel") + vec2(0, 4.9 + F32(k) / 9))
+  before = colors_on_map(tab, south)
+  develop(tab)
+  expect colors_on_map(tab, south) != before
 }
 
 test "a click on one seal and then another follows the mail between them" {
@@ -300,6 +334,11 @@ test "the page fits a phone, and a finger can tear up a treaty" {
   tab.finger_down(css("canvas"), x - 6.0, y + 7.0)
   tab.finger_up()
   expect tab.is_visible("Paravel and Orvia tear up their treaty.")
+}
+
+test "no run of clicks on the controls breaks the page" {
+  set_time_limit(5m)
+  open_album(700, 500).run_random_steps(30)
 }
 
 test "a browser that has no GPU is told so" {
