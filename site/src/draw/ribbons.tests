@@ -22,3 +22,16 @@ test "its arrows point toward the supplier, and creep that way" {
   expect arrow_at(ribbon, 0.3, 0, 8.8) < tip - 0.2
   expect arrow_at(ribbon, 0, 0.25, 8.8) > tip + 0.2
 }
+
+test "a torn ribbon parts in the middle first, and is gone after a second" {
+  var world = World(1)
+  (from, to) = (world.shortcut.from, world.shortcut.to)
+  world.adopt(world.post.treaties.amended(Treaty { first: from, second: to, role: :stranger }))
+  for _ in 0..3 { world.step() }
+  [ribbon] = all(world, none).filter(ribbon => ribbon.torn > 0) else panic("one should be torn")
+  expect ribbon.color_at(ribbon.road.point(0.5), 0, 0.1).a == 0
+  expect ribbon.color_at(ribbon.road.point(0.05), 0, 0.1).a == 1
+
+  for _ in 0..60 { world.step() }
+  expect all(world, none).size == world.post.treaties.list().size
+}

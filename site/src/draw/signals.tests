@@ -1,0 +1,22 @@
+import ../map/founding { Founding }
+import ../rules/letters { Envelope }
+import ../rules/news { Notice }
+
+fn signal_for(mark: Mark, atlas: Atlas) -> Signal {
+  Signal.of(mark, atlas) else panic("this mark has no signal")
+}
+
+test "news sets out from its teller, and faces its listener" {
+  atlas = Founding(1).atlas
+  notice = Notice { teller: 4, listener: 9, is_withdrawal: false }
+  call = signal_for(Mark { event: :told(notice) }, atlas)
+  expect call.center == atlas.place(4) and call.color == inks.green.opaque()
+  expect call.heading.dot((atlas.place(9) - atlas.place(4)).normalize_or_zero()) > 0.9
+}
+
+test "a delivery rings the addressee's seal, in the sender's ink" {
+  atlas = Founding(1).atlas
+  ring =
+    signal_for(Mark { event: :delivered(Envelope { serial: 0, sender: 4, addressee: 9 }) }, atlas)
+  expect ring.center == atlas.place(9) and ring.color == inks.of(4).opaque()
+}
