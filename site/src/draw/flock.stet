@@ -7,8 +7,9 @@ import ../world { World }
 import ./stamps { Stamp }
 
 // Mail keeps to the right, this far from the middle of its ribbon.
-pub const lane: F32 = 2.6
+const lane: F32 = 2.6
 
+const held_size: F32 = 1.05
 const usual_size: F32 = 1.18
 const followed_size: F32 = 1.55
 
@@ -63,39 +64,28 @@ fn Flier.chase(edit self, goal: Stamp, offset: Vec2, seconds: F32) {
 
 // `heaped` is how many letters lie under this one, if it's held.
 fn goal_for(letter: Letter, world: World, heaped: Int) -> Stamp {
-  (country, serial) = (letter.envelope.sender, letter.envelope.serial)
-  tilt = random(serial) - 0.5
-  sway = sin(world.seconds() * 3 + tilt * 60)
+  (country, tilt) = (letter.envelope.sender, random(letter.envelope.serial) - 0.5)
+  angle = tilt * 0.4 + sin(world.seconds() * 3 + tilt * 60) * 0.1
   size = if world.followed.matches(letter.envelope) { followed_size } else { usual_size }
   match letter.stage {
-    :crossing(next) => {
-      (road, progress) = (world.atlas.road(letter.at, next), progress_to(next, letter, world))
-
-      // The lanes meet at each office, so a stamp slips under its seal.
-      beside =
-        road.heading(progress).perpendicular() * (lane * min(progress * (1 - progress) * 8, 1))
-      Stamp { country, center: road.point(progress) + beside, angle: tilt * 0.4 + sway * 0.1, size }
-    }
+    :crossing(next) => Stamp { country, center: in_lane(next, letter, world), angle, size }
     :returning => {
-      center = world.atlas.road(letter.at, country).point(progress_to(country, letter, world))
-      Stamp {
-        country,
-        center: center + direction(tilt * 60) * 3,
-        angle: sway * 0.2,
-        size,
-        wings: 1,
-      }
+      flight = world.atlas.road(letter.at, country).point(progress_to(country, letter, world))
+      Stamp { country, center: flight + direction(tilt * 60) * 3, angle, size, wings: 1 }
     }
     :held | :delivered => {
       spot = direction(F32(heaped) * golden_angle) * (sqrt(F32(heaped)) * 0.5)
-      Stamp {
-        country,
-        center: world.clearings[letter.at].heap + spot,
-        angle: tilt * 2.5,
-        size: 1.05,
-      }
+      center = world.clearings[letter.at].heap + spot
+      Stamp { country, center, angle: tilt * 2.5, size: held_size }
     }
   }
+}
+
+// The lanes meet at each office, so a stamp slips under its seal.
+fn in_lane(next: Office, letter: Letter, world: World) -> Vec2 {
+  (road, progress) = (world.atlas.road(letter.at, next), progress_to(next, letter, world))
+  spread = min(progress * (1 - progress) * 8, 1)
+  road.point(progress) + road.heading(progress).perpendicular() * (lane * spread)
 }
 
 fn progress_to(end: Office, letter: Letter, world: World) -> F32 {
