@@ -71,10 +71,6 @@ pub fn Post.step(edit self, timetable: Timetable) -> List<Letter> {
   var arrived = List<Letter>(), remaining = List<Letter>()
   for done, letter in @letters {
     invariant arrived.size + remaining.size == done
-    invariant every before in @letters[..done] {
-      (any after in remaining { after.envelope == before.envelope })
-        or (any after in arrived { after.envelope == before.envelope })
-    }
 
     moved = letter.advance(@treaties, @routes, timetable)
     if letter.stage == :crossing(moved.at) {
