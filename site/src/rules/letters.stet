@@ -64,6 +64,16 @@ fn Letter.sort(self, treaties: Treaties, routes: Routes) -> Letter {
   Letter { ..self, ticks: min(@ticks + 1, patience) }
 }
 
+// Whether its office has a route for it, and may hand it to the next stop.
+pub spec fn Letter.can_set_out(self, treaties: Treaties, routes: Routes) -> Bool {
+  routes.next_stop(@at, @envelope.addressee) is some(next) and @may_go_to(next, treaties)
+}
+
+// A letter that comes to an office is delivered, sent on, or held for its first tick.
+spec fn Letter.has_just_come(self) -> Bool {
+  @stage != :returning and @ticks == if @stage == :held { 1 } else { 0 }
+}
+
 // The letter a tick later.
 pub fn Letter.advance(self, treaties: Treaties, routes: Routes, timetable: Timetable) -> Letter {
   claim result.envelope == @envelope
@@ -84,6 +94,42 @@ pub fn Letter.advance(self, treaties: Treaties, routes: Routes, timetable: Timet
     or (@stage == :crossing(result.at) and result.came_from == @at)
     or (@stage == :returning and result.at == @envelope.sender and result.came_from is none)
 
+  // A letter that's on its way goes on for just as long as the timetable says.
+  claim if @stage is :crossing(next) {
+    if @ticks + 1 < timetable[@at][next] {
+      result == Letter { ..self, ticks: @ticks + 1 }
+    } else {
+      result.at == next and result.came_from == @at and result.has_just_come()
+    }
+  }
+
+  claim if @stage == :returning {
+    if @ticks + 1 < timetable[@at][@envelope.sender] {
+      result == Letter { ..self, ticks: @ticks + 1 }
+    } else {
+      result.at == @envelope.sender and result.came_from is none and result.has_just_come()
+    }
+  }
+
+  // A pigeon takes a held letter just when another office sent it here, it can't go on, and it has
+  // waited for four seconds. Until then its wait is counted.
+  claim if @stage == :held {
+    (result.stage == :returning)
+      == (@came_from is not none
+        and @at != @envelope.addressee
+        and not @can_set_out(treaties, routes)
+        and @ticks >= 4 * ticks_per_second)
+  }
+
+  claim if @stage == :held {
+    result.ticks == if result.stage == :held { min(@ticks + 1, 4 * ticks_per_second) } else { 0 }
+  }
+
+  // No letter waits at its addressee's office, or goes on from there.
+  claim if result.at == @envelope.addressee and (@stage == :held or result.at != @at) {
+    result.stage == :delivered
+  }
+
   match @stage {
     :held => @sort(treaties, routes)
     :crossing(next) if @ticks + 1 >= timetable[@at][next] =>
@@ -97,5 +143,12 @@ pub fn Letter.advance(self, treaties: Treaties, routes: Routes, timetable: Timet
 
 // If new treaties forbid the crossing that a letter is on, it goes back to the office that it left.
 pub fn Letter.under(self, treaties: Treaties) -> Letter {
+  claim result
+    == if @stage is :crossing(next) and not @may_go_to(next, treaties) {
+      Letter { ..self, stage: :held, ticks: 0 }
+    } else {
+      self
+    }
+
   if @is_lawful(treaties) { self } else { @begin(:held) }
 }

@@ -30,6 +30,14 @@ pub type Post {
   }
   claim every letter in @letters { letter.has_honest_history() }
 
+  // The letters are in the order that they were posted, so no two have the same serial number.
+  claim every letter in @letters { letter.envelope.serial < @posted }
+  claim every later in 0..@letters.size {
+    every earlier in 0..later {
+      @letters[earlier].envelope.serial < @letters[later].envelope.serial
+    }
+  }
+
 pub fn Post.new(take treaties: Treaties) -> Post {
   Post { routes: Routes.settled(treaties), treaties }
 }
@@ -38,6 +46,7 @@ pub fn Post.send(edit self, sender: Office, addressee: Office) {
   claim @letters
     == old @letters
       + [Letter { envelope: Envelope { serial: old @posted, sender, addressee }, at: sender }]
+  claim identical(self, Post { ..old self, letters: @letters, posted: old @posted + 1 })
 
   @letters.push(Letter { envelope: Envelope { serial: @posted, sender, addressee }, at: sender })
   @posted += 1
@@ -45,8 +54,19 @@ pub fn Post.send(edit self, sender: Office, addressee: Office) {
 
 // The offices learn what this means for their routes only as the news spreads.
 pub fn Post.set_treaties(edit self, take treaties: Treaties) {
+  claim identical(self, Post { ..old self, treaties, letters: @letters })
   claim @letters.size == old @letters.size
   claim every i, letter in old @letters { @letters[i].envelope == letter.envelope }
+
+  // Only a letter whose crossing is now forbidden is disturbed. It's held by the office that it
+  // left.
+  claim every i, letter in old @letters {
+    if letter.stage is :crossing(next) and not letter.may_go_to(next, treaties) {
+      @letters[i] == Letter { ..letter, stage: :held, ticks: 0 }
+    } else {
+      @letters[i] == letter
+    }
+  }
 
   @letters = @letters.map(letter => letter.under(treaties))
   @treaties = treaties
@@ -54,8 +74,21 @@ pub fn Post.set_treaties(edit self, take treaties: Treaties) {
 
 pub fn Post.spread_news(edit self) {
   claim @letters == old @letters and @routes == (old @routes).after_news(@treaties)
+  claim identical(self, Post { ..old self, routes: @routes })
 
   @routes = @routes.after_news(@treaties)
+}
+
+// What an office gains from a letter in the next tick.
+spec fn fee(office: Office, letter: Letter, treaties: Treaties, timetable: Timetable) -> Int {
+  :crossing(next) = letter.stage else return 0
+  if letter.ticks + 1 < timetable[letter.at][next] { return 0 }
+  other = if office == letter.at { next } else if office == next { letter.at } else { return 0 }
+  match treaties.role(office, other) {
+    :customer => 1
+    :supplier => -1
+    else => 0
+  }
 }
 
 // Moves every letter on by a tick, and returns those that were delivered.
@@ -66,6 +99,20 @@ pub fn Post.step(edit self, timetable: Timetable) -> List<Letter> {
   claim every before in old @letters {
     (any after in @letters { after.envelope == before.envelope })
       or (any after in result { after.envelope == before.envelope })
+  }
+
+  // Each letter is advanced once, and nothing else happens to it.
+  spec advanced =
+    (old @letters).map(letter => letter.advance(old @treaties, old @routes, timetable))
+  claim @letters == advanced.filter(letter => letter.stage != :delivered)
+  claim result == advanced.filter(letter => letter.stage == :delivered)
+  claim identical(@treaties, old @treaties) and identical(@routes, old @routes)
+
+  // Money changes hands only as a letter ends a crossing.
+  claim every office: Office {
+    @purses.of(office)
+      == old @purses.of(office)
+        + (old @letters).sum(letter => fee(office, letter, @treaties, timetable))
   }
 
   var arrived = List<Letter>(), remaining = List<Letter>()

@@ -85,6 +85,22 @@ test "an office that's no longer paid for a letter holds it, and then it's retur
   expect journey(edit post) == [1, 0, 3, 2]
 }
 
+test "the pigeon comes after four seconds, and nobody pays for it" {
+  var post = Post(treaties_from([pays(0, 1), pays(2, 1)]))
+  post.send(0, 2)
+  run(edit post, 1)
+  change(edit post, 1, 2, :stranger)
+  run(edit post, crossing_ticks)
+  expect post.letters.map(letter => (letter.at, letter.stage)) == [(1, :held)]
+  run(edit post, 4 * 60 - 1)
+  expect (post.traveling(), post.held()) == (0, 1)
+  run(edit post, 1)
+  expect (post.traveling(), post.held()) == (1, 0)
+  run(edit post, crossing_ticks)
+  expect post.letters.map(letter => (letter.at, letter.stage)) == [(0, :crossing(1))]
+  expect [0, 1, 2].map(office => post.purses.of(office)) == [-1, 1, 0]
+}
+
 type Event = deal(Deal) | letter(Few, Few) | news | tick
 
 test "whatever has happened, each letter ends up delivered, or held by a sender with no route" (
