@@ -1,5 +1,6 @@
 // How offices learn their routes. No office sees the map. In each round of news, it hears what its
 // neighbors are willing to tell it, and keeps the offer that suits it best.
+import ./settling { agree_below, follows, is_settled, most_rounds }
 import ./treaties { Office, Role, Treaties, office_count, will_carry }
 
 // The offices that a letter will visit, ending with its addressee's. An office's path to itself is
@@ -11,17 +12,32 @@ pub type Path = List<Office>
 pub type Routes { paths: List<List<Path?>> } where paths.size == office_count
   claim every row in @paths { row.size == office_count }
 
-// At first, an office knows only the way to itself.
-pub fn Routes.new() -> Routes {
-  Routes.of((office, addressee) => if office == addressee { some(Path()) } else { none })
+  // Even a route that's out of date ends at its addressee, and calls at no office twice.
+  claim every office: Office {
+    every addressee: Office {
+      if @paths[office][addressee] is some(path) { leads(office, path, addressee) }
+    }
+  }
+  claim every office: Office { @paths[office][office] is not none }
+
+spec fn leads(office: Office, path: [Office], addressee: Office) -> Bool {
+  (path.last() else office) == addressee
+    and not path.has(office)
+    and path.all_distinct(stop => stop)
+    and path.size < office_count
 }
 
-fn Routes.of(path: pure fn(Office, Office) -> Path?) -> Routes {
+// At first, an office knows only the way to itself.
+pub fn Routes.new() -> Routes {
   Routes {
-    paths: List.filled_by(office_count, office => {
-      List.filled_by(office_count, addressee => path(office, addressee))
-    }),
+    paths: table_of((office, addressee) => if office == addressee { some(Path()) } else { none }),
   }
+}
+
+fn table_of(path: pure fn(Office, Office) -> Path?) -> List<List<Path?>> {
+  List.filled_by(office_count, office => {
+    List.filled_by(office_count, addressee => path(office, addressee))
+  })
 }
 
 pub fn Routes.path(self, office: Office, addressee: Office) -> read Path? {
@@ -86,7 +102,7 @@ fn Routes.best_offer(self, treaties: Treaties, office: Office, addressee: Office
   claim if result is some(best) { @offer(treaties, office, best.via, addressee) == best }
   claim every via: Office {
     if @offer(treaties, office, via, addressee) is some(offer) {
-      result is some(best) and not offer.beats(best)
+      result is some(best) and not offer.beats(best) and (best.beats(offer) or best.via <= via)
     }
   }
 
@@ -100,7 +116,7 @@ fn Routes.best_offer(self, treaties: Treaties, office: Office, addressee: Office
   best
 }
 
-fn Routes.choose(self, treaties: Treaties, office: Office, addressee: Office) -> Path? {
+pub fn Routes.choose(self, treaties: Treaties, office: Office, addressee: Office) -> Path? {
   // An office uses only a route that a neighbor has told it of.
   claim if office != addressee and result is some(path) {
     path.size > 0
@@ -121,10 +137,28 @@ fn Routes.choose(self, treaties: Treaties, office: Office, addressee: Office) ->
     }
   }
 
+  // Of two that are just as good, it takes the lower-numbered neighbor's.
+  claim every via: Office {
+    if office != addressee
+        and @tells(treaties, via, office, addressee)
+        and @path(via, addressee) is some(offered)
+        and not offered.has(office)
+        and result is some(path)
+        and treaties.role(office, path[0]) == treaties.role(office, via)
+        and path.size == offered.size + 1 {
+      path[0] <= via
+    }
+  }
+
+  claim if result is some(path) { leads(office, path, addressee) } else { office != addressee }
+  claim never panics
+  claim terminates
+
   if office == addressee { return Path() }
   best = try @best_offer(treaties, office, addressee)
   var path: Path = [best.via]
   path.extend(try @path(best.via, addressee))
+  proof pigeonhole_in_range(path + [office], stop => stop, 0, office_count)
   path
 }
 
@@ -136,17 +170,27 @@ pub fn Routes.after_news(self, treaties: Treaties) -> Routes {
     }
   }
 
-  Routes.of((office, addressee) => @choose(treaties, office, addressee))
+  Routes { paths: table_of((office, addressee) => @choose(treaties, office, addressee)) }
 }
 
 // The routes that these treaties come to, once there's no more news.
 pub fn Routes.settled(treaties: Treaties) -> Routes {
-  var routes = Routes()
-  loop {
-    next = routes.after_news(treaties)
+  claim is_settled(result, treaties)
+  claim terminates
+
+  var routes = Routes(), next = routes.after_news(treaties)
+  for round in 0..most_rounds {
+    invariant follows(next, routes, treaties) and agree_below(round, routes, next, treaties)
+    invariant settling.is_current(routes, treaties)
+
     if next == routes { return routes }
-    routes = next
+    later = next.after_news(treaties)
+    proof settling.a_round_fixes_a_grade(round, routes, next, next, later, treaties)
+    (routes, next) = (next, later)
   }
+
+  proof settling.every_grade_is_fixed(routes, next, treaties)
+  routes
 }
 
 // How many other offices this one knows no way to.
