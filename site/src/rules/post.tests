@@ -1,5 +1,9 @@
-import ./examples { Deal, Few, equals, few, horseshoe, pays, treaties_from }
+import random
+import ./examples {
+  Deal, Few, Shape, any_change, equals, few, horseshoe, pays, treaties_from, whole_map,
+}
 import ./letters { patience }
+import ./settling { most_rounds }
 import ./treaties { Role, office_count }
 
 const crossing_ticks = 3
@@ -121,6 +125,41 @@ test "whatever has happened, each letter ends up delivered, or held by a sender 
 
   settle(edit post)
   run(edit post, patience + 3 * few * crossing_ticks)
+  for letter in post.letters {
+    expect letter.stage == :held and letter.at == letter.envelope.sender
+    expect post.routes.path(letter.at, letter.envelope.addressee) is none
+  }
+}
+
+test "the same goes for mail between all twenty offices, with crossings of any length" (
+  shape: Shape,
+  seed: u32,
+) {
+  set_time_limit(2m)
+  var rng = random.new(seed), post = Post(whole_map(shape, edit rng)), uneven = timetable
+  for edit row in uneven {
+    for edit ticks in row { ticks = rng.below(crossing_ticks + 1) }
+  }
+
+  for _ in 0..12 {
+    for _ in 0..10 { post.send(rng.below(office_count), rng.below(office_count)) }
+    for _ in 0..rng.below(6) { _ = post.step(uneven) }
+    if rng.chance(0.5) {
+      post.set_treaties(post.treaties.amended(any_change(edit rng, post.treaties)))
+    }
+
+    if rng.chance(0.5) { post.spread_news() }
+  }
+
+  for _ in 0..most_rounds {
+    known = copy post.routes
+    post.spread_news()
+    _ = post.step(uneven)
+    if post.routes == known { break }
+  }
+
+  for _ in 0..patience + (office_count + 2) * crossing_ticks { _ = post.step(uneven) }
+  expect post.delivered + post.letters.size == 120
   for letter in post.letters {
     expect letter.stage == :held and letter.at == letter.envelope.sender
     expect post.routes.path(letter.at, letter.envelope.addressee) is none

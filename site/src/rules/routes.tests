@@ -1,4 +1,7 @@
-import ./examples { Deal, equals, few, horseshoe, pays, treaties_from }
+import random
+import ./examples {
+  Deal, Shape, any_change, equals, few, horseshoe, pays, treaties_from, whole_map,
+}
 
 fn settled_path(deals: [Deal], from: Office, to: Office) -> Path? {
   Routes.settled(treaties_from(deals)).path(from, to)
@@ -52,10 +55,11 @@ fn model_paths(treaties: Treaties, addressee: Office) -> Map<Office, Path> {
   var paths = Map<Office, Path>()
   paths[addressee] = []
   for role in [Role.customer, Role.equal, Role.supplier] {
-    for length in 0..few {
-      for office in 0..few {
-        for via in 0..few {
-          if paths.has(office) or treaties.role(office, via) != role { continue }
+    for length in 0..office_count {
+      for office in 0..office_count {
+        if paths.has(office) { continue }
+        for via in 0..office_count {
+          if treaties.role(office, via) != role or paths.has(office) { continue }
           rest = copy paths.get(via) else continue
           is_paid = role == :supplier or rest.is_empty() or treaties.role(via, rest[0]) == :customer
           if is_paid and rest.size == length { paths[office] = [Office(via)] + rest }
@@ -84,4 +88,48 @@ test "from any earlier state, the news settles on the model's routes" (
     model = model_paths(treaties, addressee)
     for office in 0..few { expect routes.path(office, addressee) == model.get(office) }
   }
+}
+
+fn expect_the_models(routes: Routes, treaties: Treaties) {
+  for addressee in 0..office_count {
+    model = model_paths(treaties, addressee)
+    for office in 0..office_count { expect routes.path(office, addressee) == model.get(office) }
+  }
+}
+
+test "among all twenty offices too, the news settles on the model's routes" (
+  shape: Shape,
+  seed: u32,
+) {
+  set_time_limit(2m)
+  var rng = random.new(seed), treaties = whole_map(shape, edit rng)
+  var routes = Routes.settled(treaties)
+  expect_the_models(routes, treaties)
+
+  for _ in 0..rng.between(1, 6) {
+    treaties = treaties.amended(any_change(edit rng, treaties))
+    for _ in 0..rng.below(4) { routes = routes.after_news(treaties) }
+  }
+
+  for _ in 0..most_rounds {
+    next = routes.after_news(treaties)
+    if next == routes { break }
+    routes = next
+  }
+
+  expect_the_models(routes, treaties)
+}
+
+test "a route goes all round a circle of payers, and is forgotten when its end is cut off" {
+  var treaties = Treaties()
+  for office in 0..office_count { treaties.set(office, (office + 1) % office_count, :supplier) }
+  var routes = Routes.settled(treaties)
+  expect routes.length(0, 1) == 19 and routes.longest() == 19
+
+  treaties.set(0, 1, :stranger)
+  treaties.set(1, 2, :stranger)
+  treaties.set(0, 2, :supplier)
+  for _ in 0..most_rounds { routes = routes.after_news(treaties) }
+  expect routes.stranded_pairs() == 2 * 19
+  expect_the_models(routes, treaties)
 }
