@@ -8,6 +8,7 @@ import ./rules/letters { ticks_per_second }
 import ./rules/news { Affairs }
 import ./rules/post { Post }
 import ./rules/routes { Path }
+import ./rules/settling
 import ./rules/treaties { Treaties, Treaty }
 import ./writers { Writers }
 
@@ -34,6 +35,11 @@ pub type World {
   writers: Writers,
   next_round: Int? = none,  // This is the tick when the news that's on its way will arrive.
 }
+  // The news stops only when the routes have settled, and until then a round is never far off.
+  claim match @next_round {
+    some(due) => due <= @ticks + ticks_per_round
+    none => settling.is_settled(@post.routes, @post.treaties)
+  }
 
 pub fn World.new(page: Int) -> World {
   Founding { atlas, treaties, shortcut } = Founding(page)
@@ -54,10 +60,38 @@ pub fn World.new(page: Int) -> World {
 
 // Moves the world on by one tick.
 pub fn World.step(edit self) {
+  claim @ticks == old @ticks + 1
+
+  // The routes change by one round of news when that's due, and at no other time.
+  claim if old @next_round is some(due) and due <= @ticks {
+    settling.follows(@post.routes, old @post.routes, @post.treaties)
+  } else {
+    identical(@post.routes, old @post.routes)
+      and (old @next_round is none or @next_round == old @next_round)
+  }
+
+  // A round that brings nothing new is the last.
+  claim if old @next_round is some(due)
+      and due <= @ticks
+      and settling.is_settled(old @post.routes, @post.treaties) {
+    @next_round is none
+  }
+
+  // Only the diplomats change anything of the player's.
+  claim if not old @has_diplomats {
+    identical(@post.treaties, old @post.treaties) and @followed == old @followed
+  }
+
+  // Every letter moves on, under the treaties and routes of this tick.
+  claim every letter in old @post.letters {
+    moved = letter.under(@post.treaties).advance(@post.treaties, @post.routes, @atlas.timetable)
+    moved.stage == :delivered or @post.letters.has(moved)
+  }
+
   @ticks += 1
   marks.grow_older(edit @marks)
   if @has_diplomats and @ticks >= @changed_at + diplomatic_pause { @negotiate() }
-  if @next_round == @ticks { @spread_news() }
+  if @next_round is some(due) and due <= @ticks { @spread_news() }
   @writers.step(edit @post, @atlas)
   writers.keep_up(edit @post, @followed, @ticks)
   for letter in @post.step(@atlas.timetable) {
@@ -67,6 +101,12 @@ pub fn World.step(edit self) {
 
 // Puts these treaties in force.
 pub fn World.adopt(edit self, take treaties: Treaties) {
+  claim identical(@post.treaties, treaties) and identical(@post.routes, old @post.routes)
+  claim @post.letters == (old @post.letters).map(letter => letter.under(treaties))
+
+  // The news sets out, and a round that's on its way already is neither dropped nor put off.
+  claim @ticks == old @ticks and @next_round == (old @next_round else @ticks + ticks_per_round)
+
   (before, after) = (@post.treaties.list(), treaties.list())
   for treaty in before {
     if not after.has(treaty) { @report(:torn(treaty), treaty) }
@@ -78,8 +118,8 @@ pub fn World.adopt(edit self, take treaties: Treaties) {
 
   known = @affairs()
   @post.set_treaties(treaties)
-  @announce(known)
   if @next_round is none { @next_round = @ticks + ticks_per_round }
+  @announce(known)
 }
 
 // The mail that's most likely to change is the customer's, so that's what is followed next.
@@ -91,11 +131,25 @@ fn World.report(edit self, event: Event, treaty: Treaty) {
 }
 
 fn World.negotiate(edit self) {
+  claim @ticks == old @ticks and identical(@post.routes, old @post.routes)
+  claim if old @next_round is none {
+    @next_round is none or @next_round == @ticks + ticks_per_round
+  } else {
+    @next_round == old @next_round
+  }
+
+  claim @post.letters == (old @post.letters).map(letter => letter.under(@post.treaties))
+
   @changed_at = @ticks
   if @diplomats.propose(@post, @atlas) is some(treaty) { @adopt(@post.treaties.amended(treaty)) }
 }
 
 fn World.spread_news(edit self) {
+  claim @ticks == old @ticks and @followed == old @followed
+  claim identical(@post.treaties, old @post.treaties) and @post.letters == old @post.letters
+  claim settling.follows(@post.routes, old @post.routes, @post.treaties)
+  claim if settling.is_settled(old @post.routes, @post.treaties) { @next_round is none }
+
   known = @affairs()
   @post.spread_news()
   @announce(known)
@@ -110,7 +164,11 @@ fn World.announce(edit self, known: Affairs) {
 }
 
 // Whether every office has heard all that it's going to.
-pub fn World.is_settled(self) -> Bool { @next_round is none }
+pub fn World.is_settled(self) -> Bool {
+  claim if result { settling.is_settled(@post.routes, @post.treaties) }
+
+  @next_round is none
+}
 
 pub fn World.followed_path(self) -> Path? { @post.routes.path(@followed.from, @followed.to) }
 

@@ -1,3 +1,7 @@
+import random
+import ./rules/examples { Shape, any_change, whole_map }
+import ./rules/routes { Routes }
+
 fn run(edit world: World, seconds: Int) {
   for _ in 0..seconds * ticks_per_second { world.step() }
 }
@@ -15,6 +19,60 @@ test "after a treaty is torn up, the news goes round and then stops" {
   expect world.marks.any(mark => mark.event is :told(_))
 
   run(edit world, 10)
-  expect world.is_settled() and world.post.routes == routes.Routes.settled(treaties)
+  expect world.is_settled() and world.post.routes == Routes.settled(treaties)
   expect world.marks.all(mark => mark.event is :delivered(_))
+}
+
+fn without_diplomats() -> World {
+  var world = World(1)
+  world.has_diplomats = false
+  world
+}
+
+test "a second change while the first one's news is on its way doesn't stop the news" {
+  var world = without_diplomats()
+  paid = world.post.treaties.list().filter(treaty => treaty.role != :equal)
+  world.adopt(world.post.treaties.amended(Treaty { ..paid[0], role: :stranger }))
+  for _ in 0..each(0, 1, ticks_per_round - 1, ticks_per_round, ticks_per_round + 1) { world.step() }
+  world.adopt(world.post.treaties.amended(Treaty { ..paid[1], role: :stranger }))
+  expect not world.is_settled()
+
+  run(edit world, 10)
+  expect world.is_settled() and world.post.routes == Routes.settled(world.post.treaties)
+}
+
+test "the player and the diplomats may change treaties at any pace, and the page settles after" (
+  shape: Shape,
+  seed: u32,
+) {
+  set_time_limit(2m)
+  var rng = random.new(seed), world = World(1)
+  run(edit world, 17)  // The diplomats will act a second later, unless the player does first.
+  for _ in 0..rng.below(2 * ticks_per_second) { world.step() }
+  world.adopt(whole_map(shape, edit rng))
+  for _ in 0..8 {
+    for _ in 0..rng.below(2 * ticks_per_round) { world.step() }
+    world.adopt(world.post.treaties.amended(any_change(edit rng, world.post.treaties)))
+  }
+
+  world.has_diplomats = false
+  for _ in 0..61 * ticks_per_round {
+    if world.is_settled() { break }
+    world.step()
+  }
+
+  expect world.is_settled() and world.post.routes == Routes.settled(world.post.treaties)
+}
+
+test "mail that was stranded is all delivered once the treaties are restored" {
+  var world = without_diplomats()
+  founding = copy world.post.treaties
+  world.adopt(Treaties())
+  run(edit world, 10)
+  stranded = world.post.posted
+  expect world.post.held() > 300
+
+  world.adopt(founding)
+  run(edit world, 60)
+  expect world.post.letters.all(letter => letter.envelope.serial >= stranded)
 }

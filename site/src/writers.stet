@@ -25,7 +25,11 @@ pub fn Writers.new(seed: Int) -> Writers {
 }
 
 pub fn Writers.step(edit self, edit post: Post, atlas: Atlas) {
+  claim only_adds(old post, post)
+
   for sender, edit bag in @bags {
+    invariant only_adds(old post, post)
+
     bag.wait -= 1
     if bag.wait > 0 { continue }
     if bag.letters_left == 0 {
@@ -55,6 +59,8 @@ fn next_bag(edit rng: Rng, sender: Office, atlas: Atlas) -> Bag {
 
 // The mail that's being followed is a steady stream, so that its whole route can be seen.
 pub fn keep_up(edit post: Post, followed: Pair, ticks: Int) {
+  claim only_adds(old post, post)
+
   if ticks % (ticks_per_second / 2) == 0 { write(edit post, followed, 4 * most_held) }
 }
 
@@ -62,4 +68,14 @@ pub fn keep_up(edit post: Post, followed: Pair, ticks: Int) {
 fn write(edit post: Post, pair: Pair, limit: Int) {
   held = post.letters.count(letter => letter.stage == :held and pair.matches(letter.envelope))
   if held < limit { post.send(pair.from, pair.to) }
+}
+
+// Whether nothing has happened to the post but that letters have been posted.
+spec fn only_adds(before: Post, after: Post) -> Bool {
+  identical(after.treaties, before.treaties)
+    and identical(after.routes, before.routes)
+    and after.purses == before.purses
+    and after.delivered == before.delivered
+    and after.letters.size >= before.letters.size
+    and after.letters[..before.letters.size] == before.letters[..]
 }

@@ -28,7 +28,7 @@ pub type Post {
       }
     }
   }
-  claim every letter in @letters { letter.has_honest_history() }
+  claim every letter in @letters { letter.is_lawful(@treaties) and letter.has_honest_history() }
 
   // The letters are in the order that they were posted, so no two have the same serial number.
   claim every letter in @letters { letter.envelope.serial < @posted }
