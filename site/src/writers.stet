@@ -26,9 +26,11 @@ pub fn Writers.new(seed: Int) -> Writers {
 
 pub fn Writers.step(edit self, edit post: Post, atlas: Atlas) {
   claim only_adds(old post, post)
+  claim every pair: Pair { held(post, pair) <= max(held(old post, pair), 6) }
 
   for sender, edit bag in @bags {
     invariant only_adds(old post, post)
+    invariant every pair: Pair { held(post, pair) <= max(held(old post, pair), 6) }
 
     bag.wait -= 1
     if bag.wait > 0 { continue }
@@ -61,13 +63,18 @@ fn next_bag(edit rng: Rng, sender: Office, atlas: Atlas) -> Bag {
 pub fn keep_up(edit post: Post, followed: Pair, ticks: Int) {
   claim only_adds(old post, post)
 
+  // It posts one of those letters every half second, unless 24 are held.
+  spec is_due = ticks % 30 == 0 and held(old post, followed) < 24
+  claim post.letters.size == old post.letters.size + (if is_due { 1 } else { 0 })
+  claim held(post, followed) == held(old post, followed) + (if is_due { 1 } else { 0 })
+
   if ticks % (ticks_per_second / 2) == 0 { write(edit post, followed, 4 * most_held) }
 }
 
 // Posts a letter, unless `limit` like it are held already.
 fn write(edit post: Post, pair: Pair, limit: Int) {
-  held = post.letters.count(letter => letter.stage == :held and pair.matches(letter.envelope))
-  if held < limit { post.send(pair.from, pair.to) }
+  waiting = post.letters.count(letter => letter.stage == :held and pair.matches(letter.envelope))
+  if waiting < limit { post.send(pair.from, pair.to) }
 }
 
 // Whether nothing has happened to the post but that letters have been posted.
@@ -78,4 +85,13 @@ spec fn only_adds(before: Post, after: Post) -> Bool {
     and after.delivered == before.delivered
     and after.letters.size >= before.letters.size
     and after.letters[..before.letters.size] == before.letters[..]
+}
+
+// How many letters from the one country to the other are held, at any office.
+spec fn held(post: Post, pair: Pair) -> Int {
+  post.letters.count(letter => {
+    letter.stage == :held
+      and letter.envelope.sender == pair.from
+      and letter.envelope.addressee == pair.to
+  })
 }

@@ -1,5 +1,5 @@
 import ./map/founding { Founding }
-import ./rules/treaties { Treaties }
+import ./rules/treaties { Treaties, Treaty }
 
 fn after_writing(take treaties: Treaties, seconds: Int) -> Post {
   atlas = Founding(1).atlas
@@ -27,4 +27,22 @@ test "with no treaties, held mail piles up only to a limit" {
   }
 
   expect post.held() == post.posted and counts.values().max() == 6
+}
+
+test "followed mail is posted twice a second until 24 are held, and again when they've set out" {
+  (atlas, followed) = (Founding(1).atlas, Pair { from: 3, to: 8 })
+  var post = Post(Treaties())
+  for ticks in 1..=5 * ticks_per_second { keep_up(edit post, followed, ticks) }
+  expect post.posted == 10
+
+  for ticks in 1..=60 * ticks_per_second { keep_up(edit post, followed, ticks) }
+  expect post.posted == 24 and post.letters.all(letter => followed.matches(letter.envelope))
+
+  // Neither the other direction nor the letters that are traveling count toward the limit.
+  keep_up(edit post, followed.reversed(), 0)
+  post.set_treaties(Treaties().amended(Treaty { first: 3, second: 8, role: :equal }))
+  post.spread_news()
+  _ = post.step(atlas.timetable)
+  keep_up(edit post, followed, 0)
+  expect (post.posted, post.traveling(), post.held()) == (26, 25, 1)
 }
