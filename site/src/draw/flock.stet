@@ -25,9 +25,21 @@ pub type Flock { fliers: Map<Int, Flier> = Map() }
 
 pub fn Flock.new() -> Flock { Flock {} }
 
+pub fn Flock.stamp_of(self, letter: Letter) -> Stamp? { @fliers.get(letter.envelope.serial)?.stamp }
+
+// Whether it has one stamp for each of these letters, of the sender's country, and no others.
+pub spec fn Flock.shows(self, letters: [Letter]) -> Bool {
+  @fliers.size == letters.size and every letter in letters {
+    @stamp_of(letter) is some(stamp) and stamp.country == letter.envelope.sender
+  }
+}
+
 // The larger ones, which are being followed, come last and so lie on top.
 pub fn Flock.stamps(self) -> List<Stamp> {
   claim result.size == @fliers.size
+  claim every _, flier in @fliers {
+    any stamp in result { identical(stamp, flier.stamp) }
+  }
 
   @fliers.values().map(flier => flier.stamp).sorted_by(stamp => stamp.size > usual_size + 0.1)
 }
@@ -35,35 +47,80 @@ pub fn Flock.stamps(self) -> List<Stamp> {
 // Gives every letter in the post one stamp, and moves those on by some seconds.
 pub fn Flock.follow(edit self, world: World, seconds: F32) {
   claim every letter in world.post.letters { @fliers.has(letter.envelope.serial) }
+  claim @shows(world.post.letters)
+
+  // Each stamp goes after its own letter, and each in a heap has its own place there.
+  claim every i in 0..world.post.letters.size { has_moved(old @fliers, @fliers, world, i, seconds) }
 
   var moved = Map<Int, Flier>(), heaped = [0; office_count]
-  for letter in world.post.letters {
-    goal = goal_for(letter, world, heaped[letter.at])
-    if letter.stage == :held { heaped[letter.at] += 1 }
-    var flier = @fliers.get(letter.envelope.serial) else Flier { stamp: goal }
-    flier.straying = if letter.stage == :held {
-      goal.center - world.clearings[letter.at].heap
-    } else {
-      flier.straying * exp(-seconds * 0.15)
+  for done, letter in world.post.letters {
+    invariant moved.size == done
+    invariant every serial, _ in moved {
+      any seen in world.post.letters[..done] { seen.envelope.serial == serial }
     }
 
-    flier.chase(goal, if letter.stage == :held { Vec2.zero() } else { flier.straying }, seconds)
-    moved[letter.envelope.serial] = flier
+    invariant every office: Office {
+      heaped[office] == held_at(office, world.post.letters[..done])
+    }
+
+    invariant every i in 0..done { has_moved(@fliers, moved, world, i, seconds) }
+
+    goal = goal_for(letter, world, heaped[letter.at])
+    if letter.stage == :held { heaped[letter.at] += 1 }
+    flier = @fliers.get(letter.envelope.serial) else Flier { stamp: goal }
+    moved[letter.envelope.serial] = flier.after(letter, goal, world, seconds)
   }
 
   @fliers = moved
 }
 
-fn Flier.chase(edit self, goal: Stamp, offset: Vec2, seconds: F32) {
+// Whether the stamp of the letter at this position has gone toward that letter's place. A new one
+// starts there.
+spec fn has_moved(
+  before: Map<Int, Flier>,
+  after: Map<Int, Flier>,
+  world: World,
+  i: Int,
+  seconds: F32,
+) -> Bool {
+  require 0 <= i < world.post.letters.size
+
+  letter = world.post.letters[i]
+  goal = goal_for(letter, world, held_at(letter.at, world.post.letters[..i]))
+  flier = before.get(letter.envelope.serial) else Flier { stamp: goal }
+  after.get(letter.envelope.serial) is some(moved)
+    and identical(moved, flier.after(letter, goal, world, seconds))
+}
+
+spec fn held_at(office: Office, letters: [Letter]) -> Size {
+  letters.count(letter => letter.stage == :held and letter.at == office)
+}
+
+// The flier some seconds later, when it has gone part of the way to its goal.
+fn Flier.after(self, letter: Letter, goal: Stamp, world: World, seconds: F32) -> Flier {
+  is_held = letter.stage == :held
+  straying = if is_held {
+    goal.center - world.clearings[letter.at].heap
+  } else {
+    @straying * exp(-seconds * 0.15)
+  }
+
   pull = 1 - exp(-seconds * 6)
-  @stamp.center = @stamp.center.mix(goal.center + offset, pull)
-  @stamp.angle = mix(@stamp.angle, goal.angle, pull)
-  @stamp.size = mix(@stamp.size, goal.size, pull)
-  @stamp.wings = mix(@stamp.wings, goal.wings, pull)
+  stamp = Stamp {
+    country: goal.country,
+    center: @stamp.center.mix(if is_held { goal.center } else { goal.center + straying }, pull),
+    angle: mix(@stamp.angle, goal.angle, pull),
+    size: mix(@stamp.size, goal.size, pull),
+    wings: mix(@stamp.wings, goal.wings, pull),
+  }
+
+  Flier { stamp, straying }
 }
 
 // `heaped` is how many letters lie under this one, if it's held.
 fn goal_for(letter: Letter, world: World, heaped: Int) -> Stamp {
+  claim result.country == letter.envelope.sender
+
   (country, tilt) = (letter.envelope.sender, random(letter.envelope.serial) - 0.5)
   angle = tilt * 0.4 + sin(world.seconds() * 3 + tilt * 60) * 0.1
   size = if world.followed.matches(letter.envelope) { followed_size } else { usual_size }

@@ -2,7 +2,7 @@
 import ../hand { Draft, Target }
 import ../map/land { Land }
 import ../map/road { Road }
-import ../rules/treaties { office_count }
+import ../rules/treaties { Office, office_count }
 import ../world { World }
 import ./flock { Flock }
 import ./highlights { Highlight }
@@ -24,6 +24,19 @@ pub data Scene {
 }
 
 pub fn Scene.of(world: World, flock: Flock, hovered: Target, draft: Draft?) -> Scene {
+  proved require flock.shows(world.post.letters)
+
+  // Every letter's stamp is in the scene, however many there are.
+  claim result.stamps.size == world.post.letters.size
+  claim every letter in world.post.letters {
+    any stamp in result.stamps { identical(some(stamp), flock.stamp_of(letter)) }
+  }
+
+  claim every office: Office {
+    result.is_cut_off[office] == (world.post.routes.path(office, world.followed.to) is none)
+      and result.seals[office].in_profit == (world.post.purses.of(office) > 0)
+  }
+
   var treaties = ribbons.all(world, if hovered is :treaty(treaty) { treaty } else { none })
   if draft is some(drawn) {
     road = Road.between(world.atlas.place(drawn.from), drawn.tip)

@@ -51,10 +51,11 @@ task play {
       unspent -= tick_seconds
     }
 
-    flock.follow(desk.world, F32(seconds))
     graphics.resize_to_display(canvas)
     pointer.resize(vec2(F32(max(canvas.client_width, 1)), F32(max(canvas.client_height, 1))))
-    scene = Scene.of(desk.world, flock, pointer.hovered, pointer.draft)
+    world = desk.world
+    flock.follow(world, F32(seconds))
+    scene = Scene.of(world, flock, pointer.hovered, pointer.draft)
     painter.draw(canvas, scene, pointer.lens.camera())
   }
 }
