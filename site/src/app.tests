@@ -174,6 +174,42 @@ test "stranded letters lie in heaps with tags, and the tally accounts for every 
   expect tab.count(css(".held")) == 0 and tally(tab)[3] == 0
 }
 
+test "with over 700 letters held, every heap shows, and so does the newest mail" {
+  set_time_limit(10m)
+  (tab, atlas) = (open_album(), first_atlas())
+  for treaty in Founding(1).treaties.list() {
+    (first, second) = (atlas.name(treaty.first), atlas.name(treaty.second))
+    tab.type("From", first)
+    tab.type("To", second)
+    tab.type("Their treaty", "{first} and {second} have no treaty")
+  }
+
+  wait(35s)
+  tab.type("From", "Rooke")
+  tab.type("To", "Fennick")
+  develop(tab)
+  lane = along(road_between("Rooke", "Fennick"), right: 2.6)
+  expect count_ink(tab, lane, inks.of(office_named("Rooke"))) == 0
+
+  tab.type("Their treaty", "Rooke and Fennick are equals")
+  wait(10s)
+  develop(tab)
+  expect tally(tab)[3] > 700 and tab.count(css(".held")) == office_count
+  expect count_ink(tab, lane, inks.of(office_named("Rooke"))) > 0
+  for office, clearing in clearings.find(atlas) {
+    // The newest stamps lie whole on a heap's rim, and its tag hides only the lower half.
+    rim = List.filled_by(30, k => clearing.heap + direction(-F32(k * 7 % 30) / 10) * 3.2)
+    expect rim.any(spot => {
+      color = color_on_map(tab, spot)
+      is_like(color, inks.of(office)) or is_like(color, inks.stamp_paper)
+    })
+  }
+
+  expect tab.texts(css(".collected")) == ["Dead Letters"]
+  tab.click("Turn the page")
+  expect tab.is_visible("Page 2") and tab.texts(css(".collected")) == ["Dead Letters"]
+}
+
 test "pigeons fly stranded letters home across the sea" {
   set_time_limit(5m)
   tab = open_album()
