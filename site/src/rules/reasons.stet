@@ -1,7 +1,7 @@
 // Why some mail doesn't take the shortest chain of treaties. This sees the whole map, which no
 // office does, and only makes sense once the routes have settled.
 import ./routes { Routes }
-import ./treaties { Office, Role, Treaties, office_count }
+import ./treaties { Office, Role, Treaties, office_count, will_carry }
 
 pub type Reason =
   | shortest
@@ -19,12 +19,19 @@ pub fn explain(treaties: Treaties, routes: Routes, sender: Office, addressee: Of
   if routes.length(sender, addressee) == link.length { return :shortest }
 
   // The fault is where the chain first reaches an office whose own route is as short as can be.
+  var refusal: Reason? = none
   while routes.length(link.next, addressee) != link.length - 1 {
-    office = link.next
-    link = chains[office]
+    (carrier, onward) = (link.next, chains[link.next])
+    if not will_carry(treaties.role(carrier, office), treaties.role(carrier, onward.next)) {
+      refusal = Reason.unpaid(carrier, office, onward.next)
+    }
+
+    (office, link) = (carrier, onward)
   }
 
   if routes.tells(treaties, link.next, office, addressee) {
+    // What this office prefers makes no difference to mail that can't come this way.
+    if refusal is some(reason) { return reason }
     via = routes.next_stop(office, addressee) else return :no_chain
     return :preferred(office, via, treaties.role(office, via))
   }

@@ -1,4 +1,5 @@
-import ./examples { Deal, Few, equals, pays, treaties_from }
+import random
+import ./examples { Deal, Few, Shape, equals, pays, treaties_from, whole_map }
 
 fn reason(deals: [Deal], sender: Office, addressee: Office) -> Reason {
   treaties = treaties_from(deals)
@@ -10,6 +11,13 @@ test "each kind of reason is found" {
   expect reason([pays(0, 1)], 0, 2) == :no_chain
   expect reason([pays(0, 1), equals(1, 2), equals(2, 3)], 0, 3) == :unpaid(2, 1, 3)
   expect reason([equals(0, 2), pays(1, 0), pays(2, 1)], 0, 2) == :preferred(0, 1, :customer)
+}
+
+test "stranded mail is blamed on the office that won't carry it, and not on what that one prefers" {
+  // Office 1 prefers the long way through its equal, but wouldn't carry 0's mail either way.
+  deals = [equals(0, 1), pays(1, 3), equals(1, 2), pays(3, 2)]
+  expect reason(deals, 1, 3) == :preferred(1, 2, :equal)
+  expect reason(deals, 0, 3) == :unpaid(1, 0, 3)
 }
 
 test "a reason is true of the treaties" (deals: [Deal; 12], sender: Few, addressee: Few) {
@@ -25,4 +33,82 @@ test "a reason is true of the treaties" (deals: [Deal; 12], sender: Few, address
     :preferred(office, via, role) =>
       expect routes.next_stop(office, addressee) == via and role is :customer | :equal
   }
+}
+
+// How many treaties the shortest chain from each office to the addressee has, if there is one.
+fn model_distances(treaties: Treaties, addressee: Office) -> List<Int?> {
+  var distances = List<Int?>.filled(office_count, none)
+  distances[addressee] = 0
+  for length in 1..office_count {
+    for office in 0..office_count {
+      for next in 0..office_count {
+        if distances[office] is none
+            and distances[next] == length - 1
+            and treaties.links(office, next) {
+          distances[office] = length
+        }
+      }
+    }
+  }
+
+  distances
+}
+
+test "among all twenty offices, each reason is true, and is about a shortest chain" (
+  shape: Shape,
+  seed: u32,
+) {
+  set_time_limit(2m)
+  var rng = random.new(seed)
+  treaties = whole_map(shape, edit rng)
+  routes = Routes.settled(treaties)
+  distances = List.filled_by(office_count, addressee => model_distances(treaties, addressee))
+  for addressee, to_go in distances {
+    for sender, from_sender in distances {
+      found = explain(treaties, routes, sender, addressee)
+      expect (found == :no_chain) == (to_go[sender] is none)
+      shortest = to_go[sender] else continue
+      expect (found == :shortest) == (routes.length(sender, addressee) == shortest)
+      match found {
+        :unpaid(carrier, from, to) => {
+          expect treaties.role(carrier, from) is :equal | :supplier
+          expect treaties.role(carrier, to) is :equal | :supplier
+          expect from_sender[from] is some(before)
+            and to_go[to] is some(after)
+            and before + 2 + after == shortest
+        }
+        :preferred(office, via, role) => {
+          // No mere preference is blamed for stranding mail.
+          expect routes.path(sender, addressee) is not none
+          expect from_sender[office] is some(before)
+            and to_go[office] is some(after)
+            and before + after == shortest
+          expect routes.next_stop(office, addressee) == via and treaties.role(office, via) == role
+          expect knows_a_shorter_way(treaties, routes, office, addressee, role)
+        }
+        :shortest | :no_chain => {}
+      }
+    }
+  }
+}
+
+// Whether a neighbor of a kind that the office likes less has told it of a shorter route than its
+// own.
+fn knows_a_shorter_way(
+  treaties: Treaties,
+  routes: Routes,
+  office: Office,
+  addressee: Office,
+  preferred: Role,
+) -> Bool {
+  own = routes.length(office, addressee) else return false
+  for other in 0..office_count {
+    offered = routes.length(other, addressee) else continue
+    is_told = routes.tells(treaties, other, office, addressee)
+    if is_told and offered + 1 < own and treaties.role(office, other).rank > preferred.rank {
+      return true
+    }
+  }
+
+  false
 }
