@@ -1,5 +1,5 @@
 // Special issues, which the player earns for the album by bringing something about.
-import ./rules/treaties { office_count }
+import ./rules/treaties { Office, office_count }
 import ./world { World }
 
 pub table Commemorative | title: Str         | goal: Str {
@@ -13,6 +13,8 @@ pub table Commemorative | title: Str         | goal: Str {
 
 // A route that's only passing, while the news spreads, earns nothing.
 pub fn Commemorative.is_earned(self, world: World) -> Bool {
+  claim result == (world.is_settled() and meets_goal(self, world))
+
   if not world.is_settled() { return false }
   (post, from, to) = (world.post, world.followed.from, world.followed.to)
   length = post.routes.length(from, to) else 0
@@ -24,5 +26,25 @@ pub fn Commemorative.is_earned(self, world: World) -> Bool {
     :thrift => is_all_through and post.treaties.list().size == office_count - 1
     :express => is_all_through and post.routes.longest() <= 5
     :grand_tour => length == office_count - 1
+  }
+}
+
+// The goals as they're printed above.
+spec fn meets_goal(issue: Commemorative, world: World) -> Bool {
+  (post, from, to) = (world.post, world.followed.from, world.followed.to)
+  match issue {
+    :around_the_world => world.atlas.are_next_door(from, to)
+      and post.routes.path(from, to) is some(path)
+      and path.size >= 9
+    :dead_letters => post.letters.count(letter => letter.stage == :held) >= 200
+    :for_the_money =>
+      post.treaties.links(from, to) and post.routes.path(from, to) is some(path) and path[0] != to
+    :thrift => post.treaties.list().size == 19 and every a: Office {
+      every b: Office { post.routes.path(a, b) is not none }
+    }
+    :express => every a: Office {
+      every b: Office { post.routes.path(a, b) is some(path) and path.size <= 5 }
+    }
+    :grand_tour => post.routes.path(from, to) is some(path) and path.size + 1 == 20
   }
 }

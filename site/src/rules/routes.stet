@@ -200,11 +200,18 @@ pub fn Routes.unreachable_from(self, office: Office) -> Size {
 
 // How many treaties the longest route of all crosses.
 pub fn Routes.longest(self) -> Size {
+  claim every a: Office { every b: Office { (@length(a, b) else 0) <= result } }
+  claim result == 0 or any a: Office { any b: Office { @length(a, b) == result } }
+
   @paths.flat_map(row => row.map(path => path?.size else 0)).max() else 0
 }
 
 // How many senders and addressees, taken in pairs, have no route from the one to the other.
-pub fn Routes.stranded_pairs(self) -> Int { @paths.sum(row => row.count(path => path is none)) }
+pub fn Routes.stranded_pairs(self) -> Int {
+  claim (result == 0) == every a: Office { every b: Office { @path(a, b) is not none } }
+
+  @paths.sum(row => row.count(path => path is none))
+}
 
 // Once the news has stopped, a route leads to its addressee along treaties that are in force, and
 // every office on the way has a customer on one side.
