@@ -3,6 +3,7 @@
 import ./letters { Envelope, Letter, Timetable }
 import ./purses { Purses }
 import ./routes { Routes }
+import ./settling { is_settled }
 import ./treaties { Office, Treaties, office_count }
 
 pub type Post {
@@ -39,6 +40,9 @@ pub type Post {
   }
 
 pub fn Post.new(take treaties: Treaties) -> Post {
+  claim identical(result.treaties, treaties) and is_settled(result.routes, treaties)
+  claim result.posted == 0 and result.letters.is_empty()
+
   Post { routes: Routes.settled(treaties), treaties }
 }
 

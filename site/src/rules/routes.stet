@@ -45,6 +45,12 @@ pub fn Routes.path(self, office: Office, addressee: Office) -> read Path? {
 }
 
 pub fn Routes.next_stop(self, office: Office, addressee: Office) -> Office? {
+  claim if @path(office, addressee) is some(path) and path.size > 0 {
+    result == path[0]
+  } else {
+    result is none
+  }
+
   (try @path(office, addressee)).first()
 }
 
@@ -200,15 +206,22 @@ pub fn Routes.unreachable_from(self, office: Office) -> Size {
 
 // How many treaties the longest route of all crosses.
 pub fn Routes.longest(self) -> Size {
-  claim every a: Office { every b: Office { (@length(a, b) else 0) <= result } }
-  claim result == 0 or any a: Office { any b: Office { @length(a, b) == result } }
+  claim every a: Office {
+    every b: Office { (@length(a, b) else 0) <= result }
+  }
+
+  claim result == 0 or any a: Office {
+    any b: Office { @length(a, b) == result }
+  }
 
   @paths.flat_map(row => row.map(path => path?.size else 0)).max() else 0
 }
 
 // How many senders and addressees, taken in pairs, have no route from the one to the other.
 pub fn Routes.stranded_pairs(self) -> Int {
-  claim (result == 0) == every a: Office { every b: Office { @path(a, b) is not none } }
+  claim (result == 0) == every a: Office {
+    every b: Office { @path(a, b) is not none }
+  }
 
   @paths.sum(row => row.count(path => path is none))
 }

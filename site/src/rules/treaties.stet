@@ -60,7 +60,11 @@ pub fn Treaties.new() -> Treaties {
 // What `other` is to `office`.
 pub fn Treaties.role(self, office: Office, other: Office) -> Role { @roles[office][other] }
 
-pub fn Treaties.links(self, a: Office, b: Office) -> Bool { @role(a, b) != :stranger }
+pub fn Treaties.links(self, a: Office, b: Office) -> Bool {
+  claim result == (@role(a, b) is :customer | :equal | :supplier)
+
+  @role(a, b) != :stranger
+}
 
 // Replaces any treaty between the two. To make `other` a stranger is to tear their treaty up.
 pub fn Treaties.set(edit self, office: Office, other: Office, role: Role) {
@@ -77,6 +81,15 @@ pub fn Treaties.set(edit self, office: Office, other: Office, role: Role) {
 }
 
 pub fn Treaties.amended(take self, treaty: Treaty) -> Treaties {
+  claim result.role(treaty.first, treaty.second) == treaty.role
+  claim every a: Office {
+    every b: Office {
+      (a, b) == (treaty.first, treaty.second)
+        or (b, a) == (treaty.first, treaty.second)
+        or result.role(a, b) == (old self).role(a, b)
+    }
+  }
+
   var changed = self
   changed.set(treaty.first, treaty.second, treaty.role)
   changed
@@ -84,9 +97,29 @@ pub fn Treaties.amended(take self, treaty: Treaty) -> Treaties {
 
 // Each treaty once, with its lower-numbered office first.
 pub fn Treaties.list(self) -> List<Treaty> {
+  claim every treaty in result {
+    treaty.first < treaty.second
+      and treaty.role == @role(treaty.first, treaty.second)
+      and treaty.role != :stranger
+  }
+
+  claim every second: Office {
+    every first in 0..second {
+      if @links(first, second) {
+        any treaty in result { (treaty.first, treaty.second) == (first, second) }
+      }
+    }
+  }
+
+  claim result.all_distinct(treaty => (treaty.first, treaty.second))
+
   var found = List<Treaty>()
   for second in 0..office_count {
+    invariant @is_listed_up_to(found, 0, second)
+
     for first in 0..second {
+      invariant @is_listed_up_to(found, first, second)
+
       if @links(first, second) {
         found.push(Treaty { first, second, role: @role(first, second) })
       }
@@ -94,6 +127,21 @@ pub fn Treaties.list(self) -> List<Treaty> {
   }
 
   found
+}
+
+// Whether these are the treaties that come before the one between `first` and `second`, once each.
+spec fn Treaties.is_listed_up_to(self, found: [Treaty], first: Int, second: Int) -> Bool {
+  found.all_distinct(treaty => (treaty.first, treaty.second))
+    and (every treaty in found {
+      treaty.second < second or (treaty.second == second and treaty.first < first)
+    })
+    and every b: Office {
+      every a in 0..b {
+        if (b < second or (b == second and a < first)) and @links(a, b) {
+          any treaty in found { (treaty.first, treaty.second) == (a, b) }
+        }
+      }
+    }
 }
 
 // The same treaty, with its customer first if it has one.
