@@ -245,6 +245,7 @@ test "a click on one seal and then another follows the mail between them" {
   expect tab.has_text(css(".hint"), "or click to follow mail from Korvat to Rooke.")
   click_on_map(tab, seal("Rooke"))
   expect tab.texts(css(".stops")) == ["Korvat › Ister › Rooke"]
+  expect not tab.is_checked("Let the diplomats meddle")
 }
 
 test "an office that others pay is in profit, and has a gold rim" {

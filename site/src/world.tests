@@ -76,3 +76,11 @@ test "mail that was stranded is all delivered once the treaties are restored" {
   run(edit world, 60)
   expect world.post.letters.all(letter => letter.envelope.serial >= stranded)
 }
+
+test "on a page with no treaties, 24 of the followed letters are held" {
+  var world = without_diplomats()
+  world.adopt(Treaties())
+  world.followed = Pair { from: 0, to: 1 }
+  run(edit world, 60)
+  expect world.post.letters.count(letter => world.followed.matches(letter.envelope)) == 24
+}
