@@ -114,6 +114,18 @@ fn Routes.best_offer(self, treaties: Treaties, office: Office, addressee: Office
 
   var best: Offer? = none
   for via in 0..office_count {
+    invariant if best is some(leader) {
+      leader.via < via and @offer(treaties, office, leader.via, addressee) == leader
+    }
+
+    invariant every earlier in 0..via {
+      if @offer(treaties, office, earlier, addressee) is some(rival) {
+        best is some(leader)
+          and not rival.beats(leader)
+          and (leader.beats(rival) or leader.via <= earlier)
+      }
+    }
+
     offer = @offer(treaties, office, via, addressee) else continue
     if best is some(leader) and not offer.beats(leader) { continue }
     best = offer
