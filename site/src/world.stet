@@ -77,7 +77,7 @@ pub fn World.step(edit self) {
     @next_round is none
   }
 
-  // Only the diplomats change anything of the player's.
+  // Without the diplomats, the treaties and the followed mail stay as the player left them.
   claim if not old @has_diplomats {
     identical(@post.treaties, old @post.treaties) and @followed == old @followed
   }

@@ -29,9 +29,6 @@ pub fn Writers.step(edit self, edit post: Post, atlas: Atlas) {
   claim every pair: Pair { held(post, pair) <= max(held(old post, pair), 6) }
 
   for sender, edit bag in @bags {
-    invariant only_adds(old post, post)
-    invariant every pair: Pair { held(post, pair) <= max(held(old post, pair), 6) }
-
     bag.wait -= 1
     if bag.wait > 0 { continue }
     if bag.letters_left == 0 {

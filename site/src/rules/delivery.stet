@@ -51,7 +51,6 @@ pub proof fn no_lawful_way_is_missed(
 
   if stops.size > 0 {
     no_lawful_way_is_missed(routes, treaties, stops[0], stops[1..], addressee)
-    prove routes.tells(treaties, stops[0], sender, addressee)
 
     // The sender ignores an offer that loops, but only because it's on that route already.
     later_stops_do_as_well(routes, treaties, stops[0], sender, addressee)

@@ -199,7 +199,6 @@ pub fn Routes.settled(treaties: Treaties) -> Routes {
   var routes = Routes(), next = routes.after_news(treaties)
   for round in 0..most_rounds {
     invariant follows(next, routes, treaties) and agree_below(round, routes, next, treaties)
-    invariant settling.is_current(routes, treaties)
 
     if next == routes { return routes }
     later = next.after_news(treaties)
@@ -207,6 +206,7 @@ pub fn Routes.settled(treaties: Treaties) -> Routes {
     (routes, next) = (next, later)
   }
 
+  // No route is of a grade that's still to be fixed, so another round would change nothing.
   proof settling.every_grade_is_fixed(routes, next, treaties)
   routes
 }

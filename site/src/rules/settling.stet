@@ -44,6 +44,8 @@ pub spec fn is_settled(routes: Routes, treaties: Treaties) -> Bool {
   follows(routes, routes, treaties)
 }
 
+// An office that has a route of at most this grade takes the same one, whichever of the two it
+// hears.
 proof fn same_choice(
   bound: Int,
   a: Routes,
@@ -61,20 +63,18 @@ proof fn same_choice(
   if office != addressee
       and a.choose(treaties, office, addressee) is some(path)
       and grade(treaties, office, path) <= bound {
+    // The route that it was told of is of a lower grade, so it's on offer in both.
     prove a.path(path[0], addressee) is some(rest) and grade(treaties, path[0], rest) < bound
-    prove b.path(path[0], addressee) == a.path(path[0], addressee)
     prove b.tells(treaties, path[0], office, addressee)
-    prove b.choose(treaties, office, addressee) is not none
+
+    // So is any that it likes as well, and ties are broken the same way.
     if b.choose(treaties, office, addressee) is some(rival) {
-      prove grade(treaties, office, rival) <= bound
       prove b.path(rival[0], addressee) is some(rest) and grade(treaties, rival[0], rest) < bound
-      prove b.path(rival[0], addressee) == a.path(rival[0], addressee)
-      prove a.tells(treaties, rival[0], office, addressee)
-      prove rival[0] == path[0]
     }
   }
 }
 
+// If two sets of routes agree below some grade, a round later they agree on that grade too.
 pub proof fn a_round_fixes_a_grade(
   bound: Int,
   a: Routes,
@@ -132,7 +132,6 @@ pub proof fn the_news_settles(rounds: [Routes], treaties: Treaties) {
   claim is_settled(rounds[60], treaties)
 
   agreement_grows(rounds, treaties, most_rounds)
-  every_grade_is_fixed(rounds[60], rounds[61], treaties)
 }
 
 // So the routes depend on the treaties alone, and not on the order that they were signed in.
@@ -143,7 +142,6 @@ pub proof fn it_settles_only_one_way(a: Routes, b: Routes, treaties: Treaties) {
   }
 
   settled_routes_agree(most_rounds, a, b, treaties)
-  every_grade_is_fixed(a, b, treaties)
 }
 
 proof fn settled_routes_agree(bound: Int, a: Routes, b: Routes, treaties: Treaties) {

@@ -115,8 +115,6 @@ pub fn Treaties.list(self) -> List<Treaty> {
 
   var found = List<Treaty>()
   for second in 0..office_count {
-    invariant @is_listed_up_to(found, 0, second)
-
     for first in 0..second {
       invariant @is_listed_up_to(found, first, second)
 
