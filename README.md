@@ -32,46 +32,86 @@ The brief leaves these open, so they were decided here:
   it left.
 - A letter that's held away from home for four seconds is flown back to its sender by pigeon, and
   counts as traveling. Otherwise an office that's no longer paid for it might have to keep it for ever.
+  One that stale routes have led back to its sender's office is still carried mail, and waits too.
 - People stop writing to a country while six of their letters to it are held, or 24 for the mail that
   you follow. No letter is ever thrown away.
 - A customer pays its supplier a penny for each letter that crosses between them, either way. An
   office that's in profit has a gold rim.
 - Any two countries may have a treaty, and offices may pay each other in a circle.
+- Of two routes that are just as good, an office takes the one through the lower-numbered neighbor.
+- A commemorative is awarded only while the news is settled, and not until you've changed a treaty
+  since the diplomats last had their way.
 
 ## What's proved
-These hold for any treaties, and any order of changes. The claims are in site/src/rules.
+These hold for any treaties among all twenty offices, and any order of changes. The files that are
+named are in site/src.
+
+**Routes** (rules/routes.stet, rules/settling.stet and rules/delivery.stet)
 - An office tells a neighbor the way to itself, and tells of another route exactly when it has
   treaties on both sides and one of them is with a customer.
 - In each round of news an office takes a route that it was told of, and the best by rule 1. It has
-  one whenever it's told of any that doesn't lead back through itself.
-- If a round of news changes nothing, every route reaches its addressee along treaties that are in
-  force, and keeps rule 2 at each stop.
+  one whenever it's told of any that doesn't lead back through itself. No route calls anywhere twice.
+- The routes settle within 60 rounds of the last change, whatever the offices knew before. What they
+  settle on depends on the treaties alone.
+- A settled route reaches its addressee along treaties that are in force, and keeps rule 2 at each
+  stop. If the map has any such way, the sender has a route, through a neighbor that it likes at least
+  as well.
+
+**Letters** (rules/letters.stet, rules/post.stet and rules/delivery.stet)
 - At every moment, even while news is spreading, each letter that's crossing a treaty keeps rule 2
   under the treaties then in force.
 - The letters posted equal those delivered, traveling and held. A letter leaves the post only at its
   addressee's office.
-- When a letter is moved on, it sets out only for the next stop on its office's route, and stays held
-  only if there's no route or the treaties in force don't allow that step.
-- Both sides read a treaty the same way. The purses add up to zero, and no pair of treaties that an
-  office will carry between leaves it out of pocket.
+- Each tick moves each letter on once. It sets out only for the next stop on its office's route, and
+  stays held only if there's no route or the treaties in force don't allow that step. A crossing or a
+  flight takes just as long as the timetable says.
+- A change puts just the given treaties in force. It sends back each letter whose crossing is now
+  forbidden, and disturbs no other.
+- A pigeon takes a letter exactly when another office sent it there, it can't go on, and it has been
+  held for four seconds.
+- While the routes stay settled, every letter is delivered in the end, or else comes to be held by a
+  sender that has no route.
 
-It's also proved, in site/src/draw/flock.stet, that each letter in the post is given a stamp to draw.
+**Money** (rules/treaties.stet, rules/purses.stet and rules/post.stet)
+- Both sides read a treaty the same way. A customer pays its supplier a penny as a letter ends a
+  crossing between them, and a tick charges nothing else. The purses add up to zero, and no pair of
+  treaties that an office will carry between leaves it out of pocket.
+
+**A page** (world.stet, writers.stet, commemoratives.stet, draw/flock.stet and draw/scene.stet)
+- It calls itself settled only when its routes are. Until then a round of news is never more than 27
+  ticks away, no change of treaties drops it or puts it off, and one that brings nothing is the last.
+- With the diplomats off, the treaties stay as you left them.
+- Ordinary writers never take the held letters from one country to another above six. A followed
+  letter is posted every half second, unless 24 are held. Letters that were on their way can still
+  join a heap.
+- A commemorative counts as earned exactly when the news is settled and its goal is met.
+- Each frame's scene has one stamp for each letter, of its sender's country, however many there are.
+  Each stamp is moved toward the place that's worked out for its own letter. The scene marks just the
+  countries with no route for the followed mail as cut off, and just the offices in profit for a rim.
+
+The proofs stop at the scene, and say nothing of the picture or the markup. They count in ticks, at
+60 to a second. They take the timetable, and which countries are next door, as the map gives them.
+Most are about calls that return: indexes and sums that aren't proved safe are checked at run time.
 
 ## What's only tested
-- That the news does settle, and on the routes that a model with a view of the whole map finds.
-- That every letter whose sender has a route is delivered in the end.
-- That a new page gets all mail through and has a long detour, on the first twenty pages.
-- The margin's reasons, the notices, when fees are charged, the diplomats and the commemoratives.
+- That the settled routes are those that a model with a view of the whole map finds.
+- That a new page gets all mail through and has a long detour, on the first twenty pages and on others
+  drawn at random. Its search for such a map has no proved bound.
+- That the margin's reasons are true, against a model of the shortest chains, and their wording.
+- Where a letter's place is on the map, in its lane, under its pigeon or in its office's heap, and that
+  its stamp keeps up with it.
+- That the ordinary writers keep writing, the notices, the diplomats, undo, pause, and that a
+  commemorative that's earned is put in the album.
 - All that's shown, and so the "visibly" of rule 3. site/src/app.tests looks in the picture for the
   map, seals, ribbons, stamps, heaps, news, rings, pigeons and the followed route, and reads the text.
-  That's on Chromium's software GPU, and no real one has been tried.
+  One test holds over 700 letters. That's on Chromium's software GPU, and no real one has been tried.
 
 ## The code
 It's in site/src.
 
 | | |
 |-|-|
-| rules/ | Treaties, routes, letters and purses, all in whole numbers |
+| rules/ | Treaties, routes, letters and purses, all in whole numbers. settling.stet and delivery.stet are proofs |
 | map/ | Invents the countries and their first treaties |
 | world.stet | Steps one page: the post, its writers and its diplomats |
 | draw/ | Turns a world into a scene, and has the shaders. There are no image files |
