@@ -40,7 +40,7 @@ The brief leaves these open, so they were decided here:
 - Any two countries may have a treaty, and offices may pay each other in a circle.
 - Of two routes that are just as good, an office takes the one through the lower-numbered neighbor.
 - A commemorative is awarded only while the news is settled, and not until you've changed a treaty
-  since the diplomats last had their way.
+  on this page, since the diplomats were last let in.
 
 ## What's proved
 These hold for any treaties among all twenty offices, and any order of changes. The files that are
@@ -100,8 +100,8 @@ Most are about calls that return: indexes and sums that aren't proved safe are c
 - That the margin's reasons are true, against a model of the shortest chains, and their wording.
 - Where a letter's place is on the map, in its lane, under its pigeon or in its office's heap, and that
   its stamp keeps up with it.
-- That the ordinary writers keep writing, the notices, the diplomats, undo, pause, and that a
-  commemorative that's earned is put in the album.
+- That the page gives its writers their turn each tick, and that the ordinary ones keep writing.
+- The notices, the diplomats, undo, pause, and that a commemorative that's earned is put in the album.
 - All that's shown, and so the "visibly" of rule 3. site/src/app.tests looks in the picture for the
   map, seals, ribbons, stamps, heaps, news, rings, pigeons and the followed route, and reads the text.
   One test holds over 700 letters. That's on Chromium's software GPU, and no real one has been tried.
