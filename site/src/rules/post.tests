@@ -56,6 +56,27 @@ test "a letter on a treaty that's torn up goes back, waits for news, and takes t
   expect journey(edit post) == [0, 2, 4, 3, 1]
 }
 
+test "a letter on its way to its carrier's customer goes on when the treaty behind it is torn up" {
+  var post = Post(treaties_from([equals(0, 1), pays(2, 1)]))
+  post.send(0, 2)
+  run(edit post, crossing_ticks + 2)
+  expect post.letters.map(letter => (letter.at, letter.stage)) == [(1, :crossing(2))]
+
+  change(edit post, 0, 1, :stranger)
+  settle(edit post)
+  run(edit post, crossing_ticks)
+  expect (post.delivered, post.traveling(), post.held()) == (1, 0, 0)
+}
+
+test "one on its way to an equal is called back, since its carrier now has no customer for it" {
+  var post = Post(treaties_from([pays(0, 1), equals(1, 2)]))
+  post.send(0, 2)
+  run(edit post, crossing_ticks + 2)
+  change(edit post, 0, 1, :stranger)
+  run(edit post, crossing_ticks)
+  expect post.letters.map(letter => (letter.at, letter.stage)) == [(1, :held)]
+}
+
 test "the two ends pay for a letter, and the office at the top collects" {
   var post = Post(horseshoe())
   post.send(0, 1)
