@@ -31,8 +31,7 @@ pub data Letter {
 pub fn Letter.may_go_to(self, next: Office, treaties: Treaties) -> Bool {
   claim result
     == (treaties.links(@at, next) and match @came_from {
-      some(from) => treaties.links(@at, from)
-        and (treaties.role(@at, from) == :customer or treaties.role(@at, next) == :customer)
+      some(from) => treaties.role(@at, from) == :customer or treaties.role(@at, next) == :customer
       none => true
     })
 
@@ -87,6 +86,12 @@ pub fn Letter.advance(self, treaties: Treaties, routes: Routes, timetable: Timet
   claim if result.stage == :held
       and routes.next_stop(result.at, @envelope.addressee) is some(next) {
     not result.may_go_to(next, treaties)
+  }
+
+  // No office sits on mail that it could hand to a customer, wherever that came from.
+  claim if result.stage == :held
+      and routes.next_stop(result.at, @envelope.addressee) is some(next) {
+    treaties.role(result.at, next) != :customer
   }
 
   // It moves only to the end of its crossing, where the office knows who sent it on, or back home.

@@ -72,6 +72,13 @@ pub fn Post.set_treaties(edit self, take treaties: Treaties) {
     }
   }
 
+  // Mail that's on its way to a paying customer is never called back.
+  claim every i, letter in old @letters {
+    if letter.stage is :crossing(next) and treaties.role(letter.at, next) == :customer {
+      @letters[i] == letter
+    }
+  }
+
   @letters = @letters.map(letter => letter.under(treaties))
   @treaties = treaties
 }
