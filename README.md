@@ -29,7 +29,8 @@ treaty can send next-door mail around the world, or strand it.
 
 The brief leaves these open, so they were decided here:
 - If a change of treaties forbids the crossing that a letter is on, it goes back to the office that
-  it left.
+  it left. Tearing up a treaty that's behind it does that only if it leaves the carrier with no
+  customer on either side.
 - A letter that's held away from home for four seconds is flown back to its sender by pigeon, and
   counts as traveling. Otherwise an office that's no longer paid for it might have to keep it for ever.
   One that stale routes have led back to its sender's office is still carried mail, and waits too.
@@ -66,7 +67,8 @@ named are in site/src.
   stays held only if there's no route or the treaties in force don't allow that step. A crossing or a
   flight takes just as long as the timetable says.
 - A change puts just the given treaties in force. It sends back each letter whose crossing is now
-  forbidden, and disturbs no other.
+  forbidden, and disturbs no other. Only rule 2 or the lack of a treaty forbids a crossing, so mail
+  is never called back or held on its way to a customer.
 - A pigeon takes a letter exactly when another office sent it there, it can't go on, and it has been
   held for four seconds.
 - While the routes stay settled, every letter is delivered in the end, or else comes to be held by a

@@ -36,7 +36,10 @@ pub fn Letter.may_go_to(self, next: Office, treaties: Treaties) -> Bool {
     })
 
   from = @came_from else return treaties.links(@at, next)
-  will_carry(treaties.role(@at, from), treaties.role(@at, next))
+
+  // A customer pays for its mail even if the treaty that brought it here has been torn up since.
+  onward = treaties.role(@at, next)
+  onward == :customer or will_carry(treaties.role(@at, from), onward)
 }
 
 pub fn Letter.is_lawful(self, treaties: Treaties) -> Bool {
