@@ -246,6 +246,11 @@ test "a click on one seal and then another follows the mail between them" {
   click_on_map(tab, seal("Rooke"))
   expect tab.texts(css(".stops")) == ["Korvat › Ister › Rooke"]
   expect not tab.is_checked("Let the diplomats meddle")
+
+  // The first seal may be the addressee's of the mail that's being followed already.
+  click_on_map(tab, seal("Rooke"))
+  click_on_map(tab, seal("Saltby"))
+  expect tab.texts(css(".stops")) == ["Rooke › Saltby"]
 }
 
 test "an office that others pay is in profit, and has a gold rim" {
