@@ -29,6 +29,11 @@ pub fn Pair.passed_on(self, office: Office) -> Pair {
   if office == @to { @reversed() } else { Pair { from: @to, to: office } }
 }
 
+// Whatever was followed before, choosing two countries in turn follows the mail between them.
+claim every before: Pair {
+  every wanted: Pair { before.passed_on(wanted.from).passed_on(wanted.to) == wanted }
+}
+
 pub fn Pair.joins(self, a: Office, b: Office) -> Bool {
   (@from, @to) == (a, b) or (@from, @to) == (b, a)
 }
