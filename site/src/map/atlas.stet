@@ -24,9 +24,9 @@ pub data Pair { from: Office, to: Office } where from != to
 
 pub fn Pair.reversed(self) -> Pair { Pair { from: @to, to: @from } }
 
-// The addressee writes next, to `office`. If that's the addressee itself, it writes back.
+// The addressee writes next, to `office`. If that's the addressee itself, it's next already.
 pub fn Pair.passed_on(self, office: Office) -> Pair {
-  if office == @to { @reversed() } else { Pair { from: @to, to: office } }
+  if office == @to { self } else { Pair { from: @to, to: office } }
 }
 
 // Whatever was followed before, choosing two countries in turn follows the mail between them.
