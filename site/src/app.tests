@@ -280,6 +280,21 @@ test "mail can be followed and treaties signed from the margin" {
   expect tab.texts(css(".stops")) == ["Nimue › Ysolde"]
 }
 
+test "an arrow key that passes the addressee in the list of senders leaves the addressee alone" {
+  tab = open_tab("/")
+  tab.focus("From")
+  for _ in 0..3 { tab.press("down") }  // These are Ostrey, Paravel and Rooke.
+  expect followed(tab) == (office_named("Rooke"), office_named("Paravel"))
+}
+
+fn followed(tab: BrowserTab) -> (Int, Int) {
+  [from, to] = ["From", "To"].filter_map(list => tab.value(list).to_int()) else {
+    panic("each list shows an office")
+  }
+
+  (from, to)
+}
+
 test "the diplomats act while the player watches, and stop when the player does something" {
   set_time_limit(5m)
   tab = open_album()
