@@ -287,6 +287,24 @@ test "an arrow key that passes the addressee in the list of senders leaves the a
   expect followed(tab) == (office_named("Rooke"), office_named("Paravel"))
 }
 
+test "wherever the keys turn back in one list of countries, the other end is kept" {
+  set_time_limit(2m)
+  (tab, is_sender, depth) = (open_tab("/"), each(true, false), each(1..office_count))
+  (from, to) = followed(tab)
+  kept = if is_sender { to } else { from }
+  tab.focus(if is_sender { "From" } else { "To" })
+  for (key, presses) in [("up", office_count), ("down", depth), ("up", depth)] {
+    for _ in 0..presses {
+      tab.press(key)
+      ends = followed(tab)
+      (moved, other) = if is_sender { ends } else { (ends.1, ends.0) }
+
+      // It gives way only while this list is on it.
+      expect (other == kept) == (moved != kept)
+    }
+  }
+}
+
 fn followed(tab: BrowserTab) -> (Int, Int) {
   [from, to] = ["From", "To"].filter_map(list => tab.value(list).to_int()) else {
     panic("each list shows an office")
