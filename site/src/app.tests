@@ -285,6 +285,12 @@ test "an arrow key that passes the addressee in the list of senders leaves the a
   tab.focus("From")
   for _ in 0..3 { tab.press("down") }  // These are Ostrey, Paravel and Rooke.
   expect followed(tab) == (office_named("Rooke"), office_named("Paravel"))
+
+  // To stop on the addressee and leave the list is a swap, and that lasts.
+  tab.press("up")
+  tab.focus("Swap")
+  tab.press_in("From", "up")
+  expect followed(tab) == (office_named("Ostrey"), office_named("Rooke"))
 }
 
 test "wherever the keys turn back in one list of countries, the other end is kept" {

@@ -12,11 +12,21 @@ pub view Journey() {
   <section aria-labelledby="journey">
     <h2 id="journey">"Follow the mail"</h2>
     <div class="ends">
-      <Countries label="From" chosen={@pair.from} on.choose={desk.follow(value, @pair.to)}/>
+      <Countries
+        label="From"
+        chosen={@pair.from}
+        other={@pair.to}
+        on.choose={desk.follow(value.0, value.1)}
+      />
       <button class="icon" aria-label="Swap" on.click={desk.follow(@pair.to, @pair.from)}>
         <Icon name={icons.arrow_left_right}/>
       </button>
-      <Countries label="To" chosen={@pair.to} on.choose={desk.follow(@pair.from, value)}/>
+      <Countries
+        label="To"
+        chosen={@pair.to}
+        other={@pair.from}
+        on.choose={desk.follow(value.1, value.0)}
+      />
     </div>
     <select aria-label="Their treaty" value={@role} on.change={desk.sign(treaty_of(@pair, value))}>
       for choice in Role.all {
@@ -37,12 +47,22 @@ fn treaty_of(pair: Pair, role: Role) -> Treaty {
   Treaty { first: pair.from, second: pair.to, role }
 }
 
-view Countries(label: Str, chosen: Office, on.choose: Office) {
+// The list for one end of the mail. `on.choose` gets this end and then the other.
+view Countries(label: Str, chosen: Office, other: Office, on.choose: (Office, Office)) {
+  // To choose the other end's country swaps the two. But an arrow key chooses each one that it
+  // passes, so the country is given back if this list moves on before it loses the focus.
+  var borrowed: Office? = none
   live offices = List<Office>
     .filled_by(office_count, office => office)
     .sorted_by(office => desk.world.atlas.name(office))
 
-  <select aria-label={label} value={chosen} on.change={on.choose(value)}>
+  fn choose(office: Office) {
+    kept = if @borrowed == chosen { chosen } else { other }
+    @borrowed = if office == kept { kept } else { none }
+    on.choose((office, kept))
+  }
+
+  <select aria-label={label} value={chosen} on.change={choose(value)} on.blur={@borrowed = none}>
     for office in @offices {
       <option value="{office}">{desk.world.atlas.name(office)}</option>
     }
