@@ -31,3 +31,10 @@ test "the margin names the office that won't carry mail, or that prefers a longe
     "Saltby knows a shorter way, but prefers its customer, Tolvay.",
   ]
 }
+
+test "the gazette doesn't say that all mail gets through just after every treaty is torn up" {
+  var world = World(1)
+  expect state_of_the_post(world) == "With 27 treaties, all mail gets through."
+  world.adopt(treaties_from([]))
+  expect state_of_the_post(world) == "With 0 treaties, the news is still spreading…"
+}
