@@ -1,5 +1,7 @@
+import random
 import ./map/atlas { Pair }
-import ./rules/examples { Deal, equals, pays, treaties_from }
+import ./rules/examples { Deal, any_change, equals, pays, treaties_from }
+import ./rules/routes { Routes }
 
 // On the first page, offices 0 to 2 are Saltby, Tolvay and Tessaly.
 fn margin(deals: [Deal], from: Office, to: Office) -> List<Text> {
@@ -37,4 +39,18 @@ test "the gazette doesn't say that all mail gets through just after every treaty
   expect state_of_the_post(world) == "With 27 treaties, all mail gets through."
   world.adopt(treaties_from([]))
   expect state_of_the_post(world) == "With 0 treaties, the news is still spreading…"
+}
+
+test "at any moment, the gazette says that all mail gets through only if it will" (seed: u32) {
+  set_time_limit(2m)
+  var rng = random.new(seed), world = World(1)
+  for _ in 0..4 {
+    world.adopt(world.post.treaties.amended(any_change(edit rng, world.post.treaties)))
+    will_get_through = Routes.settled(world.post.treaties).stranded_pairs() == 0
+    for _ in 0..rng.below(200) {
+      says_so = state_of_the_post(world).ends_with("all mail gets through.")
+      if says_so or world.is_settled() { expect says_so == will_get_through }
+      world.step()
+    }
+  }
 }
