@@ -30,8 +30,18 @@ pub fn headline(world: World) -> Text {
 pub fn state_of_the_post(world: World) -> Text {
   stranded = world.post.routes.stranded_pairs()
   treaties = world.post.treaties.list().size.with_noun("treaty", "treaties")
-  if stranded == 0 { return "With {treaties}, all mail gets through." }
-  "With {treaties}, {stranded} of the {office_count * (office_count - 1)} routes are cut."
+  if stranded > 0 {
+    return "With {treaties}, {stranded} of the {office_count * (office_count - 1)} routes are cut."
+  }
+
+  // An office may have a route only because it hasn't heard the news yet.
+  outlook = if world.is_settled() {
+    "all mail gets through."
+  } else {
+    "the news is still spreading…"
+  }
+
+  "With {treaties}, {outlook}"
 }
 
 // What the pointer would do, if anything.
