@@ -349,6 +349,16 @@ test "the hint keeps up with a treaty that changes under a resting pointer" {
   expect tab.count(css(".hint")) == 0
 }
 
+test "the hint lets go of a seal that the wheel zooms away from under the pointer" {
+  set_time_limit(5m)
+  tab = open_album()
+  tab.click("Zoom in")
+  point_on_map(tab, seal("Orvia") * 2)
+  expect tab.has_text(css(".hint"), "Orvia is down")
+  for _ in 0..4 { tab.scroll_by(css("canvas"), 0.0, 600.0) }
+  expect tab.is_disabled("Zoom out") and tab.count(css(".hint")) == 0
+}
+
 test "zooming in moves the picture, the names and the pointer's reach together" {
   set_time_limit(5m)
   tab = open_album()
