@@ -359,6 +359,27 @@ test "the hint lets go of a seal that the wheel zooms away from under the pointe
   expect tab.is_disabled("Zoom out") and tab.count(css(".hint")) == 0
 }
 
+test "however the view changes under a resting pointer, the hint says what a click would do" {
+  set_time_limit(5m)
+  tab = open_album()
+  tab.click("Zoom in")
+  point_on_map(tab, seal("Orvia") * 2)
+  expect tab.has_text(css(".hint"), "Orvia is down")
+  match each(ViewChange.all) {
+    :zoom_in => tab.press_in("Zoom in", "enter")
+    :zoom_out => tab.press_in("Zoom out", "enter")
+    :resize => tab.resize(1400, 900)
+    :turn_page => tab.press_in("Turn the page", "enter")
+  }
+
+  wait(200ms)
+  promised = tab.texts(css(".hint"))
+  tab.pointer_down()
+  expect tab.texts(css(".hint")) == promised
+}
+
+type ViewChange = zoom_in | zoom_out | resize | turn_page
+
 test "zooming in moves the picture, the names and the pointer's reach together" {
   set_time_limit(5m)
   tab = open_album()
