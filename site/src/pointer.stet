@@ -12,12 +12,17 @@ pub var lens = Lens {}
 pub var draft: Draft? = none
 var pointers = gestures.Pointers.new()
 
-// Where the pointer is on the map. While it's down, this stays where it first pressed.
-var spot: Vec2? = none
+// The map may move under a pointer that's resting, but a press keeps hold of its place on the map.
+type Spot = away | resting(on_screen: Vec2) | pressed(on_map: Vec2)
 
-pub live hovered = @spot.map(
-  place => hand.target_at(desk.world, place, finger: finger_pixels / @lens.scale())
-) else Target.nothing
+var spot = Spot.away
+live reach = finger_pixels / @lens.scale()
+
+pub live hovered = match @spot {
+  :away => Target.nothing
+  :resting(on_screen) => hand.target_at(desk.world, @lens.to_map(on_screen), finger: @reach)
+  :pressed(on_map) => hand.target_at(desk.world, on_map, finger: @reach)
+}
 
 fn point(x: F64, y: F64) -> Vec2 { vec2(F32(x), F32(y)) }
 
@@ -29,11 +34,11 @@ pub fn press(event: PointerEvent) {
 
   // A second finger begins a pinch, whatever the first was doing.
   let_go()
-  if @pointers.count() == 1 { @spot = place_of(event) }
+  if @pointers.count() == 1 { @spot = :pressed(place_of(event)) }
 }
 
 pub fn move(event: PointerEvent) {
-  if @pointers.count() == 0 { @spot = place_of(event) }
+  if @pointers.count() == 0 { @spot = :resting(point(event.x, event.y)) }
   motion = @pointers.move(event) else return
   if @hovered is :office(from) {
     @draft = Draft.reaching(place_of(event), from, desk.pen, desk.world)
@@ -66,7 +71,7 @@ pub fn cancel(event: PointerEvent) {
   let_go()
 }
 
-pub fn let_go() { (@spot, @draft) = (none, none) }
+pub fn let_go() { (@spot, @draft) = (:away, none) }
 
 // ## The lens
 
