@@ -403,6 +403,22 @@ test "zooming in moves the picture, the names and the pointer's reach together" 
   expect after.x == before.x and 70.0 < before.y - after.y < 90.0
 }
 
+test "the arrow keys pan a map that's zoomed in" {
+  set_time_limit(5m)
+  (tab, name) = (open_album(), css(".name", text: "Orvia"))
+  tab.press_in("Zoom in", "enter")
+  tab.press("shift+tab")
+  expect tab.is_focused(css("canvas"))
+
+  // Each press moves the view by a tenth of its size.
+  (canvas, before) = (tab.bounding_box(css("canvas")), tab.bounding_box(name))
+  tab.press("right")
+  tab.press("down")
+  after = tab.bounding_box(name)
+  expect (before.x - after.x - canvas.width / 10.0).abs() < 1.0
+  expect (before.y - after.y - canvas.height / 10.0).abs() < 1.0
+}
+
 test "a pause stops the mail, and turning the page brings a new map" {
   set_time_limit(5m)
   tab = open_album()
