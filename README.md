@@ -18,7 +18,8 @@ treaty can send next-door mail around the world, or strand it.
 - **Earn six commemorative stamps,** for feats such as a route that calls at every office. They last
   until the page is reloaded.
 - **Just watch.** Until you change a treaty or choose mail to follow, diplomats quarrel and make up.
-- Zoom in on the stamps, undo, pause, or turn the page for a new map.
+- Zoom in on the stamps, and pan by dragging or with the arrow keys. Undo, pause, or turn the page for
+  a new map.
 
 ## Its rules
 1. An office prefers a route through a customer, then an equal, then a supplier. Length only settles

@@ -49,6 +49,7 @@ h1 { margin: 0; font-size: 2rem; font-weight: 400; font-variant: small-caps; let
 }
 
 .plate canvas { position: absolute; inset: 0; width: 100%; height: 100%; touch-action: none; }
+.plate canvas:focus-visible { outline-offset: -3px; }
 .plate canvas.pointing { cursor: pointer; }
 .no-gpu { position: absolute; inset: 45% 0 auto; text-align: center; }
 

@@ -84,4 +84,10 @@ pub fn move_lens(motion: Motion) {
   @lens.drag(to - point(motion.dx, motion.dy), to, F32(motion.scale))
 }
 
+pub fn press_key(event: KeyEvent) {
+  motion = gestures.key(event, F64(@lens.size.x), F64(@lens.size.y)) else return
+  event.prevent_default()
+  move_lens(motion)
+}
+
 pub fn zoom(growth: F64) { @lens.drag(@lens.size / 2, @lens.size / 2, F32(growth)) }

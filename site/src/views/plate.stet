@@ -64,6 +64,7 @@ pub view Plate() {
   <div class="plate">
     <canvas
       role="img"
+      tabindex="0"
       aria-label="A map of invented countries, with stamps streaming between their post offices."
       class.pointing={pointer.hovered != :nothing}
       on.mount={@screen = element}
@@ -72,6 +73,7 @@ pub view Plate() {
       on.pointerup={pointer.lift(event)}
       on.pointercancel={pointer.cancel(event)}
       on.pointerleave={pointer.let_go()}
+      on.keydown={pointer.press_key(event)}
       on.wheel.prevent={pointer.move_lens(gestures.wheel(event, always_zooms: true))}
     ></canvas>
     if @has_gpu == true {
