@@ -266,6 +266,18 @@ test "an office that others pay is in profit, and has a gold rim" {
   expect tab.has_text(css(".hint"), "Korvat is down ")
 }
 
+test "whatever a seal's hint says of its office's purse, the margin says too" {
+  set_time_limit(5m)
+  (tab, atlas) = (open_album(), first_atlas())
+  tab.click("Pause")
+  for office in 0..office_count {
+    point_on_map(tab, atlas.place(office))
+    (purse, _) = tab.texts(css(".hint"))[0].cut_text(" Drag")
+    tab.type("From", atlas.name(office))
+    expect purse.starts_with("{atlas.name(office)} is ") and tab.texts(css(".purse")) == [purse]
+  }
+}
+
 test "mail can be followed and treaties signed from the margin" {
   set_time_limit(5m)
   tab = open_album()
