@@ -14,7 +14,8 @@ treaty can send next-door mail around the world, or strand it.
   tear it up. The news spreads in green, or in red where a route is withdrawn.
 - **Follow some mail** by clicking one seal and then another. Its route gets a dark band, countries
   that can't reach its addressee turn gray, and the margin says why it goes the way it does. The
-  margin's lists also let you follow mail and change treaties from the keyboard.
+  margin's lists also let you follow mail, read its sender's purse and change treaties from the
+  keyboard.
 - **Earn six commemorative stamps,** for feats such as a route that calls at every office. They last
   until the page is reloaded.
 - **Just watch.** Until you change a treaty or choose mail to follow, diplomats quarrel and make up.

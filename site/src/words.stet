@@ -62,7 +62,7 @@ pub fn hint(world: World, hovered: Target, draft: Draft?) -> Text? {
   }
 }
 
-fn purse(world: World, office: Office) -> Text {
+pub fn purse(world: World, office: Office) -> Text {
   (name, pence) = (world.atlas.name(office), world.post.purses.of(office))
   amount = pence.abs().with_noun("penny", "pence")
   if pence < 0 { "{name} is down {amount}." } else { "{name} is up {amount}." }

@@ -40,6 +40,7 @@ pub view Journey() {
     </p>
     <p class="stops">{words.stops(desk.world)}</p>
     <p class="aside reason">{words.reason(desk.world)}</p>
+    <p class="aside purse">{words.purse(desk.world, @pair.from)}</p>
   </section>
 }
 
