@@ -476,6 +476,20 @@ test "the page fits a phone, and a finger can tear up a treaty" {
   expect tab.is_visible("Paravel and Orvia tear up their treaty.")
 }
 
+test "at any width of window, the gazette's sentences can be read to their ends" {
+  set_time_limit(5m)
+  tab = open_tab("/")
+
+  // The tenth page has a long headline.
+  for _ in 1..10 { tab.click("Turn the page") }
+  expect tab.is_visible("Try tearing up the treaty between Ammery and Wexmark.")
+  for width in 320..=1440 by 16 {
+    tab.resize(width, 700)
+    expect not tab.overflows_horizontally(css(".gazette .headline"))
+    expect not tab.overflows_horizontally(css(".gazette .aside"))
+  }
+}
+
 test "no run of clicks on the controls breaks the page" {
   set_time_limit(5m)
   open_album(700, 500).run_random_steps(30)
