@@ -20,7 +20,7 @@ html, body { margin: 0; color: var(--ink); background: #43201e; }
   position: relative;
   box-sizing: border-box;
   display: grid;
-  grid-template: "plate title" auto "plate margin" minmax(0, 1fr) "footer margin" 2.4rem / minmax(0, 1fr) 19.5rem;
+  grid-template: "plate title" auto "plate margin" minmax(0, 1fr) "footer margin" var(--footer, 2.4rem) / minmax(0, 1fr) 19.5rem;
   gap: 0.5rem 1.5rem;
   height: calc(100dvh - 16px);
   margin: 8px;
@@ -163,6 +163,13 @@ aside select { width: 100%; min-width: 0; }
 
 .toasts { --toasts-inset: auto auto 5rem 2.5rem; }
 .toast { border: 1px solid var(--ink); color: var(--ink); background: var(--paper); }
+
+/* Short of this width, the gazette has no room beside the tally. */
+@media (width < 68rem) {
+  .album { --footer: 4.8rem; }
+  .album > footer { flex-direction: column; text-align: center; }
+  .gazette { max-width: 100%; }
+}
 
 /* In a narrow or upright window the margin goes under the map, and the page scrolls. */
 @media (width < 56rem), (orientation: portrait) {
