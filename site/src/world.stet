@@ -37,7 +37,7 @@ pub type World {
 }
   // The news stops only when the routes have settled, and until then a round is never far off.
   claim match @next_round {
-    some(due) => due <= @ticks + ticks_per_round
+    some(due) => due <= @ticks + 27
     none => settling.is_settled(@post.routes, @post.treaties)
   }
 
@@ -70,14 +70,18 @@ pub fn World.step(edit self) {
       and (old @next_round is none or @next_round == old @next_round)
   }
 
-  // A round that brings nothing new is the last.
+  // A round that brings nothing new is the last, and the page then says so until a treaty changes.
   claim if old @next_round is some(due)
       and due <= @ticks
       and settling.is_settled(old @post.routes, @post.treaties) {
-    @next_round is none
+    @next_round is none and @is_settled()
   }
 
-  // Without the diplomats, the treaties and the followed mail stay as the player left them.
+  claim if old @is_settled() and not old @has_diplomats { @is_settled() }
+
+  // Without the diplomats, the treaties and the followed mail stay as the player left them. They
+  // never let themselves back in.
+  claim @has_diplomats == old @has_diplomats
   claim if not old @has_diplomats {
     identical(@post.treaties, old @post.treaties) and @followed == old @followed
   }
@@ -103,6 +107,7 @@ pub fn World.step(edit self) {
 pub fn World.adopt(edit self, take treaties: Treaties) {
   claim identical(@post.treaties, treaties) and identical(@post.routes, old @post.routes)
   claim @post.letters == (old @post.letters).map(letter => letter.under(treaties))
+  claim @has_diplomats == old @has_diplomats
 
   // The news sets out, and a round that's on its way already is neither dropped nor put off.
   claim @ticks == old @ticks and @next_round == (old @next_round else @ticks + ticks_per_round)
