@@ -32,11 +32,12 @@ pub fn explain(treaties: Treaties, routes: Routes, sender: Office, addressee: Of
   if routes.tells(treaties, link.next, office, addressee) {
     // What this office prefers makes no difference to mail that can't come this way.
     if refusal is some(reason) { return reason }
-    via = routes.next_stop(office, addressee) else return :no_chain
+    via = routes.next_stop(office, addressee) else panic("an office that's told of a route has one")
     return :preferred(office, via, treaties.role(office, via))
   }
 
-  :unpaid(link.next, office, routes.next_stop(link.next, addressee) else addressee)
+  beyond = routes.next_stop(link.next, addressee) else panic("an addressee tells every neighbor")
+  :unpaid(link.next, office, beyond)
 }
 
 // A breadth-first search outward from the addressee.
