@@ -352,6 +352,23 @@ test "the diplomats act while the player watches, and stop when the player does 
   expect not tab.is_visible("Signed: Orvia pays Paravel.") and tab.is_disabled("Undo")
 }
 
+test "a change earns nothing once the diplomats have been let in, or the page has been turned" {
+  set_time_limit(5m)
+  tab = open_album()
+  tab.type("Their treaty", "Orvia and Paravel have no treaty")
+  tab.click(each("Let the diplomats meddle", "Turn the page"))
+
+  // The diplomats tear up a new page's shortcut after 18 seconds.
+  expect becomes_true(30s, () => has_settled_on_a_detour(tab))
+  wait(1s)
+  expect has_settled_on_a_detour(tab) and tab.count(css(".collected")) == 0
+}
+
+fn has_settled_on_a_detour(tab: BrowserTab) -> Bool {
+  tab.has_text(css(".verdict"), "Next door, by ")
+    and not tab.is_visible("The news is still spreading…")
+}
+
 test "the hint keeps up with a treaty that changes under a resting pointer" {
   set_time_limit(5m)
   tab = open_album()
