@@ -9,6 +9,20 @@ treaty can send next-door mail around the world, or strand it.
     stet prove   # proves the rules
     stet test    # runs the tests, some of them in Chromium
 
+## Open questions for the owner
+The brief doesn't settle these.
+1. **Should a player's work be kept?** Today it can be lost in three ways, and none asks first. A
+   reload loses the treaties and the commemoratives. Turn the page, which is next to Pause, discards
+   the map with no way back. Letting the diplomats in empties Undo, and they may change a treaty at
+   once. The page could instead save the album, turn back, and let Undo reach past the diplomats.
+2. **Is a letter that comes back to its sender's office its own mail again?** Today it's still
+   carried mail, so it may wait there four seconds for a pigeon though the sender has a route. With a
+   change every five seconds, that befell 8 letters in 78,000. It could set out at once, if rule 2
+   made an exception for it.
+3. **Is a tag enough to make a very large heap "visibly held"?** Letters that come home join a heap
+   whatever the limits of 6 and 24, and those of a heap of more than about a hundred begin to slide
+   under their seal. The tag still counts them all. Heaps could be packed tighter as they grow.
+
 ## What you can do
 - **Sign a treaty** by dragging from one seal to another country, payer first. **Click a treaty** to
   tear it up. The news spreads in green, or in red where a route is withdrawn.
@@ -19,8 +33,8 @@ treaty can send next-door mail around the world, or strand it.
 - **Earn six commemorative stamps,** for feats such as a route that calls at every office. They last
   until the page is reloaded.
 - **Just watch.** Until you change a treaty or choose mail to follow, diplomats quarrel and make up.
-- Zoom in on the stamps, and pan by dragging or with the arrow keys. Undo, pause, or turn the page for
-  a new map.
+- Zoom in on the stamps, and pan by dragging or with the arrow keys. Undo, pause, or turn the page
+  for a new map.
 
 ## Its rules
 1. An office prefers a route through a customer, then an equal, then a supplier. Length only settles
@@ -42,6 +56,9 @@ The brief leaves these open, so they were decided here:
   office that's in profit has a gold rim.
 - Any two countries may have a treaty, and offices may pay each other in a circle.
 - Of two routes that are just as good, an office takes the one through the lower-numbered neighbor.
+- A change of treaties ends a pause, and the page then follows the mail between those two countries.
+- Choosing the same country for both ends of the followed mail swaps them. If that list moves on
+  before you leave it, as it does under an arrow key, the other end is given back.
 - A commemorative is awarded only while the news is settled, and not until you've changed a treaty
   on this page, since the diplomats were last let in.
 
@@ -81,21 +98,24 @@ named are in site/src.
   crossing between them, and a tick charges nothing else. The purses add up to zero, and no pair of
   treaties that an office will carry between leaves it out of pocket.
 
-**A page** (world.stet, writers.stet, commemoratives.stet, draw/flock.stet and draw/scene.stet)
+**A page** (world.stet, writers.stet, commemoratives.stet, map/atlas.stet, and draw/)
 - It calls itself settled only when its routes are. Until then a round of news is never more than 27
   ticks away, no change of treaties drops it or puts it off, and one that brings nothing is the last.
-- With the diplomats off, the treaties stay as you left them.
+  The page then calls itself settled.
+- With the diplomats off, the treaties stay as you left them, and no tick lets the diplomats back in.
+- Choosing two seals in turn follows the mail from the first to the second.
 - Ordinary writers never take the held letters from one country to another above six. A followed
   letter is posted every half second, unless 24 are held. Letters that were on their way can still
   join a heap.
 - A commemorative counts as earned exactly when the news is settled and its goal is met.
 - Each frame's scene has one stamp for each letter, of its sender's country, however many there are.
-  Each stamp is moved toward the place that's worked out for its own letter. The scene marks just the
-  countries with no route for the followed mail as cut off, and just the offices in profit for a rim.
+  The scene marks just the countries with no route for the followed mail as cut off, and just the
+  offices in profit for a rim.
 
-The proofs stop at the scene, and say nothing of the picture or the markup. They count in ticks, at
-60 to a second. They take the timetable, and which countries are next door, as the map gives them.
-Most are about calls that return: indexes and sums that aren't proved safe are checked at run time.
+The proofs stop at the scene, and say nothing of the picture, the markup or the handling of clicks and
+keys. They count in ticks, at 60 to a second. They take the timetable, and which countries are next
+door, as the map gives them. Most are about calls that return: indexes and sums that aren't proved
+safe are checked at run time.
 
 ## What's only tested
 - That the settled routes are those that a model with a view of the whole map finds.
@@ -103,8 +123,11 @@ Most are about calls that return: indexes and sums that aren't proved safe are c
   drawn at random. Its search for such a map has no proved bound.
 - That the margin's reasons are true, against a model of the shortest chains, and their wording.
 - Where a letter's place is on the map, in its lane, under its pigeon or in its office's heap, and that
-  its stamp keeps up with it.
-- That the page gives its writers their turn each tick, and that the ordinary ones keep writing.
+  its stamp moves toward that place and keeps up with it.
+- That the page gives its writers their turn each tick, for the mail that's followed, and posts
+  nothing else. That the ordinary writers keep writing.
+- That the gazette says all mail gets through only when it does, and that a hint says what a click
+  would do.
 - The notices, the diplomats, undo, pause, and that a commemorative that's earned is put in the album.
 - All that's shown, and so the "visibly" of rule 3. site/src/app.tests looks in the picture for the
   map, seals, ribbons, stamps, heaps, news, rings, pigeons and the followed route, and reads the text.
