@@ -118,7 +118,7 @@ h1 { margin: 0; font-size: 2rem; font-weight: 400; font-variant: small-caps; let
 .album .stranded { color: var(--red); }
 
 /* These change all the time, so they get layers of their own, and the paper isn't painted again. */
-.tally, .labels { will-change: transform; }
+.tally, .labels, .purse { will-change: transform; }
 .labels { position: absolute; inset: 0; contain: strict; pointer-events: none; }
 
 /* The margin */
