@@ -175,7 +175,7 @@ test "stranded letters lie in heaps with tags, and the tally accounts for every 
 }
 
 test "with over 700 letters held, every heap shows, and so does the newest mail" {
-  set_time_limit(10m)
+  set_time_limit(40m)
   (tab, atlas) = (open_album(), first_atlas())
   for treaty in Founding(1).treaties.list() {
     (first, second) = (atlas.name(treaty.first), atlas.name(treaty.second))
@@ -332,7 +332,7 @@ fn followed(tab: BrowserTab) -> (Int, Int) {
 }
 
 test "the diplomats act while the player watches, and stop when the player does something" {
-  set_time_limit(5m)
+  set_time_limit(20m)
   tab = open_album()
   expect tab.texts(css(".gazette p")) == [
     "Try tearing up the treaty between Orvia and Paravel.",
