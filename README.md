@@ -124,8 +124,8 @@ safe are checked at run time.
 - That the margin's reasons are true, against a model of the shortest chains, and their wording.
 - Where a letter's place is on the map, in its lane, under its pigeon or in its office's heap, and that
   its stamp moves toward that place and keeps up with it.
-- That the page gives its writers their turn each tick, for the mail that's followed, and posts
-  nothing else. That the ordinary writers keep writing.
+- That the page gives its writers their turn each tick, tells them which mail is followed, and that
+  the ordinary ones keep writing.
 - That the gazette says all mail gets through only when it does, and that a hint says what a click
   would do.
 - The notices, the diplomats, undo, pause, and that a commemorative that's earned is put in the album.
