@@ -84,3 +84,24 @@ test "on a page with no treaties, 24 of the followed letters are held" {
   run(edit world, 60)
   expect world.post.letters.count(letter => world.followed.matches(letter.envelope)) == 24
 }
+
+fn held_between(world: World, pair: Pair) -> Int {
+  world.post.letters.count(letter => letter.stage == :held and pair.matches(letter.envelope))
+}
+
+test "after two stranded minutes, 24 followed letters are held, and 6 the other way" {
+  set_time_limit(2m)
+  var world = without_diplomats()
+  world.adopt(Treaties())
+  world.followed = Pair { from: 0, to: 1 }  // These are Saltby and Tolvay.
+  run(edit world, 120)
+  expect held_between(world, world.followed) == 24
+  expect held_between(world, world.followed.reversed()) == 6
+
+  // Letters that were on their way have joined some heaps, but nobody adds to a full one.
+  before = copy world
+  run(edit world, 60)
+  for pair in world.atlas.pairs() {
+    expect held_between(world, pair) <= max(held_between(before, pair), 6)
+  }
+}
