@@ -104,6 +104,8 @@ named are in site/src.
   The page then calls itself settled.
 - With the diplomats off, the treaties stay as you left them, and no tick lets the diplomats back in.
 - Choosing two seals in turn follows the mail from the first to the second.
+- Only the writers post letters, in one turn each tick. No letter is posted while six like it are held,
+  or 24 if it's of the followed mail.
 - Ordinary writers never take the held letters from one country to another above six. A followed
   letter is posted every half second, unless 24 are held. Letters that were on their way can still
   join a heap.
@@ -124,8 +126,7 @@ safe are checked at run time.
 - That the margin's reasons are true, against a model of the shortest chains, and their wording.
 - Where a letter's place is on the map, in its lane, under its pigeon or in its office's heap, and that
   its stamp moves toward that place and keeps up with it.
-- That the page gives its writers their turn each tick, tells them which mail is followed, and that
-  the ordinary ones keep writing.
+- That the ordinary writers keep writing, and that the page tells the followed mail's writer the time.
 - That the gazette says all mail gets through only when it does, and that a hint says what a click
   would do.
 - The notices, the diplomats, undo, pause, and that a commemorative that's earned is put in the album.

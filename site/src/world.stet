@@ -41,6 +41,9 @@ pub type World {
     none => settling.is_settled(@post.routes, @post.treaties)
   }
 
+  // Letters are posted only during a tick.
+  claim every method except [step] { @post.posted == old @post.posted }
+
 pub fn World.new(page: Int) -> World {
   Founding { atlas, treaties, shortcut } = Founding(page)
   var world = World {
@@ -90,6 +93,17 @@ pub fn World.step(edit self) {
   claim every letter in old @post.letters {
     moved = letter.under(@post.treaties).advance(@post.treaties, @post.routes, @atlas.timetable)
     moved.stage == :delivered or @post.letters.has(moved)
+  }
+
+  // The writers have one turn each, and nobody else posts anything.
+  claim Writers.step.calls.size == 1 and writers.keep_up.calls.size == 1
+  claim never uses Post.send except [Writers.step, writers.keep_up]
+
+  // So no letter is posted while 6 like it are held, or 24 if it's of the followed mail.
+  claim every pair: Pair {
+    if writers.has_posted(old @post, @post, pair) {
+      writers.held(old @post, pair) < if pair == @followed { 24 } else { 6 }
+    }
   }
 
   @ticks += 1

@@ -26,7 +26,13 @@ pub fn Writers.new(seed: Int) -> Writers {
 
 pub fn Writers.step(edit self, edit post: Post, atlas: Atlas) {
   claim only_adds(old post, post)
-  claim every pair: Pair { held(post, pair) <= max(held(old post, pair), 6) }
+  claim every pair: Pair {
+    held(old post, pair) <= held(post, pair) <= max(held(old post, pair), 6)
+  }
+
+  claim every pair: Pair {
+    if has_posted(old post, post, pair) { held(old post, pair) < 6 }
+  }
 
   for sender, edit bag in @bags {
     bag.wait -= 1
@@ -85,10 +91,19 @@ spec fn only_adds(before: Post, after: Post) -> Bool {
 }
 
 // How many letters from the one country to the other are held, at any office.
-spec fn held(post: Post, pair: Pair) -> Int {
+pub spec fn held(post: Post, pair: Pair) -> Int {
   post.letters.count(letter => {
     letter.stage == :held
       and letter.envelope.sender == pair.from
       and letter.envelope.addressee == pair.to
   })
+}
+
+// Whether the post has a letter from the one country to the other that was posted since `before`.
+pub spec fn has_posted(before: Post, after: Post, pair: Pair) -> Bool {
+  any letter in after.letters {
+    letter.envelope.serial >= before.posted
+      and letter.envelope.sender == pair.from
+      and letter.envelope.addressee == pair.to
+  }
 }
