@@ -91,3 +91,10 @@ pub fn click_on_map(tab: BrowserTab, place: Vec2) {
 pub fn seal(name: Str) -> Vec2 { first_atlas().place(office_named(name)) }
 
 pub fn is_dark(color: TestColor) -> Bool { color.r + color.g + color.b < 320 }
+
+pub fn is_within(inner: BoundingBox, outer: BoundingBox) -> Bool {
+  outer.x <= inner.x
+    and outer.y <= inner.y
+    and inner.x + inner.width <= outer.x + outer.width
+    and inner.y + inner.height <= outer.y + outer.height
+}
