@@ -524,6 +524,23 @@ test "in a low window, the buttons stay in view when the margin tells of a long 
   expect tab.is_visible("Next door, by 12 treaties") and are_controls_in_view(tab, 1280, 640)
 }
 
+test "in any window with the margin beside the map, the controls are in view whatever it says" {
+  set_time_limit(5m)
+  tab = open_album()
+  tab.type("Their treaty", "Orvia and Paravel have no treaty")
+  wait(5s)
+  tab.click("Pause")
+  for addressee in ["Paravel", "Fennick"] {
+    tab.type("To", addressee)
+    for width in [896, 1280, 1920] {
+      for height in 320..=880 by 80 {
+        tab.resize(width, height)
+        expect are_controls_in_view(tab, width, height)
+      }
+    }
+  }
+}
+
 test "no run of clicks on the controls breaks the page" {
   set_time_limit(5m)
   open_album(700, 500).run_random_steps(30)
