@@ -59,6 +59,8 @@ The brief leaves these open, so they were decided here:
 - A change of treaties ends a pause, and the page then follows the mail between those two countries.
 - Choosing the same country for both ends of the followed mail swaps them. If that list moves on
   before you leave it, as it does under an arrow key, the other end is given back.
+- Beside the map, the margin's notes scroll if they must, and its buttons stay in view in a window
+  that's at least 320 pixels high. In a narrow or upright window, the whole page scrolls.
 - A commemorative is awarded only while the news is settled, and not until you've changed a treaty
   on this page, since the diplomats were last let in.
 

@@ -123,7 +123,10 @@ h1 { margin: 0; font-size: 2rem; font-weight: 400; font-variant: small-caps; let
 
 /* The margin */
 
-aside { grid-area: margin; display: flex; flex-direction: column; gap: 0.6rem; overflow-y: auto; padding: 0 3px 3px; }
+/* If there's too little room the notes scroll, and the controls stay put under them. */
+aside { grid-area: margin; display: grid; grid-template: minmax(0, 1fr) auto / minmax(0, 1fr); gap: 0.6rem; }
+.notes { display: flex; flex-direction: column; gap: 0.6rem; overflow-y: auto; padding: 0 3px; }
+.controls { padding: 0 3px 3px; }
 aside section { display: grid; gap: 0.4rem; }
 aside p { margin: 0; line-height: 1.3; }
 .aside { color: var(--faded); font-size: 0.87rem; font-style: italic; line-height: 1.3; }
@@ -185,7 +188,8 @@ aside select { width: 100%; min-width: 0; }
   .album > footer { flex-direction: column; margin: 0; text-align: center; }
   .gazette { max-width: 100%; }
   .gazette p { white-space: normal; }
-  aside { justify-self: center; width: min(100%, 26rem); box-sizing: border-box; overflow: visible; }
+  aside { justify-self: center; width: min(100%, 26rem); }
+  .notes { overflow: visible; }
   .hint { font-size: 0.8rem; }
   .toasts { --toasts-inset: auto 1rem 1rem auto; }
 }

@@ -21,9 +21,11 @@ view Page() {
     <Plate/>
     <footer><Gazette/><Tally/></footer>
     <aside>
-      <Pens/>
-      <Journey/>
-      <Collection/>
+      <div class="notes">
+        <Pens/>
+        <Journey/>
+        <Collection/>
+      </div>
       <Controls/>
     </aside>
     <p class="folio">"Page {desk.world.page}"</p>
