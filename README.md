@@ -9,20 +9,6 @@ treaty can send next-door mail around the world, or strand it.
     stet prove   # proves the rules
     stet test    # runs the tests, some of them in Chromium
 
-## Open questions for the owner
-The brief doesn't settle these.
-1. **Should a player's work be kept?** Today it can be lost in three ways, and none asks first. A
-   reload loses the treaties and the commemoratives. Turn the page, which is next to Pause, discards
-   the map with no way back. Letting the diplomats in empties Undo, and they may change a treaty at
-   once. The page could instead save the album, turn back, and let Undo reach past the diplomats.
-2. **Is a letter that comes back to its sender's office its own mail again?** Today it's still
-   carried mail, so it may wait there four seconds for a pigeon though the sender has a route. With a
-   change every five seconds, that befell 8 letters in 78,000. It could set out at once, if rule 2
-   made an exception for it.
-3. **Is a tag enough to make a very large heap "visibly held"?** Letters that come home join a heap
-   whatever the limits of 6 and 24, and those of a heap of more than about a hundred begin to slide
-   under their seal. The tag still counts them all. Heaps could be packed tighter as they grow.
-
 ## What you can do
 - **Sign a treaty** by dragging from one seal to another country, payer first. **Click a treaty** to
   tear it up. The news spreads in green, or in red where a route is withdrawn.
@@ -30,11 +16,10 @@ The brief doesn't settle these.
   that can't reach its addressee turn gray, and the margin says why it goes the way it does. The
   margin's lists also let you follow mail, read its sender's purse and change treaties from the
   keyboard.
-- **Earn six commemorative stamps,** for feats such as a route that calls at every office. They last
-  until the page is reloaded.
+- **Earn six commemorative stamps,** for feats such as a route that calls at every office.
 - **Just watch.** Until you change a treaty or choose mail to follow, diplomats quarrel and make up.
-- Zoom in on the stamps, and pan by dragging or with the arrow keys. Undo, pause, or turn the page
-  for a new map.
+- Zoom in on the stamps, and pan by dragging or with the arrow keys. Undo, pause, start over
+  with the page's first treaties, turn the page for a new map, or turn back.
 
 ## Its rules
 1. An office prefers a route through a customer, then an equal, then a supplier. Length only settles
@@ -51,18 +36,39 @@ The brief leaves these open, so they were decided here:
   counts as traveling. Otherwise an office that's no longer paid for it might have to keep it for ever.
   One that stale routes have led back to its sender's office is still carried mail, and waits too.
 - People stop writing to a country while six of their letters to it are held, or 24 for the mail that
-  you follow. No letter is ever thrown away.
+  you follow. No letter is ever thrown away. Letters that come home join a heap whatever those limits,
+  and a heap of over a hundred may slide under its seal. Its tag counts them all.
 - A customer pays its supplier a penny for each letter that crosses between them, either way. An
   office that's in profit has a gold rim.
 - Any two countries may have a treaty, and offices may pay each other in a circle.
 - Of two routes that are just as good, an office takes the one through the lower-numbered neighbor.
 - A change of treaties ends a pause, and the page then follows the mail between those two countries.
+  If several change at once, it follows the two that the headline names.
+- Start over is one change like any other. All that the diplomats change in one stay is one step of
+  Undo, and a stay that leaves the treaties as it found them is none. Undo sends the diplomats out.
 - Choosing the same country for both ends of the followed mail swaps them. If that list moves on
   before you leave it, as it does under an arrow key, the other end is given back.
 - Beside the map, the margin's notes scroll if they must, and its buttons stay in view in a window
   that's at least 320 pixels high. In a narrow or upright window, the whole page scrolls.
 - A commemorative is awarded only while the news is settled, and not until you've changed a treaty
-  on this page, since the diplomats were last let in.
+  on this page, since it was opened and the diplomats were last let in.
+
+## What's kept
+The browser keeps the commemoratives and which page is open. For each page it keeps the treaties and
+the followed mail as they stood just after your last change of treaties there. Undo and Start over are
+such changes, and the diplomats' work isn't.
+- A reload or a turn of the page never loses a commemorative, or the treaties that you left on any
+  page, unless you've been told that they can't be kept.
+- A page that you've changed reopens "As you left it.", with just the routes that its treaties settle
+  on, mail on the move and the diplomats out. Its letters, purses and Undo start afresh.
+- Two tabs lose none of each other's commemoratives or pages. If both change one page, the later
+  change's treaties are kept, whole. An open map never changes because of another tab, though the
+  other's commemoratives appear, unannounced.
+- A reload opens that tab's own page, and a new tab opens the page that was last turned to.
+- What can't be read counts as never kept, so if nothing can be, page 1 opens as for a newcomer. If
+  only a part is spoiled, the rest is still found.
+- If the browser refuses to keep something, you're told once, and the tab holds it until a reload. The
+  tab offers it again whenever it has something else to keep.
 
 ## What's proved
 These hold for any treaties among all twenty offices, and any order of changes. The files that are
