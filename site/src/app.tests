@@ -349,7 +349,7 @@ test "the diplomats act while the player watches, and stop when the player does 
 
   tab.click("Let the diplomats meddle")
   wait(1s)
-  expect not tab.is_visible("Signed: Orvia pays Paravel.") and tab.is_disabled("Undo")
+  expect not tab.is_visible("Signed: Orvia pays Paravel.") and tab.is_enabled("Undo")
 }
 
 test "a change earns nothing once the diplomats have been let in, or the page has been turned" {

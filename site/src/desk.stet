@@ -13,7 +13,11 @@ pub var collected = Set<Commemorative>()
 var is_players_doing = false  // What the diplomats bring about earns nothing.
 var history = History<Treaties>.new()
 
-pub live can_undo = @history.can_undo()
+// All that the diplomats change in one stay is one step of Undo, which is recorded as they leave.
+var before_stay = @world.post.treaties
+live has_stay_changed_any = @world.has_diplomats and @world.post.treaties != @before_stay
+
+pub live can_undo = @history.can_undo() or @has_stay_changed_any
 
 pub fn step() {
   if @is_paused { return }
@@ -27,6 +31,7 @@ pub fn toggle_pause() { @is_paused = not @is_paused }
 pub fn turn_page() {
   @world = World(@world.page + 1)
   @history.clear()
+  @before_stay = @world.post.treaties
   (@is_paused, @is_players_doing) = (false, false)
 }
 
@@ -40,12 +45,10 @@ fn award_commemoratives() {
 
 // The diplomats stand aside as soon as the player does anything, and come back when they're asked.
 pub fn set_diplomats(are_wanted: Bool) {
+  if @has_stay_changed_any { @history.record(@before_stay) }
+  @before_stay = @world.post.treaties
   @world.has_diplomats = are_wanted
-  if not are_wanted { return }
-
-  // Undo would take back the diplomats' work along with the player's.
-  @history.clear()
-  @is_players_doing = false
+  if are_wanted { @is_players_doing = false }
 }
 
 // To choose one country for both ends swaps them.
@@ -61,18 +64,23 @@ pub fn choose_pen(role: Role) { @pen = role }
 // Replaces any treaty that the two have. A treaty of strangers tears it up.
 pub fn sign(treaty: Treaty) {
   if @world.post.treaties.role(treaty.first, treaty.second) == treaty.role { return }
+  change_to(@world.post.treaties.amended(treaty))
+}
+
+fn change_to(take treaties: Treaties) {
+  set_diplomats(false)
   @history.record(@world.post.treaties)
-  adopt(@world.post.treaties.amended(treaty))
+  adopt(treaties)
 }
 
 pub fn take_back() {
+  set_diplomats(false)
   var treaties = @world.post.treaties
   if @history.undo(edit treaties) { adopt(treaties) }
 }
 
 // A change ends a pause, since it takes time to show.
 fn adopt(take treaties: Treaties) {
-  set_diplomats(false)
   (@is_paused, @is_players_doing) = (false, true)
   @world.adopt(treaties)
 }

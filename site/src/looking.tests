@@ -20,6 +20,17 @@ pub fn open_album(width: Int = 1100, height: Int = 640) -> BrowserTab {
   tab
 }
 
+// For a test that needs the page's time to pass, and never looks at its picture.
+pub fn open_undrawn(width: Int = 1100, height: Int = 640) -> BrowserTab {
+  tab = open_blank_tab()
+  tab.add_gpu()
+  tab.resize(width, height)
+  tab.set_frame_rate(4)
+  tab.set_gpu_drawing(false)
+  tab.visit("/")
+  tab
+}
+
 pub fn develop(tab: BrowserTab) {
   tab.set_gpu_drawing(true)
   wait(200ms)
@@ -97,4 +108,20 @@ pub fn is_within(inner: BoundingBox, outer: BoundingBox) -> Bool {
     and outer.y <= inner.y
     and inner.x + inner.width <= outer.x + outer.width
     and inner.y + inner.height <= outer.y + outer.height
+}
+
+// Signs a treaty from the margin, whose `terms` are such as "Orvia pays Paravel".
+pub fn sign_in_margin(tab: BrowserTab, first: Str, second: Str, terms: Str) {
+  tab.type("From", first)
+  tab.type("To", second)
+  tab.type("Their treaty", terms)
+}
+
+pub fn tear_up(tab: BrowserTab, first: Str, second: Str) {
+  sign_in_margin(tab, first, second, "{first} and {second} have no treaty")
+}
+
+// How many treaties the gazette says that there are.
+pub fn treaty_count(tab: BrowserTab) -> Int? {
+  tab.texts(css(".gazette .aside"))[0].words().list()[1].to_int()
 }

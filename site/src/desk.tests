@@ -1,0 +1,57 @@
+import test_tabs { BrowserTab, css, open_tab, wait }
+import ./looking { open_undrawn, sign_in_margin, tear_up, treaty_count }
+
+with test_tabs
+
+const meddle = "Let the diplomats meddle"
+
+fn headline(tab: BrowserTab) -> Text { tab.texts(css(".headline"))[0] }
+
+// Lets the diplomats in for a minute, in which they make several changes.
+fn let_them_meddle(tab: BrowserTab) {
+  var headlines = Set.of([headline(tab)])
+  tab.click(meddle)
+  for _ in 0..6 {
+    wait(10s)
+    headlines.add(headline(tab))
+  }
+
+  expect headlines.size >= 4
+}
+
+test "one Undo takes back a whole stay of the diplomats, and the next the player's change" {
+  set_time_limit(10m)
+  tab = open_undrawn()
+  sign_in_margin(tab, "Ammery", "Orvia", "Ammery pays Orvia")
+  expect treaty_count(tab) == 28
+  let_them_meddle(tab)
+  tab.click("Undo")
+  expect treaty_count(tab) == 28 and not tab.is_checked(meddle)
+  tab.click("Undo")
+  expect treaty_count(tab) == 27 and tab.is_disabled("Undo")
+  expect headline(tab) == "Ammery and Orvia tear up their treaty."
+}
+
+test "the diplomats' first stay is a step of Undo, in its place before the player's" {
+  set_time_limit(5m)
+  tab = open_undrawn()
+  wait(17s)
+  expect tab.is_disabled("Undo")
+  wait(2s)
+  expect treaty_count(tab) == 26 and tab.is_enabled("Undo")
+
+  tear_up(tab, "Lumley", "Mirabel")
+  tab.click("Undo")
+  expect treaty_count(tab) == 26 and headline(tab) == "Signed: Mirabel pays Lumley."
+  tab.click("Undo")
+  expect treaty_count(tab) == 27 and tab.is_disabled("Undo")
+}
+
+test "a stay that changed nothing is no step, and Undo still sends the diplomats out" {
+  tab = open_tab("/")
+  tear_up(tab, "Lumley", "Mirabel")
+  for _ in 0..3 { tab.click(meddle) }
+  expect tab.is_checked(meddle)
+  tab.click("Undo")
+  expect treaty_count(tab) == 27 and tab.is_disabled("Undo") and not tab.is_checked(meddle)
+}
