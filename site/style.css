@@ -126,7 +126,6 @@ h1 { margin: 0; font-size: 2rem; font-weight: 400; font-variant: small-caps; let
 /* If there's too little room the notes scroll, and the controls stay put under them. */
 aside { grid-area: margin; display: grid; grid-template: minmax(0, 1fr) auto / minmax(0, 1fr); gap: 0.6rem; }
 .notes { display: flex; flex-direction: column; gap: 0.6rem; overflow-y: auto; padding: 0 3px; }
-.controls { padding: 0 3px 3px; }
 aside section { display: grid; gap: 0.4rem; }
 aside p { margin: 0; line-height: 1.3; }
 .aside { color: var(--faded); font-size: 0.87rem; font-style: italic; line-height: 1.3; }
@@ -161,8 +160,10 @@ aside select { width: 100%; min-width: 0; }
 .verdict { font-size: 1.25rem; text-align: center; }
 .stops { font-size: 0.87rem; text-align: center; }
 
-.controls label { justify-self: center; font-weight: 400; }
-.buttons { display: grid; grid-template-columns: 2fr 3fr; gap: 0.5rem; }
+.controls { grid-template-columns: 1fr 6rem; align-items: center; padding: 0 3px 3px; }
+.controls label { font-weight: 400; }
+.controls button { flex: auto; padding-inline: 0.4rem; }
+.buttons { grid-column: 1 / -1; display: flex; flex-wrap: wrap; gap: 0.4rem; }
 
 .toasts { --toasts-inset: auto auto 5rem 2.5rem; }
 .toast { border: 1px solid var(--ink); color: var(--ink); background: var(--paper); }

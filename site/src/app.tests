@@ -3,7 +3,7 @@ import test_tabs { BoundingBox, BrowserTab, becomes_true, css, open_tab, wait }
 import ./draw/inks
 import ./looking {
   along, click_on_map, color_on_map, colors_on_map, count_ink, develop, first_atlas, is_dark,
-  is_like, is_within, office_named, on_canvas, open_album, point_on_map, road_between, seal,
+  is_like, is_within, office_named, on_canvas, open_album, point_on_map, road_between, seal, tally,
 }
 import ./map/clearings
 import ./map/founding { Founding }
@@ -147,10 +147,6 @@ test "countries with no route to the addressee turn gray" {
   cut_off = color_on_map(tab, clear[office_named("Ebrin")].name)
   joined = color_on_map(tab, clear[office_named("Saltby")].name)
   expect cut_off.b < cut_off.g < cut_off.r < cut_off.b + 35 and joined.r > joined.b + 40
-}
-
-fn tally(tab: BrowserTab) -> List<Int> {
-  tab.texts(css(".tally dd")).filter_map(figure => figure.replace(",", "").to_int())
 }
 
 test "stranded letters lie in heaps with tags, and the tally accounts for every one" {

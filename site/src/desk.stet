@@ -18,6 +18,7 @@ var before_stay = @world.post.treaties
 live has_stay_changed_any = @world.has_diplomats and @world.post.treaties != @before_stay
 
 pub live can_undo = @history.can_undo() or @has_stay_changed_any
+pub live can_start_over = @world.post.treaties != @world.first_treaties
 
 pub fn step() {
   if @is_paused { return }
@@ -65,6 +66,10 @@ pub fn choose_pen(role: Role) { @pen = role }
 pub fn sign(treaty: Treaty) {
   if @world.post.treaties.role(treaty.first, treaty.second) == treaty.role { return }
   change_to(@world.post.treaties.amended(treaty))
+}
+
+pub fn start_over() {
+  if @can_start_over { change_to(@world.first_treaties) }
 }
 
 fn change_to(take treaties: Treaties) {

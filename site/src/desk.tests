@@ -1,5 +1,5 @@
 import test_tabs { BrowserTab, css, open_tab, wait }
-import ./looking { open_undrawn, sign_in_margin, tear_up, treaty_count }
+import ./looking { open_undrawn, sign_in_margin, tally, tear_up, treaty_count }
 
 with test_tabs
 
@@ -54,4 +54,36 @@ test "a stay that changed nothing is no step, and Undo still sends the diplomats
   expect tab.is_checked(meddle)
   tab.click("Undo")
   expect treaty_count(tab) == 27 and tab.is_disabled("Undo") and not tab.is_checked(meddle)
+}
+
+test "Start over is one change, which keeps the letters and which Undo takes back" {
+  set_time_limit(5m)
+  tab = open_undrawn()
+  expect tab.is_disabled("Start over")
+  tear_up(tab, "Lumley", "Mirabel")
+  sign_in_margin(tab, "Ammery", "Orvia", "Ammery pays Orvia")
+  tear_up(tab, "Orvia", "Paravel")
+  wait(10s)
+  tab.click("Pause")
+  before = tally(tab)
+  tab.click("Start over")
+  expect tab.is_disabled("Start over") and tab.is_visible("The news is still spreading…")
+  expect tally(tab)[..2] == before[..2] and tally(tab)[3] >= before[3] > 0
+
+  wait(15s)
+  expect tab.is_visible("With 27 treaties, all mail gets through.") and tally(tab)[3] == 0
+  tab.click("Undo")
+  expect treaty_count(tab) == 26 and tab.is_enabled("Start over")
+}
+
+test "Start over undoes the diplomats' work too, and sends them out" {
+  set_time_limit(5m)
+  tab = open_undrawn()
+  wait(19s)
+  tab.click("Start over")
+  expect treaty_count(tab) == 27 and not tab.is_checked(meddle)
+  tab.click("Undo")
+  expect treaty_count(tab) == 26
+  tab.click("Undo")
+  expect treaty_count(tab) == 27 and tab.is_disabled("Undo") and tab.is_disabled("Start over")
 }

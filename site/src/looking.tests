@@ -125,3 +125,8 @@ pub fn tear_up(tab: BrowserTab, first: Str, second: Str) {
 pub fn treaty_count(tab: BrowserTab) -> Int? {
   tab.texts(css(".gazette .aside"))[0].words().list()[1].to_int()
 }
+
+// The letters posted, delivered, traveling and held.
+pub fn tally(tab: BrowserTab) -> List<Int> {
+  tab.texts(css(".tally dd")).filter_map(figure => figure.replace(",", "").to_int())
+}

@@ -24,6 +24,7 @@ pub type World {
   pub readonly atlas: Atlas,
   pub readonly clearings: List<Clearing>,
   pub readonly post: Post,
+  pub readonly first_treaties: Treaties,
   pub readonly shortcut: Pair,
   pub followed: Pair,
   pub readonly ticks: Int = 0,
@@ -51,6 +52,7 @@ pub fn World.new(page: Int) -> World {
     clearings: clearings.find(atlas),
     atlas,
     post: Post(treaties),
+    first_treaties: treaties,
     shortcut,
     followed: shortcut,
     diplomats: Diplomats(page, shortcut),

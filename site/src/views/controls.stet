@@ -14,14 +14,15 @@ pub view Controls() {
       />
       "Let the diplomats meddle"
     </label>
+    <button on.click={desk.toggle_pause()}>
+      if desk.is_paused {
+        <Icon name={icons.play}/>"Resume"
+      } else {
+        <Icon name={icons.pause}/>"Pause"
+      }
+    </button>
     <div class="buttons">
-      <button on.click={desk.toggle_pause()}>
-        if desk.is_paused {
-          <Icon name={icons.play}/>"Resume"
-        } else {
-          <Icon name={icons.pause}/>"Pause"
-        }
-      </button>
+      <button disabled={not desk.can_start_over} on.click={desk.start_over()}>"Start over"</button>
       <button on.click={turn_page()}><Icon name={icons.book_open}/>"Turn the page"</button>
     </div>
   </section>
