@@ -15,13 +15,14 @@ pub fn terms(treaty: Treaty, atlas: Atlas) -> Text {
   }
 }
 
-// What was last done to the treaties, or else something to try.
+// What was last done to the treaties, or else how the page opened.
 pub fn headline(world: World) -> Text {
   atlas = world.atlas
   match world.latest {
     some(:signed(treaty)) => "Signed: {terms(treaty, atlas)}."
     some(:torn(treaty)) =>
       "{atlas.name(treaty.first)} and {atlas.name(treaty.second)} tear up their treaty."
+    none if world.is_reopened => "As you left it."
     else => "Try tearing up the treaty between {atlas.name(world.shortcut.from)} and "
       + "{atlas.name(world.shortcut.to)}."
   }

@@ -1,4 +1,5 @@
 import random
+import ./leaf { Leaf }
 import ./map/atlas { Pair }
 import ./rules/examples { Deal, any_change, equals, pays, treaties_from }
 import ./rules/routes { Routes }
@@ -53,4 +54,11 @@ test "at any moment, the gazette says that all mail gets through only if it will
       world.step()
     }
   }
+}
+
+test "a reopened page says that it's as you left it, until a treaty changes" {
+  var world = World(1, left: Leaf(treaties_from([]), Pair { from: 0, to: 1 }))
+  expect headline(world) == "As you left it."
+  world.adopt(treaties_from([pays(0, 1)]))
+  expect headline(world) == "Signed: Saltby pays Tolvay."
 }

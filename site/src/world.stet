@@ -1,5 +1,6 @@
 // One page of the album, and all that happens on it.
 import ./diplomats { Diplomats }
+import ./leaf { Leaf }
 import ./map/atlas { Atlas, Pair }
 import ./map/clearings { Clearing }
 import ./map/founding { Founding }
@@ -21,6 +22,7 @@ const diplomatic_pause = 18 * ticks_per_second
 // `latest` is the last treaty that was signed or torn up, and `changed_at` is the tick when.
 pub type World {
   pub readonly page: Int,
+  pub readonly is_reopened: Bool,
   pub readonly atlas: Atlas,
   pub readonly clearings: List<Clearing>,
   pub readonly post: Post,
@@ -30,7 +32,7 @@ pub type World {
   pub readonly ticks: Int = 0,
   pub readonly marks: List<Mark> = [],
   pub readonly latest: Event? = none,
-  pub has_diplomats: Bool = true,
+  pub has_diplomats: Bool,
   changed_at: Int = head_start,
   diplomats: Diplomats,
   writers: Writers,
@@ -45,16 +47,29 @@ pub type World {
   // Letters are posted only during a tick.
   claim every method except [step] { @post.posted == old @post.posted }
 
-pub fn World.new(page: Int) -> World {
+// `left` is how the player left this page, if they've ever changed it.
+pub fn World.new(page: Int, left: Leaf? = none) -> World {
+  claim result.page == page and result.has_diplomats == (left is none)
+
+  // A reopened page has just the treaties that were left, and the routes that they settle on.
+  claim if left is some(leaf) {
+    identical(result.post.treaties, leaf.treaties())
+      and result.followed == leaf.followed
+      and result.is_settled()
+      and settling.is_settled(result.post.routes, leaf.treaties())
+  }
+
   Founding { atlas, treaties, shortcut } = Founding(page)
   var world = World {
     page,
+    is_reopened: left is not none,
     clearings: clearings.find(atlas),
     atlas,
-    post: Post(treaties),
+    post: Post(left?.treaties() else treaties),
     first_treaties: treaties,
     shortcut,
-    followed: shortcut,
+    followed: left?.followed else shortcut,
+    has_diplomats: left is none,
     diplomats: Diplomats(page, shortcut),
     writers: Writers(page),
   }

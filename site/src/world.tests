@@ -105,3 +105,29 @@ test "after two stranded minutes, 24 followed letters are held, and 6 the other 
     expect held_between(world, pair) <= max(held_between(before, pair), 6)
   }
 }
+
+test "a reopened page is settled on the treaties that were left, with fresh mail on the move" (
+  shape: Shape,
+  seed: u32,
+  followed: Pair,
+) {
+  set_time_limit(2m)
+  var rng = random.new(seed)
+  treaties = whole_map(shape, edit rng)
+  world = World(3, left: Leaf(treaties, followed))
+  expect world.post.treaties == treaties and world.followed == followed
+  expect world.is_settled() and world.post.routes == Routes.settled(treaties)
+  expect world.post.traveling() > 0 and world.latest is none and not world.has_diplomats
+  expect world.first_treaties == Founding(3).treaties
+}
+
+test "every letter that a reopened page holds is delivered after starting over" {
+  cut = Founding(1).treaties.amended(Treaty { first: 9, second: 18, role: :stranger })
+  var world = World(1, left: Leaf(cut, Pair { from: 18, to: 9 }))  // Mirabel writes to Lumley.
+  stranded = world.post.posted
+  expect world.post.routes.stranded_pairs() == 190 and world.post.held() > 100
+
+  world.adopt(copy world.first_treaties)
+  run(edit world, 60)
+  expect world.post.letters.all(letter => letter.envelope.serial >= stranded)
+}
