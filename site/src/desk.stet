@@ -1,12 +1,14 @@
 // The page's state, and the things that the player can do to it.
 import extra/undo { History }
 import widgets/toasts
+import ./album
 import ./commemoratives { Commemorative }
+import ./leaf { Leaf }
 import ./map/atlas { Pair }
 import ./rules/treaties { Office, Role, Treaties, Treaty }
 import ./world { World }
 
-pub var world = World(1)
+pub var world = as_left(album.open())
 pub var is_paused = false
 pub var pen = Role.supplier
 pub var collected = Set<Commemorative>()
@@ -18,6 +20,7 @@ var before_stay = @world.post.treaties
 live has_stay_changed_any = @world.has_diplomats and @world.post.treaties != @before_stay
 
 pub live can_undo = @history.can_undo() or @has_stay_changed_any
+pub live can_turn_back = @world.page > 1
 pub live can_start_over = @world.post.treaties != @world.first_treaties
 
 pub fn step() {
@@ -28,9 +31,12 @@ pub fn step() {
 
 pub fn toggle_pause() { @is_paused = not @is_paused }
 
-// The commemoratives stay in the album, and all else starts afresh.
-pub fn turn_page() {
-  @world = World(@world.page + 1)
+fn as_left(page: Int) -> World { World(page, left: album.leaf(page)) }
+
+// Only what's in the album lasts, and all else starts afresh.
+pub fn turn_to(page: Int) {
+  album.keep_bookmark(page)
+  @world = as_left(page)
   @history.clear()
   @before_stay = @world.post.treaties
   (@is_paused, @is_players_doing) = (false, false)
@@ -88,4 +94,5 @@ pub fn take_back() {
 fn adopt(take treaties: Treaties) {
   (@is_paused, @is_players_doing) = (false, true)
   @world.adopt(treaties)
+  album.keep_leaf(@world.page, Leaf(@world.post.treaties, @world.followed))
 }

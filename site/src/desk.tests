@@ -1,11 +1,15 @@
+import json
 import test_tabs { BrowserTab, css, open_tab, wait }
-import ./looking { open_undrawn, sign_in_margin, tally, tear_up, treaty_count }
+import ./looking { headline, open_undrawn, sign_in_margin, tally, tear_up, treaty_count }
 
 with test_tabs
 
 const meddle = "Let the diplomats meddle"
 
-fn headline(tab: BrowserTab) -> Text { tab.texts(css(".headline"))[0] }
+fn kept_treaties(tab: BrowserTab) -> Treaties {
+  text = tab.stored(:local, "album/page/1") else panic("the first page is kept")
+  json.decode<Leaf>(text).treaties()
+}
 
 // Lets the diplomats in for a minute, in which they make several changes.
 fn let_them_meddle(tab: BrowserTab) {
@@ -24,12 +28,31 @@ test "one Undo takes back a whole stay of the diplomats, and the next the player
   tab = open_undrawn()
   sign_in_margin(tab, "Ammery", "Orvia", "Ammery pays Orvia")
   expect treaty_count(tab) == 28
+  signed = kept_treaties(tab)
   let_them_meddle(tab)
   tab.click("Undo")
-  expect treaty_count(tab) == 28 and not tab.is_checked(meddle)
+  expect treaty_count(tab) == 28 and kept_treaties(tab) == signed and not tab.is_checked(meddle)
   tab.click("Undo")
   expect treaty_count(tab) == 27 and tab.is_disabled("Undo")
   expect headline(tab) == "Ammery and Orvia tear up their treaty."
+}
+
+test "the diplomats' work is kept only if the player then changes a treaty" {
+  set_time_limit(10m)
+  tab = open_undrawn()
+  sign_in_margin(tab, "Ammery", "Orvia", "Ammery pays Orvia")
+  signed = kept_treaties(tab)
+  let_them_meddle(tab)
+  tab.reload()
+  expect treaty_count(tab) == 28 and kept_treaties(tab) == signed
+  expect tab.texts(css(".stops")) == ["Ammery › Orvia"]
+
+  tab.click(meddle)
+  wait(19s)
+  expect headline(tab) == "Paravel and Orvia tear up their treaty."
+  tear_up(tab, "Lumley", "Mirabel")
+  tab.reload()
+  expect treaty_count(tab) == 26
 }
 
 test "the diplomats' first stay is a step of Undo, in its place before the player's" {

@@ -130,3 +130,5 @@ pub fn treaty_count(tab: BrowserTab) -> Int? {
 pub fn tally(tab: BrowserTab) -> List<Int> {
   tab.texts(css(".tally dd")).filter_map(figure => figure.replace(",", "").to_int())
 }
+
+pub fn headline(tab: BrowserTab) -> Text { tab.texts(css(".headline"))[0] }

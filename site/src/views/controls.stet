@@ -23,12 +23,13 @@ pub view Controls() {
     </button>
     <div class="buttons">
       <button disabled={not desk.can_start_over} on.click={desk.start_over()}>"Start over"</button>
-      <button on.click={turn_page()}><Icon name={icons.book_open}/>"Turn the page"</button>
+      <button disabled={not desk.can_turn_back} on.click={turn(-1)}>"Turn back"</button>
+      <button on.click={turn(1)}><Icon name={icons.book_open}/>"Turn the page"</button>
     </div>
   </section>
 }
 
-fn turn_page() {
-  desk.turn_page()
+fn turn(pages: Int) {
+  desk.turn_to(desk.world.page + pages)
   pointer.zoom(0.0)
 }

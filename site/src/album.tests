@@ -1,0 +1,67 @@
+import test_tabs { BrowserTab, css, open_tab, wait }
+import ./looking { headline, open_undrawn, tally, tear_up, treaty_count }
+
+with test_tabs
+
+const meddle = "Let the diplomats meddle"
+
+test "a page that's turned at once after a change is found again, and can be started over" {
+  set_time_limit(5m)
+  tab = open_undrawn()
+  tear_up(tab, "Lumley", "Mirabel")
+  tab.click("Turn the page")
+  expect headline(tab) == "Try tearing up the treaty between Ebrin and Tessaly."
+  expect tab.is_checked(meddle) and tab.is_disabled("Start over") and tab.is_disabled("Undo")
+
+  tab.reload()
+  expect tab.is_visible("Page 2") and tab.is_checked(meddle)
+  tab.click("Turn back")
+  expect tab.texts(css(".gazette p"))
+    == ["As you left it.", "With 26 treaties, 190 of the 380 routes are cut."]
+  expect tab.is_disabled("Turn back") and not tab.is_checked(meddle)
+  expect tally(tab)[2] > 0 and tally(tab)[3] > 0
+
+  tab.click("Start over")
+  expect tab.is_disabled("Start over")
+  wait(15s)
+  expect tab.is_visible("With 27 treaties, all mail gets through.") and tally(tab)[3] == 0
+  tab.click("Undo")
+  tab.reload()
+  expect tab.is_visible("With 26 treaties, 190 of the 380 routes are cut.")
+}
+
+test "the followed mail is kept as it stood at the last change of treaties" {
+  tab = open_tab("/")
+  tear_up(tab, "Orvia", "Paravel")
+  tab.type("To", "Fennick")
+  tab.reload()
+  expect tab.has_text(css(".stops"), "Orvia › Fennick › Marrow")
+
+  // To follow some mail is no change.
+  tab.click("Turn the page")
+  tab.click("Swap")
+  tab.reload()
+  expect headline(tab).starts_with("Try tearing up") and tab.is_checked(meddle)
+}
+
+test "a reload opens the tab's own page, and a new tab the one that was last turned to" {
+  (first, second) = (open_tab("/"), open_tab("/"))
+  first.click("Turn the page")
+  second.reload()
+  first.reload()
+  expect first.is_visible("Page 2") and second.is_visible("Page 1")
+  expect open_tab("/").is_visible("Page 2")
+}
+
+test "if two tabs change one page, the later change is kept whole, and neither map is disturbed" {
+  (first, second) = (open_tab("/"), open_tab("/"))
+  tear_up(first, "Lumley", "Mirabel")
+  tear_up(first, "Lumley", "Ister")
+  tear_up(second, "Orvia", "Paravel")
+  expect treaty_count(first) == 25 and treaty_count(second) == 26
+
+  // To leave a page is no change either.
+  first.click("Turn the page")
+  first.click("Turn back")
+  expect first.is_visible("With 26 treaties, all mail gets through.")
+}
