@@ -2,7 +2,34 @@
 // its own, and no tab ever writes back what it has read.
 import json { Json }
 import page { StorageArea }
+import storage
+import ./commemoratives { Commemorative }
 import ./leaf { Leaf }
+
+// ## Commemoratives
+
+const mounts = "album/commemorative/"
+
+data Mount { issue: Commemorative }
+Mount is Json { is_saved = true }
+
+pub var collected = Set.of(mounted())
+live other_tabs = storage.watch(mounts, on.outside_change: add_mounted())
+
+fn mounted() -> List<Commemorative> {
+  Commemorative.all.filter_map(issue => {
+    json.try_decode<Mount>(try Storage.get(:local, mounts + issue.name))?.issue
+  })
+}
+
+fn add_mounted() {
+  for issue in mounted() { @collected.add(issue) }
+}
+
+pub fn collect(issue: Commemorative) {
+  @collected.add(issue)
+  _ = Storage.set(:local, mounts + issue.name, json.encode(Mount { issue }))
+}
 
 // ## Pages
 

@@ -65,3 +65,59 @@ test "if two tabs change one page, the later change is kept whole, and neither m
   first.click("Turn back")
   expect first.is_visible("With 26 treaties, all mail gets through.")
 }
+
+fn stamps(tab: BrowserTab) -> List<Text> { tab.texts(css(".collected")) }
+
+test "a reload finds the page as it was left, and its commemorative with no new announcement" {
+  set_time_limit(10m)
+  tab = open_undrawn()
+  tear_up(tab, "Orvia", "Paravel")
+  wait(5s)
+  expect tab.is_visible("A new stamp for the album: Around the World")
+
+  tab.reload()
+  for time in [1s, 1m] {
+    wait(time)
+    expect tab.texts(css(".gazette p, .verdict")) == [
+      "As you left it.",
+      "With 26 treaties, all mail gets through.",
+      "Next door, by 12 treaties",
+    ]
+    expect tab.texts(css(".sender")) == ["Orvia"] and tab.texts(css(".addressee")) == ["Paravel"]
+    expect stamps(tab) == ["Around the World"] and tab.count(css(".toast")) == 0
+    expect tab.is_disabled("Undo") and tab.is_disabled("Turn back")
+  }
+}
+
+test "a reopened page awards nothing until a treaty is changed" {
+  set_time_limit(5m)
+  tab = open_undrawn()
+  tear_up(tab, "Orvia", "Paravel")
+  tab.reload()
+  wait(2s)
+  expect tab.is_visible("Next door, by 12 treaties") and stamps(tab) == []
+
+  tab.click("Start over")
+  tab.click("Undo")
+  wait(5s)
+  expect stamps(tab) == ["Around the World"]
+}
+
+test "two tabs lose none of each other's commemoratives or pages" {
+  set_time_limit(5m)
+  (first, second) = (open_undrawn(), open_undrawn())
+  first.click("Turn the page")
+  tear_up(first, "Ebrin", "Tessaly")
+  first.click("Pause")
+  before = first.texts(css(".gazette p, .tally, .stops, .folio"))
+  tear_up(second, "Orvia", "Paravel")
+  wait(5s)
+  expect stamps(second) == ["Around the World"] and stamps(first) == ["Around the World"]
+  expect first.texts(css(".gazette p, .tally, .stops, .folio")) == before
+  expect first.count(css(".toast")) == 0 and second.count(css(".toast")) == 1
+
+  third = open_undrawn()
+  expect third.is_visible("Page 2") and treaty_count(third) == 26
+  third.click("Turn back")
+  expect treaty_count(third) == 26 and stamps(third) == ["Around the World"]
+}

@@ -11,7 +11,6 @@ import ./world { World }
 pub var world = as_left(album.open())
 pub var is_paused = false
 pub var pen = Role.supplier
-pub var collected = Set<Commemorative>()
 var is_players_doing = false  // What the diplomats bring about earns nothing.
 var history = History<Treaties>.new()
 
@@ -44,8 +43,8 @@ pub fn turn_to(page: Int) {
 
 fn award_commemoratives() {
   for issue in Commemorative.all {
-    if @collected.has(issue) or not issue.is_earned(@world) { continue }
-    @collected.add(issue)
+    if album.collected.has(issue) or not issue.is_earned(@world) { continue }
+    album.collect(issue)
     toasts.show("A new stamp for the album: {issue.title}")
   }
 }

@@ -1,7 +1,7 @@
 // The album's mounts. Each is empty until its commemorative is earned.
 import icons { Drawing, Icon }
+import ../album
 import ../commemoratives { Commemorative }
-import ../desk
 
 table picture(issue: Commemorative) -> Drawing {
   :around_the_world => icons.earth
@@ -14,13 +14,13 @@ table picture(issue: Commemorative) -> Drawing {
 
 pub view Collection() {
   var chosen: Commemorative? = none
-  live shown = @chosen else Commemorative.all.first_where(issue => not desk.collected.has(issue))
+  live shown = @chosen else Commemorative.all.first_where(issue => not album.collected.has(issue))
 
   <section aria-labelledby="collection">
     <h2 id="collection">"Commemoratives"</h2>
     <div class="mounts" on.pointerleave={if not event.touch { @chosen = none }}>
       for issue in Commemorative.all {
-        is_collected = desk.collected.has(issue)
+        is_collected = album.collected.has(issue)
         <button
           class="plain mount issue-{Int(issue)}"
           class.collected={is_collected}
