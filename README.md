@@ -67,8 +67,7 @@ such changes, and the diplomats' work isn't.
 - A reload opens that tab's own page, and a new tab opens the page that was last turned to.
 - What can't be read counts as never kept, so if nothing can be, page 1 opens as for a newcomer. If
   only a part is spoiled, the rest is still found.
-- If the browser refuses to keep something, you're told once, and the tab holds it until a reload. The
-  tab offers it again whenever it has something else to keep.
+- If the browser refuses to keep something, you're told once, and the tab holds it until a reload.
 
 ## What's proved
 These hold for any treaties among all twenty offices, and any order of changes. The files that are

@@ -3,8 +3,31 @@
 import json { Json }
 import page { StorageArea }
 import storage
+import widgets/toasts
 import ./commemoratives { Commemorative }
 import ./leaf { Leaf }
+
+var has_warned = false
+
+// Returns false if the browser refuses, which the player is told the first time.
+fn keep(area: StorageArea, key: Str, text: Str) -> ignorable Bool {
+  claim Storage.set(area, key, some(text)) returned result
+  claim if not result { warn called }
+
+  is_kept = Storage.set(area, key, text)
+  if not is_kept { warn() }
+  is_kept
+}
+
+fn warn() {
+  if @has_warned { return }
+  @has_warned = true
+  toasts.show(
+    "The album can't be kept in this browser. What you do now lasts only until you reload or leave.",
+    kind: :warning,
+    duration: 0s,
+  )
+}
 
 // ## Commemoratives
 
@@ -28,17 +51,31 @@ fn add_mounted() {
 
 pub fn collect(issue: Commemorative) {
   @collected.add(issue)
-  _ = Storage.set(:local, mounts + issue.name, json.encode(Mount { issue }))
+  keep(:local, mounts + issue.name, json.encode(Mount { issue }))
 }
 
 // ## Pages
 
+// A leaf that the browser refused, and the text that it should have replaced. If that text changes,
+// another tab has changed the page since.
+data LooseLeaf { leaf: Leaf, replacing: Text? }
+
+var loose_leaves = Map<Int, LooseLeaf>()
+
+fn leaf_key(page: Int) -> Text { "album/page/{page}" }
+
 pub fn leaf(page: Int) -> Leaf? {
-  json.try_decode(try Storage.get(:local, "album/page/{page}"))
+  stored = Storage.get(:local, leaf_key(page))
+  if @loose_leaves.get(page) is some(loose) and loose.replacing == stored { return loose.leaf }
+  json.try_decode(try stored)
 }
 
 pub fn keep_leaf(page: Int, leaf: Leaf) {
-  _ = Storage.set(:local, "album/page/{page}", json.encode(leaf))
+  if keep(:local, leaf_key(page), json.encode(leaf)) {
+    _ = @loose_leaves.swap_remove(page)
+  } else {
+    @loose_leaves[page] = LooseLeaf { leaf, replacing: Storage.get(:local, leaf_key(page)) }
+  }
 }
 
 // ## Which page is open
@@ -59,12 +96,13 @@ pub fn open() -> Int {
     Bookmark { page: 1 }
   }
 
+  // The player has done nothing yet, so a refusal isn't worth a warning.
   _ = Storage.set(:session, bookmark_key, json.encode(opened))
   opened.page
 }
 
 pub fn keep_bookmark(page: Int) {
   text = json.encode(Bookmark { page })
-  _ = Storage.set(:local, bookmark_key, text)
-  _ = Storage.set(:session, bookmark_key, text)
+  keep(:local, bookmark_key, text)
+  keep(:session, bookmark_key, text)
 }

@@ -1,4 +1,4 @@
-import test_tabs { BrowserTab, css, open_tab, wait }
+import test_tabs { BrowserTab, css, open_blank_tab, open_tab, wait }
 import ./looking { headline, open_undrawn, tally, tear_up, treaty_count }
 
 with test_tabs
@@ -120,4 +120,78 @@ test "two tabs lose none of each other's commemoratives or pages" {
   expect third.is_visible("Page 2") and treaty_count(third) == 26
   third.click("Turn back")
   expect treaty_count(third) == 26 and stamps(third) == ["Around the World"]
+}
+
+fn warnings(tab: BrowserTab) -> Int { tab.count(css(".toast"), showing: "album can't be kept") }
+
+test "with storage full, the player is told once, and turning back still finds their work" {
+  tab = open_blank_tab()
+  tab.set_storage_full(true)
+  tab.visit("/")
+  expect warnings(tab) == 0
+  tear_up(tab, "Orvia", "Paravel")
+  tear_up(tab, "Lumley", "Mirabel")
+  wait(1m)
+  expect warnings(tab) == 1
+
+  tab.click("Dismiss")
+  tab.click("Turn the page")
+  tab.click("Turn back")
+  expect treaty_count(tab) == 25 and headline(tab) == "As you left it." and warnings(tab) == 0
+}
+
+test "a commemorative that can't be kept stays in the album, and the player is told" {
+  set_time_limit(5m)
+  tab = open_undrawn()
+  tear_up(tab, "Orvia", "Paravel")
+  tab.set_storage_full(true)
+  expect warnings(tab) == 0
+  wait(5s)
+  expect warnings(tab) == 1
+  tab.click("Turn the page")
+  expect stamps(tab) == ["Around the World"]
+}
+
+// Leaves a changed second page open, with a commemorative in the album.
+fn with_some_work() -> BrowserTab {
+  tab = open_tab("/")
+  tear_up(tab, "Orvia", "Paravel")
+  tab.click("Turn the page")
+  tear_up(tab, "Ebrin", "Tessaly")
+  tab.store(:local, "album/commemorative/thrift", `{"issue":"thrift"}`)
+  tab.reload()
+  expect tab.is_visible("Page 2") and treaty_count(tab) == 26 and stamps(tab) == ["Thrift"]
+  tab
+}
+
+test "with nonsense in place of what was kept, the first page opens as for a newcomer" {
+  set_time_limit(2m)
+  tab = with_some_work()
+  nonsense = each("nonsense", "", "7", "null", `{}`, `[]`, `{"page":0,"issue":"thrif`, `{"page":0}`)
+  for key in tab.stored_keys(:local) { tab.store(:local, key, nonsense) }
+  tab.reload()
+  expect tab.is_visible("Page 1") and treaty_count(tab) == 27 and stamps(tab) == []
+  expect headline(tab).starts_with("Try tearing up") and tab.is_checked(meddle)
+
+  tear_up(tab, "Orvia", "Paravel")
+  tab.reload()
+  expect treaty_count(tab) == 26
+}
+
+test "a page with an impossible treaty or followed mail opens as new, and the rest is still kept" {
+  set_time_limit(2m)
+  tab = with_some_work()
+  tab.store(
+    :local,
+    "album/page/2",
+    each(
+      `{"signed":[{"first":1,"second":1,"role":"equal"}],"followed":{"from":0,"to":1}}`,
+      `{"signed":[{"first":1,"second":20,"role":"equal"}],"followed":{"from":0,"to":1}}`,
+      `{"signed":[],"followed":{"from":1,"to":1}}`,
+    ),
+  )
+  tab.reload()
+  expect headline(tab).starts_with("Try tearing up") and stamps(tab) == ["Thrift"]
+  tab.click("Turn back")
+  expect treaty_count(tab) == 26
 }
