@@ -8,4 +8,7 @@ limits site
   only site/src/writers may use site/src/rules/post.Post.send
   only site/src/world may use site/src/writers.stet
 
+  // Nothing else can write over what's kept.
+  only site/src/album may use Storage
+
 ui site/

@@ -71,6 +71,8 @@ pub fn leaf(page: Int) -> Leaf? {
 }
 
 pub fn keep_leaf(page: Int, leaf: Leaf) {
+  claim keep(:local, leaf_key(page), json.encode(leaf)) called
+
   if keep(:local, leaf_key(page), json.encode(leaf)) {
     _ = @loose_leaves.swap_remove(page)
   } else {

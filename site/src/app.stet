@@ -8,6 +8,14 @@ import ./views/journey { Journey }
 import ./views/pens { Pens }
 import ./views/plate { Plate }
 import ./views/tally { Tally }
+import ./world { World }
+import ./writers { Writers }
+
+// The player changes treaties only by way of the function that keeps them, and the writers get
+// their turn only in a tick.
+claim never uses World.adopt except [desk.adopt, World.step]
+claim never uses Writers.step except [World.step]
+claim never uses writers.keep_up except [World.step]
 
 view Page() {
   <main class="album">

@@ -2,8 +2,9 @@ import shading { direction, vec2 }
 import test_tabs { BoundingBox, BrowserTab, becomes_true, css, open_tab, wait }
 import ./draw/inks
 import ./looking {
-  along, click_on_map, color_on_map, colors_on_map, count_ink, develop, first_atlas, is_dark,
-  is_like, is_within, office_named, on_canvas, open_album, point_on_map, road_between, seal, tally,
+  along, click_on_map, color_on_map, colors_on_map, count_ink, develop, first_atlas, followed,
+  is_dark, is_like, is_within, office_named, on_canvas, open_album, point_on_map, road_between,
+  seal, tally,
 }
 import ./map/clearings
 import ./map/founding { Founding }
@@ -317,14 +318,6 @@ test "wherever the keys turn back in one list of countries, the other end is kep
       expect (other == kept) == (moved != kept)
     }
   }
-}
-
-fn followed(tab: BrowserTab) -> (Int, Int) {
-  [from, to] = ["From", "To"].filter_map(list => tab.value(list).to_int()) else {
-    panic("each list shows an office")
-  }
-
-  (from, to)
 }
 
 test "the diplomats act while the player watches, and stop when the player does something" {

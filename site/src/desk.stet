@@ -91,6 +91,13 @@ pub fn take_back() {
 
 // A change ends a pause, since it takes time to show.
 fn adopt(take treaties: Treaties) {
+  claim after World.adopt(_, _) returned _ { album.keep_leaf called }
+  claim before album.keep_leaf(_, leaf) {
+    every a: Office {
+      every b: Office { leaf.treaties().role(a, b) == treaties.role(a, b) }
+    }
+  }
+
   (@is_paused, @is_players_doing) = (false, true)
   @world.adopt(treaties)
   album.keep_leaf(@world.page, Leaf(@world.post.treaties, @world.followed))

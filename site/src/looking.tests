@@ -132,3 +132,11 @@ pub fn tally(tab: BrowserTab) -> List<Int> {
 }
 
 pub fn headline(tab: BrowserTab) -> Text { tab.texts(css(".headline"))[0] }
+
+pub fn followed(tab: BrowserTab) -> (Int, Int) {
+  [from, to] = ["From", "To"].filter_map(list => tab.value(list).to_int()) else {
+    panic("each list shows an office")
+  }
+
+  (from, to)
+}
