@@ -1,20 +1,26 @@
 import json
-import test_tabs { BrowserTab, css, wait }
+import random
+import shading { Vec2 }
+import test_tabs { BoundingBox, BrowserTab, css, wait }
 import ../leaf { Leaf }
-import ../looking { is_within, open_undrawn, tear_up }
+import ../looking { is_within, on_canvas, open_undrawn, tear_up }
 import ../map/atlas { Pair }
+import ../map/clearings
 import ../map/founding { Founding }
+import ../rules/examples { shuffled_offices }
 import ../rules/treaties { Treaties }
 
 with test_tabs
 
-// Says which names and tags cross the map's edge, or overlap each other.
+// Says which names and tags cross the map's edge, or overlap each other or the zoom buttons.
 fn clashes(tab: BrowserTab) -> List<Text> {
   labels = css(".name, .held")
   (texts, boxes) = (tab.texts(labels), tab.bounding_boxes(labels))
   map = tab.bounding_box(css("canvas"))
+  buttons = ["Zoom in", "Zoom out", "Show all"].map(button => tab.bounding_box(button))
   var found = List<Text>()
   for i, box in boxes {
+    if buttons.any(button => button.overlaps(box)) { found.push("{texts[i]} is under a button") }
     if not is_within(box, map) { found.push("{texts[i]} is cut off") }
     for earlier in 0..i {
       if box.overlaps(boxes[earlier]) { found.push("{texts[i]} overlaps {texts[earlier]}") }
@@ -64,5 +70,37 @@ test "on the first ten pages every name and tag is clear, as they open and with 
   for page in 1..=10 {
     strand(tab, page, Founding(page).shortcut)
     expect clashes(tab) == []
+  }
+}
+
+// How many pixels lie between a label and a place on the map.
+fn gap(label: BoundingBox, place: Vec2, map: BoundingBox) -> F64 {
+  (x, y) = on_canvas(map, place)
+  across = (map.x + x - label.x - label.width / 2.0).abs() - label.width / 2.0
+  down = (map.y + y - label.y - label.height / 2.0).abs() - label.height / 2.0
+  max(across, down)
+}
+
+test "on any page, in any window, whatever is followed, each label is clear and by its office" {
+  set_time_limit(10m)
+  var rng = random.new(each(0..3))
+  tab = open_undrawn()
+  for _ in 0..6 {
+    (page, offices) = (rng.between(1, 100_000), shuffled_offices(edit rng))
+    strand(tab, page, Pair { from: offices[0], to: offices[1] })
+    atlas = Founding(page).atlas
+    heaps = clearings.find(atlas).map(clearing => clearing.heap)
+    for widest in [320, 450, 900, 2000] {
+      resize(tab, rng.between(320, widest), rng.between(400, 1200))
+      expect clashes(tab) == []
+
+      map = tab.bounding_box(css("canvas"))
+      (names, tags) = (tab.bounding_boxes(css(".name")), tab.bounding_boxes(css(".held")))
+      reach = max(min(map.width, map.height) / 12.0, 30.0)
+      for office in 0..office_count {
+        expect gap(names[office], atlas.place(office), map) < reach
+        expect gap(tags[office], heaps[office], map) < reach
+      }
+    }
   }
 }
