@@ -48,6 +48,11 @@ The brief leaves these open, so they were decided here:
   Undo, and a stay that leaves the treaties as it found them is none. Undo sends the diplomats out.
 - Choosing the same country for both ends of the followed mail swaps them. If that list moves on
   before you leave it, as it does under an arrow key, the other end is given back.
+- With the whole map in view, each name and tag lies inside it, clear of the others, the seals and the
+  zoom buttons. That's for a map of at least 290 by 220 pixels, as on a phone that's 320 wide. On a
+  smaller one, a label that finds no room may overlap. The smaller the map, the further a label may
+  be moved from its office.
+- On a map that's under about 635 pixels wide or 480 high, a tag is just its number until you zoom in.
 - Beside the map, the margin's notes scroll if they must, and its buttons stay in view in a window
   that's at least 320 pixels high. In a narrow or upright window, the whole page scrolls.
 - A commemorative is awarded only while the news is settled, and not until you've changed a treaty

@@ -53,6 +53,7 @@ h1 { margin: 0; font-size: 2rem; font-weight: 400; font-variant: small-caps; let
 .plate canvas.pointing { cursor: pointer; }
 .no-gpu { position: absolute; inset: 45% 0 auto; text-align: center; }
 
+/* src/lettering.stet leaves room for labels of these sizes. */
 .labels span {
   position: absolute;
   translate: -50% -50%;
@@ -79,7 +80,6 @@ h1 { margin: 0; font-size: 2rem; font-weight: 400; font-variant: small-caps; let
 .labels .addressee::before { content: "to"; }
 
 .labels .held {
-  translate: -50% 0.7em;
   rotate: -7deg;
   padding: 0.15em 0.3em 0.1em;
   color: #fffcf2;

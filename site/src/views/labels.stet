@@ -1,18 +1,20 @@
 // The words that lie over the map: each country's name, and a tag on each heap of held mail.
 import shading { Vec2 }
 import ../desk
+import ../lettering { Plan }
 import ../pointer
 import ../rules/treaties { office_count }
 
 pub view Labels() {
   live held = desk.world.post.held_by_office()
   live followed = desk.world.followed
+  live plan = Plan(desk.world, pointer.lens)
+  live places = @plan.lettering()
 
-  <div class="labels" style.font-size="{(pointer.lens.scale() * 2.3).clamp(8, 22)}px">
+  <div class="labels" style.font-size="{lettering.font_size(pointer.lens)}px">
     for office in 0..office_count {
-      clearing = desk.world.clearings[office]
       <Label
-        place={clearing.name}
+        place={@places.names[office]}
         class="name"
         class.sender={office == @followed.from}
         class.addressee={office == @followed.to}
@@ -20,14 +22,17 @@ pub view Labels() {
         {desk.world.atlas.name(office)}
       </Label>
       if @held[office] > 0 {
-        <Label place={clearing.heap} class="held">"{@held[office]} held"</Label>
+        <Label place={@places.tags[office]} class="held">
+          {lettering.tag(@held[office], pointer.lens)}
+        </Label>
       }
     }
   </div>
 }
 
+// `place` is in pixels from the map's middle.
 view Label(place: Vec2, children: view(), ...span) {
-  live at = pointer.lens.to_screen(place)
+  live at = pointer.lens.to_screen(Vec2.zero()) + place
 
   <span style.left="{@at.x}px" style.top="{@at.y}px" ...>children()</span>
 }
