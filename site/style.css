@@ -192,5 +192,5 @@ aside select { width: 100%; min-width: 0; }
   aside { justify-self: center; width: min(100%, 26rem); }
   .notes { overflow: visible; }
   .hint { font-size: 0.8rem; }
-  .toasts { --toasts-inset: auto 1rem 1rem auto; }
+  .toasts { --toasts-inset: auto 1rem 7rem auto; }  /* This is above the controls. */
 }

@@ -140,6 +140,16 @@ test "with storage full, the player is told once, and turning back still finds t
   expect treaty_count(tab) == 25 and headline(tab) == "As you left it." and warnings(tab) == 0
 }
 
+test "on a phone, the warning doesn't cover the buttons" {
+  set_time_limit(5m)
+  tab = open_tab("/")
+  tab.resize(390, 800)
+  tab.set_storage_full(true)
+  tab.click("Turn the page")
+  tab.scroll_by(css(".controls"), 0.0, 2000.0)
+  expect not tab.bounding_box(css(".toast")).overlaps(tab.bounding_box(css(".controls")))
+}
+
 test "a commemorative that can't be kept stays in the album, and the player is told" {
   set_time_limit(5m)
   tab = open_undrawn()
