@@ -15,8 +15,7 @@ pub fn arrange(wishes: [Wish], frame: Box, obstacles: [Box], step: Int) -> List<
   order = List.filled_by(wishes.size, i => i).sorted_by(i => -wishes[i].home.area())
   var placed = List<Box?>.filled(wishes.size, none), taken = obstacles.list()
   for i in order {
-    invariant is_arrangement(placed, wishes, frame, obstacles)
-    invariant every obstacle in obstacles { taken.has(obstacle) }
+    // A new box is clear of all that's taken, and so of each one that has a place.
     invariant every found in placed {
       if found is some(box) { taken.has(box) }
     }

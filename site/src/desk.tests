@@ -33,7 +33,7 @@ test "one Undo takes back a whole stay of the diplomats, and the next the player
   tab.click("Undo")
   expect treaty_count(tab) == 28 and kept_treaties(tab) == signed and not tab.is_checked(meddle)
   tab.click("Undo")
-  expect treaty_count(tab) == 27 and tab.is_disabled("Undo")
+  expect treaty_count(tab) == 27 and tab.is_disabled("Undo") and tab.is_disabled("Start over")
   expect headline(tab) == "Ammery and Orvia tear up their treaty."
 }
 

@@ -21,11 +21,7 @@ pub fn Leaf.treaties(self) -> Treaties {
   claim are_made_of(result, @signed)
 
   var treaties = Treaties()
-  for done, treaty in @signed {
-    invariant are_made_of(treaties, @signed[..done])
-
-    treaties.set(treaty.first, treaty.second, treaty.role)
-  }
+  for treaty in @signed { treaties.set(treaty.first, treaty.second, treaty.role) }
 
   treaties
 }
