@@ -126,6 +126,18 @@ named are in site/src.
   The scene marks just the countries with no route for the followed mail as cut off, and just the
   offices in profit for a rim.
 
+**The album** (leaf.stet, album.stet, desk.stet and world.stet)
+- Each of your changes of treaties is offered to the browser at once, as a record of just those
+  treaties, and that record reads back as it was written. Filing it under the right page, and finding
+  it again, are only tested.
+- A page that's opened from such a record has just its treaties and followed mail, the routes that
+  those treaties settle on, and no diplomats. All that's proved above holds for it too.
+
+**Names and tags** (boxes.stet)
+- Each label that finds room gets a box of the size that it asked for, inside the map, and clear of the
+  other such boxes and of what's in the way. That they all find room, and that the words fit their
+  boxes, are only tested.
+
 The proofs stop at the scene, and say nothing of the picture, the markup or the handling of clicks and
 keys. They count in ticks, at 60 to a second. They take the timetable, and which countries are next
 door, as the map gives them. Most are about calls that return: indexes and sums that aren't proved
@@ -138,10 +150,16 @@ safe are checked at run time.
 - That the margin's reasons are true, against a model of the shortest chains, and their wording.
 - Where a letter's place is on the map, in its lane, under its pigeon or in its office's heap, and that
   its stamp moves toward that place and keeps up with it.
-- That the ordinary writers keep writing, and that the page tells the followed mail's writer the time.
+- That the ordinary writers keep writing, and that the page gives the followed mail its right pace.
+- That commemoratives and the open page are kept, and what happens with two tabs, a full storage or a
+  spoiled one. site/src/keeping.tests plays two tabs at random beside a model. A browser that crashes
+  may lose its last minute of storage, which the page can't tell.
+- That the labels are clear and by their offices, on the first ten pages and on others drawn at random,
+  and that the buttons are in view. The labels' widths are estimates, tried only in Liberation Serif.
 - That the gazette says all mail gets through only when it does, and that a hint says what a click
   would do.
-- The notices, the diplomats, undo, pause, and that a commemorative that's earned is put in the album.
+- The notices, the diplomats, Undo, Start over, pause, and that a commemorative that's earned is put
+  in the album.
 - All that's shown, and so the "visibly" of rule 3. site/src/app.tests looks in the picture for the
   map, seals, ribbons, stamps, heaps, news, rings, pigeons and the followed route, and reads the text.
   One test holds over 700 letters. That's on Chromium's software GPU, and no real one has been tried.
@@ -156,9 +174,12 @@ It's in site/src.
 | world.stet | Steps one page: the post, its writers and its diplomats |
 | draw/ | Turns a world into a scene, and has the shaders. There are no image files |
 | desk.stet, pointer.stet | The page's state, and what the player does to it |
+| album.stet, leaf.stet | What the browser keeps. A page's map is invented again from its number, so a change to map/ can put kept treaties on another map |
+| lettering.stet, boxes.stet | Finds room for the names and tags |
 | views/, words.stet | The markup, and its sentences |
 
 It uses Stet's look, icons, toasts, gestures, undo and zoom buttons. It leaves `Zoomable` itself,
 which scales markup, since the canvas is drawn afresh for each view and a drag may be a treaty. It
 leaves tooltips too: the map's hints are about parts of a canvas, and a commemorative's goal is
-always printed under the mounts.
+always printed under the mounts. It uses `Storage` and not `storage.slot`, in which two tabs that save
+at once can lose a change, or `storage.records`, which isn't ready as the page opens.
