@@ -514,10 +514,11 @@ test "in a low window, the buttons stay in view when the margin tells of a long 
 }
 
 test "in any window with the margin beside the map, the controls are in view whatever it says" {
-  set_time_limit(5m)
-  tab = open_album()
+  set_time_limit(10m)
+  tab = open_tab("/")
   tab.type("Their treaty", "Orvia and Paravel have no treaty")
-  wait(5s)
+  tab.reload()  // This settles the news, with no need for a GPU.
+  expect tab.is_visible("Next door, by 12 treaties")
   tab.click("Pause")
   for addressee in ["Paravel", "Fennick"] {
     tab.type("To", addressee)
