@@ -12,10 +12,13 @@ treaty can send next-door mail around the world, or strand it.
 ## What you can do
 - **Sign a treaty** by dragging from one seal to another country, payer first. **Click a treaty** to
   tear it up. The news spreads in green, or in red where a route is withdrawn.
-- **Follow some mail** by clicking one seal and then another. Its route gets a dark band, countries
-  that can't reach its addressee turn gray, and the margin says why it goes the way it does. The
-  margin's lists also let you follow mail, read its sender's purse and change treaties from the
-  keyboard.
+- **Follow some mail** by clicking one seal and then another. Its route gets a rose band, countries
+  that can't reach its addressee turn gray, and the margin says why it goes the way it does. While it
+  says that an office won't carry the mail, the map has a barrier there. The margin's lists also let
+  you follow mail, read its sender's purse and change treaties from the keyboard.
+- **Open an office's route book** by clicking its name or tag, or by choosing it in the margin. It
+  shows what each neighbor has told the office, and whom its held letters are for.
+- **Stop for the news,** and step through it a round at a time with Resume.
 - **Earn six commemorative stamps,** for feats such as a route that calls at every office.
 - **Just watch.** Until you change a treaty or choose mail to follow, diplomats quarrel and make up.
 - Zoom in on the stamps, and pan by dragging or with the arrow keys. Undo, pause, start over
@@ -42,8 +45,8 @@ The brief leaves these open, so they were decided here:
   office that's in profit has a gold rim.
 - Any two countries may have a treaty, and offices may pay each other in a circle.
 - Of two routes that are just as good, an office takes the one through the lower-numbered neighbor.
-- A change of treaties ends a pause, and the page then follows the mail between those two countries.
-  If several change at once, it follows the two that the headline names.
+- A change of treaties ends a pause, unless you stop for the news. The page then follows the mail
+  between those two countries. If several change at once, it follows the two that the headline names.
 - Start over is one change like any other. All that the diplomats change in one stay is one step of
   Undo, and a stay that leaves the treaties as it found them is none. Undo sends the diplomats out.
 - Choosing the same country for both ends of the followed mail swaps them. If that list moves on
@@ -57,6 +60,43 @@ The brief leaves these open, so they were decided here:
   that's at least 320 pixels high. In a narrow or upright window, the whole page scrolls.
 - A commemorative is awarded only while the news is settled, and not until you've changed a treaty
   on this page, since it was opened and the diplomats were last let in.
+- The album's page numbers have no limit.
+
+## The route book
+One book is open at most, and its office is ringed on the map. A button, Escape, a reload or a turn of
+the page closes it. To open one changes no route, letter, purse or kept page, and leaves the diplomats
+in.
+- It's about the followed mail's addressee, and is true at every moment. It begins with the office's
+  route or "No route", marked "Out of date" if the next round of news would change that. The
+  addressee's own says "Delivered here" in place of a route and lines.
+- Each neighbor by treaty has a line, with the first of these that's true:
+  1. "Knows no way": it has no route, or its route's first treaty is gone.
+  2. "Leads back here": its route calls at this office.
+  3. "Won't tell": it isn't the addressee, and neither this office nor its next stop is its customer.
+  4. It makes an offer. The one that the office prefers is "Best". Beside that, each other is "Less
+     profitable", or else "Longer", or else "Loses the tie".
+- Offers come first, best to worst, and then the rest by name. Unless a treaty changes first, the next
+  round gives the office just its "Best" offer, or no route if it has none.
+- Pointing at an offer, tapping it or focusing it traces it on the map in violet beads. It's traced as
+  it was told, even across a treaty further on that's gone. The followed route's band stops there.
+- A book ends with the letters held at its office, by addressee, most first and then by name. Choosing
+  an entry follows the mail from that office to that country, which sends the diplomats out.
+- A click on a name or a tag only opens the book, even over a treaty or within a seal's reach. A drag
+  from there does what it would without the label.
+- The book is in the margin, and is scrolled into view as it opens. In a narrow or upright window it
+  comes straight under the map.
+
+## Stopping for the news
+The switch is off at first, and stays as it's set until a reload. Stopping changes no route, letter,
+purse or kept page, and leaves the diplomats in.
+- While it's on, the page pauses at each change of treaties, whoever makes it, and the headline under
+  the map adds "The news sets out." It also pauses after each round that changes a route, and adds, for
+  example, "Round 2 changed 36 routes." Those words go when the stop ends.
+- Rounds count from the latest change of treaties. Each of the 380 routes counts if it was gained, lost
+  or altered.
+- Resume runs on to the next stop. Switching off leaves a pause in place, and a turn of the page ends
+  one.
+- At a stop, a ribbon still finishes being drawn or torn, so the map shows the treaties in force.
 
 ## What's kept
 The browser keeps the commemoratives and which page is open. For each page it keeps the treaties and
