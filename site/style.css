@@ -7,6 +7,7 @@
   --ink: #3a2a20;
   --faded: #6d5a48;
   --red: #b01e27;
+  --violet: #5a22c8;
   --radius: 3px;
   --font-size: 15px;
   --font-sans: "Iowan Old Style", "Palatino Linotype", Palatino, Georgia, "Liberation Serif", serif;
@@ -160,6 +161,36 @@ aside select { width: 100%; min-width: 0; }
 .verdict { font-size: 1.25rem; text-align: center; }
 .stops { font-size: 0.87rem; text-align: center; }
 
+/* The route book */
+
+.route-book { position: relative; outline: none; }
+.route-book h2 label { font: inherit; }
+.shelf { display: flex; gap: 0.4rem; }
+.shelf button { flex: none; }
+
+/* This much is brought into view as a book opens, so that a long one is shown from its top. */
+#book-opening { position: absolute; inset: 0 0 auto; height: min(100%, 48dvh); pointer-events: none; }
+
+.book { padding: 0.4rem 0.5rem; border: 1px solid #3a2a2070; border-left: 4px solid var(--violet); background: #fffaea; font-size: 0.87rem; line-height: 1.3; }
+.book h3 { margin: 0; color: var(--faded); font-size: inherit; font-style: italic; font-weight: 400; }
+.book ul { margin: 0; padding: 0; list-style: none; }
+.book .route { margin-bottom: 0.3rem; font-size: 1rem; }
+.stale { padding: 0 0.3em; border: 1px solid; color: var(--red); font-size: 0.75rem; white-space: nowrap; }
+.lines li { margin: 0; border-top: 1px solid #3a2a2030; }
+.line { display: grid; grid-template-columns: 1fr auto; gap: 0 0.5rem; padding: 0.25rem; }
+.line.silent, .way { color: var(--faded); }
+.remark { font-style: italic; }
+.best .remark { color: #0c7a3e; font-style: normal; font-weight: 700; }
+.way { grid-column: 1 / -1; }
+.length { color: var(--ink); }
+
+/* The book may scroll the notes, and then the pens and Undo stay at their top. */
+@media (width >= 56rem) and (height >= 560px) and (orientation: landscape) {
+  .notes:has(.book) { scroll-padding-top: 3rem; }
+  .notes:has(.book) > section:first-child { display: contents; }
+  .notes:has(.book) .pens { position: sticky; top: 0; z-index: 1; margin: -0.45rem -3px; padding: 0.25rem 3px; background: var(--paper); }
+}
+
 .controls { grid-template-columns: 1fr 6rem; align-items: center; padding: 0 3px 3px; }
 .controls label { font-weight: 400; }
 .controls button { flex: auto; padding-inline: 0.4rem; }
@@ -191,6 +222,7 @@ aside select { width: 100%; min-width: 0; }
   .gazette p { white-space: normal; }
   aside { justify-self: center; width: min(100%, 26rem); }
   .notes { overflow: visible; }
+  .route-book { order: -1; }  /* The map and the book can then be seen together. */
   .hint { font-size: 0.8rem; }
   .toasts { --toasts-inset: auto 1rem 7rem auto; }  /* This is above the controls. */
 }

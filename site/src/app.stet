@@ -1,12 +1,14 @@
 // The album page: a title, the map, and a margin to write in.
 import widgets/toasts
 import ./desk
+import ./reading
 import ./views/collection { Collection }
 import ./views/controls { Controls }
 import ./views/gazette { Gazette }
 import ./views/journey { Journey }
 import ./views/pens { Pens }
 import ./views/plate { Plate }
+import ./views/route_book { RouteBook }
 import ./views/tally { Tally }
 import ./world { World }
 import ./writers { Writers }
@@ -18,7 +20,7 @@ claim never uses Writers.step except [World.step]
 claim never uses writers.keep_up except [World.step]
 
 view Page() {
-  <main class="album">
+  <main class="album" on.keydown.escape={reading.close()}>
     <header>
       <h1>"Mail by Treaty"</h1>
       <p class="aside">
@@ -32,6 +34,7 @@ view Page() {
       <div class="notes">
         <Pens/>
         <Journey/>
+        <RouteBook/>
         <Collection/>
       </div>
       <Controls/>

@@ -1,10 +1,10 @@
 import shading { direction, vec2 }
-import test_tabs { BoundingBox, BrowserTab, becomes_true, css, open_tab, wait }
+import test_tabs { BrowserTab, becomes_true, css, open_tab, wait }
 import ./draw/inks
 import ./looking {
-  along, click_on_map, color_on_map, colors_on_map, count_ink, develop, first_atlas, followed,
-  is_dark, is_like, is_within, office_named, on_canvas, open_album, point_on_map, road_between,
-  seal, tally,
+  along, are_controls_in_view, click_on_map, color_on_map, colors_on_map, count_ink, develop,
+  first_atlas, followed, is_dark, is_like, office_named, on_canvas, open_album, point_on_map,
+  road_between, seal, tally,
 }
 import ./map/clearings
 import ./map/founding { Founding }
@@ -494,15 +494,6 @@ test "at any width of window, the gazette's sentences can be read to their ends"
     expect not tab.overflows_horizontally(css(".gazette .headline"))
     expect not tab.overflows_horizontally(css(".gazette .aside"))
   }
-}
-
-// Whether each control is whole, in the window and in the part of the margin that shows.
-fn are_controls_in_view(tab: BrowserTab, width: Int, height: Int) -> Bool {
-  window = BoundingBox { x: 0.0, y: 0.0, width: F64(width), height: F64(height) }
-  margin = tab.bounding_box(css("aside"))
-  tab.bounding_boxes(css(".controls :is(button, label)"))
-      .all(control => is_within(control, window) and is_within(control, margin))
-    and not tab.overflows_horizontally(css(".controls, .controls button"))
 }
 
 test "in a low window, the buttons stay in view when the margin tells of a long route" {

@@ -110,6 +110,15 @@ pub fn is_within(inner: BoundingBox, outer: BoundingBox) -> Bool {
     and inner.y + inner.height <= outer.y + outer.height
 }
 
+// Whether each control is whole, in the window and in the part of the margin that shows.
+pub fn are_controls_in_view(tab: BrowserTab, width: Int, height: Int) -> Bool {
+  window = BoundingBox { x: 0.0, y: 0.0, width: F64(width), height: F64(height) }
+  margin = tab.bounding_box(css("aside"))
+  tab.bounding_boxes(css(".controls :is(button, label)"))
+      .all(control => is_within(control, window) and is_within(control, margin))
+    and not tab.overflows_horizontally(css(".controls, .controls button"))
+}
+
 // Signs a treaty from the margin, whose `terms` are such as "Orvia pays Paravel".
 pub fn sign_in_margin(tab: BrowserTab, first: Str, second: Str, terms: Str) {
   tab.type("From", first)
@@ -139,4 +148,16 @@ pub fn followed(tab: BrowserTab) -> (Int, Int) {
   }
 
   (from, to)
+}
+
+// What the open route book begins with.
+pub fn book_route(tab: BrowserTab) -> Text { tab.texts(css(".book .route"))[0] }
+
+// Its lines, each such as "Paravel, equal: Best, 1 treaty".
+pub fn book_lines(tab: BrowserTab) -> List<Text> {
+  (neighbors, remarks) = (tab.texts(css(".line .neighbor")), tab.texts(css(".line .remark")))
+  lengths = tab.texts(css(".line .length"))
+  List.filled_by(neighbors.size, i => {
+    "{neighbors[i]}: {remarks[i]}" + if lengths.get(i) is some(length) { ", {length}" } else { "" }
+  })
 }

@@ -1,7 +1,9 @@
 // The sentences that the page shows.
+import ./book { Book }
 import ./hand { Draft, Target }
 import ./map/atlas { Atlas }
 import ./rules/reasons
+import ./rules/routes { Path }
 import ./rules/treaties { Office, Treaty, office_count }
 import ./world { World }
 
@@ -82,8 +84,18 @@ pub fn verdict(world: World) -> Text {
 
 pub fn stops(world: World) -> Text {
   path = world.followed_path() else return ""
-  names = path.map(office => world.atlas.name(office))
-  "{world.atlas.name(world.followed.from)} › {names.join(" › ")}"
+  way(world.followed.from, path, world.atlas)
+}
+
+pub fn way(from: Office, path: Path, atlas: Atlas) -> Text {
+  ([from] + path).map(office => atlas.name(office)).join(" › ")
+}
+
+// What a route book begins with.
+pub fn route(book: Book, atlas: Atlas) -> Text {
+  if book.office == book.addressee { return "Delivered here" }
+  path = book.route else return "No route"
+  way(book.office, path, atlas)
 }
 
 pub fn reason(world: World) -> Text {

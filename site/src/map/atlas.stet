@@ -64,6 +64,10 @@ pub fn Atlas.invent(edit rng: Rng) -> Atlas {
 
 pub fn Atlas.name(self, office: Office) -> Str { @names[office] }
 
+pub fn Atlas.offices_by_name(self) -> List<Office> {
+  List<Office>.filled_by(office_count, office => office).sorted_by(office => @name(office))
+}
+
 pub fn Atlas.place(self, office: Office) -> Vec2 { @land.capitals[office] }
 
 pub fn Atlas.road(self, from: Office, to: Office) -> Road { Road.between(@place(from), @place(to)) }

@@ -2,6 +2,7 @@
 import icons { Icon }
 import ../desk
 import ../pointer
+import ../reading
 
 pub view Controls() {
   <section class="controls" aria-label="Controls">
@@ -32,4 +33,5 @@ pub view Controls() {
 fn turn(pages: Int) {
   desk.turn_to(desk.world.page + pages)
   pointer.zoom(0.0)
+  reading.close()
 }

@@ -2,7 +2,7 @@
 import icons { Icon }
 import ../desk
 import ../map/atlas { Pair }
-import ../rules/treaties { Office, Role, Treaty, office_count }
+import ../rules/treaties { Office, Role, Treaty }
 import ../words
 
 pub view Journey() {
@@ -53,9 +53,7 @@ view Countries(label: Str, chosen: Office, other: Office, on.choose: (Office, Of
   // To choose the other end's country swaps the two. But an arrow key chooses each one that it
   // passes, so the country is given back if this list moves on before it loses the focus.
   var borrowed: Office? = none
-  live offices = List<Office>
-    .filled_by(office_count, office => office)
-    .sorted_by(office => desk.world.atlas.name(office))
+  live offices = desk.world.atlas.offices_by_name()
 
   fn choose(office: Office) {
     kept = if @borrowed == chosen { chosen } else { other }
