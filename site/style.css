@@ -183,6 +183,10 @@ aside select { width: 100%; min-width: 0; }
 .best .remark { color: #0c7a3e; font-style: normal; font-weight: 700; }
 .way { grid-column: 1 / -1; }
 .length { color: var(--ink); }
+.book .holding { padding-block: 0.25rem; border-top: 1px solid #3a2a2070; }
+.bundles { display: grid; grid-template-columns: 1fr 1fr; gap: 0.25rem; }
+.bundles li { margin: 0; }
+.bundles button { justify-content: start; width: 100%; height: auto; min-height: 1.7rem; padding: 0 0.4rem; font-size: inherit; font-variant-numeric: lining-nums tabular-nums; }
 
 /* The book may scroll the notes, and then the pens and Undo stay at their top. */
 @media (width >= 56rem) and (height >= 560px) and (orientation: landscape) {

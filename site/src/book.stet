@@ -101,6 +101,26 @@ pub fn Offer.standing(self, best: Offer) -> Standing {
   if @path.size > best.path.size { :longer } else { :loses_the_tie }
 }
 
+// ## Held letters
+
+pub data Bundle { key addressee: Office, count: Int }
+
+// The letters that an office holds, with the largest bundle first, and then by name.
+pub fn bundles(world: World, office: Office) -> List<Bundle> {
+  spec held = world.post.held_at(office)
+  claim every bundle in result { bundle.count == held[bundle.addressee] and bundle.count > 0 }
+  claim result.sum(bundle => bundle.count) == world.post.held_by_office()[office]
+  claim result.all_distinct(bundle => bundle.addressee)
+  claim every i in 1..result.size { result[i - 1].count >= result[i].count }
+
+  var found = List<Bundle>()
+  for addressee, count in world.post.held_at(office) {
+    if count > 0 { found.push(Bundle { addressee, count }) }
+  }
+
+  found.sorted_by(bundle => (-bundle.count, world.atlas.name(bundle.addressee)))
+}
+
 // ## What it takes for the lines to be true
 
 spec fn are_true_lines(

@@ -86,3 +86,28 @@ test "as the news spreads, each book has the model's lines, and foretells the ne
     }
   }
 }
+
+test "each office's held letters are counted by addressee, most first and then by name" {
+  var world = World(each(1..=2), left: Leaf(treaties_from([]), Pair { from: 0, to: 6 }))
+  for _ in 0..20 * 60 { world.step() }
+  expect bundles(world, 0)[0] == Bundle { addressee: 6, count: 24 }
+  for office in 0..office_count {
+    held = world.post.letters.filter(letter => letter.stage == :held and letter.at == office)
+    var model = List<Bundle>()
+    for count in reverse 1..=held.size {
+      for addressee in world.atlas.offices_by_name() {
+        if held.count(letter => letter.envelope.addressee == addressee) == count {
+          model.push(Bundle { addressee, count })
+        }
+      }
+    }
+
+    expect bundles(world, office) == model and model.size > 1
+  }
+}
+
+test "letters that are on their way aren't held" {
+  world = World(1)
+  expect world.post.traveling() > 0
+  for office in 0..office_count { expect bundles(world, office) == [] }
+}

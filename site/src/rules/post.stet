@@ -159,6 +159,25 @@ pub fn Post.held_by_office(self) -> List<Int> {
   counts
 }
 
+// How many of the letters that this office holds are for each addressee.
+pub fn Post.held_at(self, office: Office) -> List<Int> {
+  claim result.size == office_count and result.sum() == @held_by_office()[office]
+  claim every addressee: Office {
+    result[addressee] == @letters.count(letter => {
+      letter.stage == :held and letter.at == office and letter.envelope.addressee == addressee
+    })
+  }
+
+  var counts = List.filled(office_count, 0)
+  for done, letter in @letters {
+    invariant counts.sum() == @letters[..done].count(seen => seen.stage == :held and seen.at == office)
+
+    if letter.stage == :held and letter.at == office { counts[letter.envelope.addressee] += 1 }
+  }
+
+  counts
+}
+
 pub fn Post.traveling(self) -> Size {
   claim @posted == @delivered + result + @held()
 

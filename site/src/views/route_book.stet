@@ -51,7 +51,25 @@ view OpenBook(book: Book) {
         </li>
       }
     </ul>
+    <HeldLetters office={book.office}/>
   </article>
+}
+
+view HeldLetters(office: Office) {
+  live bundles = book.bundles(desk.world, office)
+
+  <h3 class="holding">
+    if @bundles.is_empty() { "No letters are held here." } else { "Held here" }
+  </h3>
+  <ul class="bundles">
+    for bundle in @bundles {
+      <li>
+        <button title="Follow this mail" on.click={desk.follow(office, bundle.addressee)}>
+          "{bundle.count} for {desk.world.atlas.name(bundle.addressee)}"
+        </button>
+      </li>
+    }
+  </ul>
 }
 
 view OfferLine(offer: Offer, book: Book) {

@@ -87,6 +87,29 @@ test "with the keyboard alone, a book opens and keeps up with the addressee" {
   expect tab.is_visible("Page 1") and tab.count(css(".book")) == 0
 }
 
+test "a book ends with its office's held letters, and an entry follows that mail" {
+  tab = open_tab("/")
+  tab.type("Route book", "Mirabel")
+  expect tab.is_visible("No letters are held here.")
+
+  // With no treaties, the page opens with mail held everywhere. Mirabel writes to Lumley.
+  tab.store(:local, "album/page/1", `{"signed":[],"followed":{"from":18,"to":9}}`)
+  tab.reload()
+  tab.click(meddle)
+  tab.type("Route book", "Mirabel")
+  entries = tab.texts(css(".bundles button"))
+  expect book_route(tab) == "No route" and entries[0].ends_with(" for Lumley")
+
+  tab.click(entries[1])
+  (from, to) = followed(tab)
+  expect from == office_named("Mirabel") and entries[1].ends_with(" for {first_atlas().name(to)}")
+  expect tab.value("Route book") == "{from}" and not tab.is_checked(meddle)
+
+  // The addressee holds other people's mail too.
+  tab.click("Swap")
+  expect book_route(tab) == "Delivered here" and tab.texts(css(".bundles button")) == entries
+}
+
 // What can be seen of the margin's notes, which is the whole window if that's what scrolls.
 fn is_in_view(tab: BrowserTab, target: Str, window: BoundingBox) -> Bool {
   box = tab.bounding_box(target)
