@@ -160,6 +160,8 @@ button[aria-pressed="true"] { border-color: var(--ink); background: #fff; box-sh
 aside select { width: 100%; min-width: 0; }
 .verdict { font-size: 1.25rem; text-align: center; }
 .stops { font-size: 0.87rem; text-align: center; }
+aside button.link { border: 0; color: inherit; background: none; font: inherit; text-decoration: underline dotted; }
+aside button.link:hover { color: var(--violet); }
 
 /* The route book */
 

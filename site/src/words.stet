@@ -2,7 +2,6 @@
 import ./book { Book }
 import ./hand { Draft, Target }
 import ./map/atlas { Atlas }
-import ./rules/reasons
 import ./rules/routes { Path }
 import ./rules/treaties { Office, Treaty, office_count }
 import ./world { World }
@@ -82,9 +81,36 @@ pub fn verdict(world: World) -> Text {
   if is_next_door { "Next door, by {path.size} treaties" } else { "By {path.size} treaties" }
 }
 
-pub fn stops(world: World) -> Text {
-  path = world.followed_path() else return ""
-  way(world.followed.from, path, world.atlas)
+// A piece of a sentence whose countries can be chosen.
+pub type Piece = plain(Text) | country(Office)
+
+pub fn stops(world: World) -> List<Piece> {
+  path = world.followed_path() else return []
+  var pieces: List<Piece> = [:country(world.followed.from)]
+  for office in path { pieces.extend([:plain(" › "), :country(office)]) }
+  pieces
+}
+
+pub fn reason(world: World) -> List<Piece> {
+  found = world.followed_reason() else return [:plain("The news is still spreading…")]
+  match found {
+    :shortest => [:plain("No chain of treaties is shorter.")]
+    :no_chain => [:plain("No chain of treaties joins them.")]
+    :unpaid(carrier, from, to) => [
+      :country(carrier),
+      :plain(" won't carry it from "),
+      :country(from),
+      :plain(" to "),
+      :country(to),
+      :plain(", since neither is its customer."),
+    ]
+    :preferred(office, via, role) => [
+      :country(office),
+      :plain(" knows a shorter way, but prefers its {role.name}, "),
+      :country(via),
+      :plain("."),
+    ]
+  }
 }
 
 pub fn way(from: Office, path: Path, atlas: Atlas) -> Text {
@@ -96,18 +122,4 @@ pub fn route(book: Book, atlas: Atlas) -> Text {
   if book.office == book.addressee { return "Delivered here" }
   path = book.route else return "No route"
   way(book.office, path, atlas)
-}
-
-pub fn reason(world: World) -> Text {
-  if not world.is_settled() { return "The news is still spreading…" }
-  (atlas, pair) = (world.atlas, world.followed)
-  match reasons.explain(world.post.treaties, world.post.routes, pair.from, pair.to) {
-    :shortest => "No chain of treaties is shorter."
-    :no_chain => "No chain of treaties joins them."
-    :unpaid(carrier, from, to) =>
-      "{atlas.name(carrier)} won't carry it from {atlas.name(from)} to {atlas.name(to)}, since "
-        + "neither is its customer."
-    :preferred(office, via, role) =>
-      "{atlas.name(office)} knows a shorter way, but prefers its {role.name}, {atlas.name(via)}."
-  }
 }

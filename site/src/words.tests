@@ -4,16 +4,25 @@ import ./map/atlas { Pair }
 import ./rules/examples { Deal, any_change, equals, pays, treaties_from }
 import ./rules/routes { Routes }
 
+fn spelled(pieces: [Piece], world: World) -> Text {
+  pieces
+    .map(piece => match piece {
+      :plain(text) => text
+      :country(office) => "{world.atlas.name(office)}"
+    })
+    .join("")
+}
+
 // On the first page, offices 0 to 2 are Saltby, Tolvay and Tessaly.
 fn margin(deals: [Deal], from: Office, to: Office) -> List<Text> {
   var world = World(1)
   world.has_diplomats = false
   world.adopt(treaties_from(deals))
   world.followed = Pair { from, to }
-  expect reason(world) == "The news is still spreading…"
+  expect spelled(reason(world), world) == "The news is still spreading…"
 
   for _ in 0..30 * 60 { world.step() }
-  [verdict(world), stops(world), reason(world)]
+  [verdict(world), spelled(stops(world), world), spelled(reason(world), world)]
 }
 
 test "the margin says that mail goes the shortest way, or that there's no way" {

@@ -8,6 +8,7 @@ import ./marks { Event, Mark, ticks_per_round }
 import ./rules/letters { ticks_per_second }
 import ./rules/news { Affairs }
 import ./rules/post { Post }
+import ./rules/reasons { Reason }
 import ./rules/routes { Path }
 import ./rules/settling
 import ./rules/treaties { Treaties, Treaty }
@@ -207,6 +208,12 @@ pub fn World.is_settled(self) -> Bool {
 }
 
 pub fn World.followed_path(self) -> Path? { @post.routes.path(@followed.from, @followed.to) }
+
+// Why the followed mail goes the way it does. That's only known once the news has settled.
+pub fn World.followed_reason(self) -> Reason? {
+  if not @is_settled() { return none }
+  reasons.explain(@post.treaties, @post.routes, @followed.from, @followed.to)
+}
 
 // The time for animations. It starts again each hour, since an F32 has few digits.
 pub fn World.seconds(self) -> F32 { F32(@ticks % (3600 * ticks_per_second)) / ticks_per_second }

@@ -170,7 +170,8 @@ pub fn Post.held_at(self, office: Office) -> List<Int> {
 
   var counts = List.filled(office_count, 0)
   for done, letter in @letters {
-    invariant counts.sum() == @letters[..done].count(seen => seen.stage == :held and seen.at == office)
+    invariant counts.sum()
+      == @letters[..done].count(seen => seen.stage == :held and seen.at == office)
 
     if letter.stage == :held and letter.at == office { counts[letter.envelope.addressee] += 1 }
   }

@@ -2,8 +2,9 @@
 import icons { Icon }
 import ../desk
 import ../map/atlas { Pair }
+import ../reading
 import ../rules/treaties { Office, Role, Treaty }
-import ../words
+import ../words { Piece }
 
 pub view Journey() {
   live pair = desk.world.followed
@@ -38,10 +39,25 @@ pub view Journey() {
     <p class="verdict" class.stranded={desk.world.followed_path() is none}>
       {words.verdict(desk.world)}
     </p>
-    <p class="stops">{words.stops(desk.world)}</p>
-    <p class="aside reason">{words.reason(desk.world)}</p>
+    <p class="stops"><Sentence pieces={words.stops(desk.world)}/></p>
+    <p class="aside reason"><Sentence pieces={words.reason(desk.world)}/></p>
     <p class="aside purse">{words.purse(desk.world, @pair.from)}</p>
   </section>
+}
+
+view Sentence(pieces: List<Piece>) {
+  for i, piece in pieces key i {
+    match piece {
+      :plain(text) => "{text}"
+      :country(office) => <button
+        class="link"
+        title="Open its route book"
+        on.click={reading.open(office)}
+      >
+        {desk.world.atlas.name(office)}
+      </button>
+    }
+  }
 }
 
 fn treaty_of(pair: Pair, role: Role) -> Treaty {

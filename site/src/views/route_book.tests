@@ -1,7 +1,7 @@
-import test_tabs { BoundingBox, BrowserTab, css, open_tab }
+import test_tabs { BoundingBox, BrowserTab, css, open_tab, wait }
 import ../looking {
   are_controls_in_view, book_lines, book_route, first_atlas, followed, is_within, office_named,
-  sign_in_margin, tally,
+  open_undrawn, sign_in_margin, tally,
 }
 import ../rules/treaties { office_count }
 
@@ -85,6 +85,35 @@ test "with the keyboard alone, a book opens and keeps up with the addressee" {
   tab.press_in("Turn the page", "enter")
   tab.press_in("Turn back", "enter")
   expect tab.is_visible("Page 1") and tab.count(css(".book")) == 0
+}
+
+test "a country that's chosen in the margin's reason has its book opened" {
+  set_time_limit(5m)
+  tab = open_undrawn()
+  sign_in_margin(tab, "Orvia", "Ammery", "Ammery pays Orvia")
+  tab.type("From", "Orvia")
+  tab.type("To", "Paravel")
+  wait(8s)
+  expect tab.texts(css(".reason"))
+    == ["Orvia knows a shorter way, but prefers its customer, Ammery."]
+  expect tab.texts(css(".reason button")) == ["Orvia", "Ammery"]
+  tab.click(css(".reason button", text: "Orvia"))
+  expect book_lines(tab) == [
+    "Ammery, customer: Best, 4 treaties",
+    "Paravel, equal: Less profitable, 1 treaty",
+    "Fennick, supplier: Leads back here",
+    "Sorrel, equal: Leads back here",
+  ]
+  expect tab.texts(css(".best .way")) == ["4 treaties: Orvia › Ammery › Ebrin › Corvane › Paravel"]
+}
+
+test "each stop on the margin's route opens its own book, and leaves the diplomats in" {
+  tab = open_tab("/")
+  for name in ["Orvia", "Paravel"] {
+    tab.press_in(css(".stops button", text: name), "enter")
+    expect tab.texts(css("#book-title")) == ["{name}, on mail for Paravel"]
+    expect tab.texts(css(".stops")) == ["Orvia › Paravel"] and tab.is_checked(meddle)
+  }
 }
 
 test "a book ends with its office's held letters, and an entry follows that mail" {
