@@ -7,7 +7,8 @@ import ./world { World }
 const office_reach: F32 = 5.5
 const treaty_reach: F32 = 3
 
-pub type Target = office(Office) | treaty(Treaty) | nothing
+// An `office` is its seal, and a `label` is its name or its tag.
+pub type Target = office(Office) | label(Office) | treaty(Treaty) | nothing
 
 // `finger` is the least reach, for a map that's drawn small.
 pub fn target_at(world: World, place: Vec2, finger: F32 = 0) -> Target {

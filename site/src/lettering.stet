@@ -46,14 +46,29 @@ pub fn Plan.new(world: World, lens: Lens) -> Plan {
   }
 }
 
-// The middle of each office's name and tag.
-pub data Lettering { names: List<Vec2>, tags: List<Vec2> }
+// The room that each office's name and tag takes.
+pub data Lettering { names: List<Box>, tags: List<Box> }
 
 // A label that finds no room stays where it would like to be, since it still has to show.
 pub fn Plan.lettering(self) -> Lettering {
   found = @arrange()
-  places = List.filled_by(found.size, i => middle(found[i] else @wishes[i].home))
+  places = List.filled_by(found.size, i => found[i] else @wishes[i].home)
   Lettering { tags: places[..office_count], names: places[office_count..] }
+}
+
+// Whose name or tag is at this point. An office has a tag only while it holds some letters.
+pub fn Lettering.office_at(self, point: Vec2, held: [Int]) -> Office? {
+  for office in reverse 0..office_count {
+    if covers(@names[office], point) or (held[office] > 0 and covers(@tags[office], point)) {
+      return office
+    }
+  }
+
+  none
+}
+
+fn covers(box: Box, point: Vec2) -> Bool {
+  F32(box.left) <= point.x <= F32(box.right) and F32(box.top) <= point.y <= F32(box.bottom)
 }
 
 fn Plan.arrange(self) -> List<Box?> { boxes.arrange(@wishes, @frame, @obstacles, @step) }
@@ -100,6 +115,6 @@ fn pixels(length: F32) -> Int {
   length.ceil().to_int() else panic("a window has a finite size")
 }
 
-fn middle(box: Box) -> Vec2 {
+pub fn middle(box: Box) -> Vec2 {
   vec2(F32(box.left + box.right), F32(box.top + box.bottom)) / 2
 }

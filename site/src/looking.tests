@@ -99,6 +99,19 @@ pub fn click_on_map(tab: BrowserTab, place: Vec2) {
   tab.pointer_up()
 }
 
+// Points at a part of a name or a tag, where 0 is its left end and 1 its right.
+pub fn point_at_label(tab: BrowserTab, label: BoundingBox, along: F64 = 0.5) {
+  map = tab.bounding_box(css("canvas"))
+  (x, y) = (label.x + label.width * along, label.y + label.height / 2.0)
+  tab.point_at(css("canvas"), x - map.x, y - map.y)
+}
+
+pub fn click_label(tab: BrowserTab, label: BoundingBox) {
+  point_at_label(tab, label)
+  tab.pointer_down()
+  tab.pointer_up()
+}
+
 pub fn seal(name: Str) -> Vec2 { first_atlas().place(office_named(name)) }
 
 pub fn is_dark(color: TestColor) -> Bool { color.r + color.g + color.b < 320 }

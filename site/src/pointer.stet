@@ -1,10 +1,13 @@
-// Turns the pointer's events into treaties, choices of mail to follow, and moves of the lens.
+// Turns the pointer's events into treaties, choices of mail to follow or a book to read, and moves
+// of the lens.
 import shading { Vec2, vec2 }
 import extra/gestures { Motion }
 import ./desk
 import ./hand { Draft, Target }
 import ./lens { Lens }
-import ./rules/treaties { Treaty }
+import ./lettering { Plan }
+import ./reading
+import ./rules/treaties { Office, Treaty }
 
 const finger_pixels: F32 = 13
 
@@ -12,16 +15,30 @@ pub var lens = Lens {}
 pub var draft: Draft? = none
 var pointers = gestures.Pointers.new()
 
+live plan = Plan(desk.world, @lens)
+pub live labels = @plan.lettering()
+
 // The map may move under a pointer that's resting, but a press keeps hold of its place on the map.
-type Spot = away | resting(on_screen: Vec2) | pressed(on_map: Vec2)
+// It keeps hold of its label too, since a tag may go, and uncover a treaty.
+type Spot = away | resting(on_screen: Vec2) | pressed(on_map: Vec2, label: Office?)
 
 var spot = Spot.away
 live reach = finger_pixels / @lens.scale()
 
 pub live hovered = match @spot {
   :away => Target.nothing
-  :resting(on_screen) => hand.target_at(desk.world, @lens.to_map(on_screen), finger: @reach)
-  :pressed(on_map) => hand.target_at(desk.world, on_map, finger: @reach)
+  :resting(on_screen) => target_at(@lens.to_map(on_screen), label_at(@lens.to_map(on_screen)))
+  :pressed(on_map, label) => target_at(on_map, label)
+}
+
+// A label lies over all else.
+fn target_at(place: Vec2, label: Office?) -> Target {
+  if label is some(office) { return :label(office) }
+  hand.target_at(desk.world, place, finger: @reach)
+}
+
+fn label_at(place: Vec2) -> Office? {
+  @labels.office_at(place * @lens.scale(), desk.world.post.held_by_office())
 }
 
 fn point(x: F64, y: F64) -> Vec2 { vec2(F32(x), F32(y)) }
@@ -34,12 +51,15 @@ pub fn press(event: PointerEvent) {
 
   // A second finger begins a pinch, whatever the first was doing.
   let_go()
-  if @pointers.count() == 1 { @spot = :pressed(place_of(event)) }
+  if @pointers.count() == 1 { @spot = :pressed(place_of(event), label_at(place_of(event))) }
 }
 
 pub fn move(event: PointerEvent) {
   if @pointers.count() == 0 { @spot = :resting(point(event.x, event.y)) }
   motion = @pointers.move(event) else return
+
+  // A label takes only clicks, so a drag begins at whatever is under it.
+  if @spot is :pressed(on_map, some(_)) { @spot = :pressed(on_map, none) }
   if @hovered is :office(from) {
     @draft = Draft.reaching(place_of(event), from, desk.pen, desk.world)
   } else {
@@ -62,6 +82,7 @@ fn tap(target: Target) {
       next = desk.world.followed.passed_on(office)
       desk.follow(next.from, next.to)
     }
+    :label(office) => reading.open(office)
     :nothing => {}
   }
 }

@@ -60,6 +60,7 @@ pub fn hint(world: World, hovered: Target, draft: Draft?) -> Text? {
       (from, to) = (world.atlas.name(pair.from), world.atlas.name(pair.to))
       "{purse(world, office)} Drag to draw a treaty, or click to follow mail from {from} to {to}."
     }
+    :label(office) => "Click to open {world.atlas.name(office)}'s route book."
     :nothing => none
   }
 }

@@ -1,20 +1,19 @@
 // The words that lie over the map: each country's name, and a tag on each heap of held mail.
 import shading { Vec2 }
+import ../boxes { Box }
 import ../desk
-import ../lettering { Plan }
+import ../lettering
 import ../pointer
 import ../rules/treaties { office_count }
 
 pub view Labels() {
   live held = desk.world.post.held_by_office()
   live followed = desk.world.followed
-  live plan = Plan(desk.world, pointer.lens)
-  live places = @plan.lettering()
 
   <div class="labels" style.font-size="{lettering.font_size(pointer.lens)}px">
     for office in 0..office_count {
       <Label
-        place={@places.names[office]}
+        box={pointer.labels.names[office]}
         class="name"
         class.sender={office == @followed.from}
         class.addressee={office == @followed.to}
@@ -22,7 +21,7 @@ pub view Labels() {
         {desk.world.atlas.name(office)}
       </Label>
       if @held[office] > 0 {
-        <Label place={@places.tags[office]} class="held">
+        <Label box={pointer.labels.tags[office]} class="held">
           {lettering.tag(@held[office], pointer.lens)}
         </Label>
       }
@@ -30,9 +29,9 @@ pub view Labels() {
   </div>
 }
 
-// `place` is in pixels from the map's middle.
-view Label(place: Vec2, children: view(), ...span) {
-  live at = pointer.lens.to_screen(Vec2.zero()) + place
+// `box` is in pixels from the map's middle.
+view Label(box: Box, children: view(), ...span) {
+  live at = pointer.lens.to_screen(Vec2.zero()) + lettering.middle(box)
 
   <span style.left="{@at.x}px" style.top="{@at.y}px" ...>children()</span>
 }

@@ -71,6 +71,8 @@ pub view Plate() {
       on.pointerdown={pointer.press(event)}
       on.pointermove={pointer.move(event)}
       on.pointerup={pointer.lift(event)}
+      // A tap may scroll a book under the finger, and the click that follows would land on that.
+      on.touchend={event.prevent_default()}
       on.pointercancel={pointer.cancel(event)}
       on.pointerleave={pointer.let_go()}
       on.keydown={pointer.press_key(event)}
