@@ -68,6 +68,12 @@ fn draw_scene(edit pass: RenderPass, scene: Scene, pixel_width: F32) {
     seal => seal.quad(),
     (pixel, seal) => seal.color_at(pixel.position_2d(), pixel_width),
   )
+  pass.draw_quads(
+    gpu.Buffer.of(scene.markers),
+    :premultiplied,
+    marker => marker.quad(),
+    (pixel, marker) => marker.color_at(pixel.position_2d(), pixel_width),
+  )
 }
 
 fn Painter.chart(edit self, sheet: Sheet) -> Texture {

@@ -6,6 +6,7 @@ import ../rules/treaties { Office, office_count }
 import ../world { World }
 import ./flock { Flock }
 import ./highlights { Highlight }
+import ./markers { Marker }
 import ./ribbons { Ribbon }
 import ./seals { Seal }
 import ./signals { Signal }
@@ -21,9 +22,17 @@ pub data Scene {
   stamps: List<Stamp>,
   signals: List<Signal>,
   seals: List<Seal>,
+  markers: List<Marker>,
 }
 
-pub fn Scene.of(world: World, flock: Flock, hovered: Target, draft: Draft?) -> Scene {
+// `open` is the office whose book is open.
+pub fn Scene.of(
+  world: World,
+  flock: Flock,
+  hovered: Target,
+  draft: Draft?,
+  open: Office? = none,
+) -> Scene {
   proved require flock.shows(world.post.letters)
 
   // Every letter's stamp is in the scene, however many there are.
@@ -62,5 +71,6 @@ pub fn Scene.of(world: World, flock: Flock, hovered: Target, draft: Draft?) -> S
       in_profit: world.post.purses.of(office) > 0,
       size: if hovered == :office(office) or draft?.to == office { 1.25 } else { 1 },
     }),
+    markers: markers.all(world, open),
   }
 }

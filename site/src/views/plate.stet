@@ -11,6 +11,7 @@ import ../draw/painter { Painter }
 import ../draw/scene { Scene }
 import ../lens { most_zoom }
 import ../pointer
+import ../reading
 import ../rules/letters { ticks_per_second }
 import ../words
 import ./labels { Labels }
@@ -55,7 +56,7 @@ task play {
     pointer.resize(vec2(F32(max(canvas.client_width, 1)), F32(max(canvas.client_height, 1))))
     world = desk.world
     flock.follow(world, F32(seconds))
-    scene = Scene.of(world, flock, pointer.hovered, pointer.draft)
+    scene = Scene.of(world, flock, pointer.hovered, pointer.draft, open: reading.office)
     painter.draw(canvas, scene, pointer.lens.camera())
   }
 }
