@@ -120,7 +120,7 @@ test "tearing up the shortcut sends next-door mail around the world" {
   (tab, detour) = (open_album(), road_between("Orvia", "Fennick"))
   expect tab.texts(css(".verdict, .stops")) == ["Direct, by one treaty", "Orvia › Paravel"]
   expect tab.texts(css(".sender, .addressee")) == ["Paravel", "Orvia"]
-  expect colors_on_map(tab, along(detour, right: -3.8)).count(is_dark) < 4
+  expect count_ink(tab, along(detour, right: -1.2), inks.rose) == 0
 
   click_on_map(tab, road_between("Orvia", "Paravel").point(0.5))
   expect tab.is_visible("The news is still spreading…")
@@ -131,7 +131,11 @@ test "tearing up the shortcut sends next-door mail around the world" {
   expect tab.is_visible("A new stamp for the album: Around the World")
   expect tab.is_visible("Dead Letters: Have 200 letters held at once.")
   expect tab.has_text(css(".stops"), "Orvia › Fennick › Marrow › Saltby › Rooke › Ister › Lumley")
-  expect colors_on_map(tab, along(detour, right: -3.8)).count(is_dark) > 8
+  expect count_ink(tab, along(detour, right: -1.2), inks.rose) > 8
+
+  // The band is slim, and the land shows beside it.
+  expect count_ink(tab, along(detour, right: -2.8), inks.rose) == 0
+  expect colors_on_map(tab, along(detour, right: -3.8)).count(is_dark) < 4
   expect count_ink(tab, along(detour, right: 2.6), inks.of(office_named("Orvia"))) > 0
 }
 

@@ -13,6 +13,7 @@ pub const navy = srgb(0x1b3572)
 pub const green = srgb(0x0c7a3e)
 pub const claret = srgb(0x5c1826)
 pub const violet = srgb(0x5a22c8)
+pub const rose = srgb(0xf08c9c)
 pub const red = srgb(0xc4202a)
 
 const country_inks: [Rgb; office_count] = [

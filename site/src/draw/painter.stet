@@ -42,7 +42,7 @@ fn draw_scene(edit pass: RenderPass, scene: Scene, pixel_width: F32) {
     gpu.Buffer.of(scene.highlights),
     :alpha,
     highlight => highlight.quad(),
-    (pixel, highlight) => highlight.color_at(pixel.position_2d(), time, pixel_width),
+    (pixel, highlight) => highlight.color_at(pixel.position_2d(), pixel_width),
   )
   pass.draw_quads(
     gpu.Buffer.of(scene.ribbons),
