@@ -180,6 +180,8 @@ aside button.link:hover { color: var(--violet); }
 .stale { padding: 0 0.3em; border: 1px solid; color: var(--red); font-size: 0.75rem; white-space: nowrap; }
 .lines li { margin: 0; border-top: 1px solid #3a2a2030; }
 .line { display: grid; grid-template-columns: 1fr auto; gap: 0 0.5rem; padding: 0.25rem; }
+button.line { width: 100%; height: auto; border: 0; border-radius: 0; background: none; font: inherit; text-align: left; white-space: normal; outline-offset: -2px; }
+button.line.traced { background: #5a22c820; }
 .line.silent, .way { color: var(--faded); }
 .remark { font-style: italic; }
 .best .remark { color: #0c7a3e; font-style: normal; font-weight: 700; }

@@ -57,6 +57,12 @@ fn draw_scene(edit pass: RenderPass, scene: Scene, pixel_width: F32) {
     (pixel, stamp) => stamp.color_at(pixel.position_2d(), time, pixel_width),
   )
   pass.draw_quads(
+    gpu.Buffer.of(scene.traces),
+    :premultiplied,
+    trace => trace.quad(),
+    (pixel, trace) => trace.color_at(pixel.position_2d(), time, pixel_width),
+  )
+  pass.draw_quads(
     gpu.Buffer.of(scene.signals),
     :premultiplied,
     signal => signal.quad(),

@@ -11,6 +11,7 @@ import ./ribbons { Ribbon }
 import ./seals { Seal }
 import ./signals { Signal }
 import ./stamps { Stamp }
+import ./traces { Trace }
 
 // A country `is_cut_off` if it has no route to the addressee of the mail that's being followed.
 pub data Scene {
@@ -20,18 +21,20 @@ pub data Scene {
   highlights: List<Highlight>,
   ribbons: List<Ribbon>,
   stamps: List<Stamp>,
+  traces: List<Trace>,
   signals: List<Signal>,
   seals: List<Seal>,
   markers: List<Marker>,
 }
 
-// `open` is the office whose book is open.
+// `open` is the office whose book is open, and `traced` is the path of an offer in it.
 pub fn Scene.of(
   world: World,
   flock: Flock,
   hovered: Target,
   draft: Draft?,
   open: Office? = none,
+  traced: [Office] = [],
 ) -> Scene {
   proved require flock.shows(world.post.letters)
 
@@ -64,6 +67,7 @@ pub fn Scene.of(
     highlights: highlights.along_route(world),
     ribbons: treaties,
     stamps: flock.stamps(),
+    traces: if open is some(office) { traces.along(office, traced, world.atlas) } else { [] },
     signals: world.marks.filter_map(mark => Signal.of(mark, world.atlas)),
     seals: List.filled_by(office_count, office => Seal {
       office,

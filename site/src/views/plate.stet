@@ -56,7 +56,14 @@ task play {
     pointer.resize(vec2(F32(max(canvas.client_width, 1)), F32(max(canvas.client_height, 1))))
     world = desk.world
     flock.follow(world, F32(seconds))
-    scene = Scene.of(world, flock, pointer.hovered, pointer.draft, open: reading.office)
+    scene = Scene.of(
+      world,
+      flock,
+      pointer.hovered,
+      pointer.draft,
+      open: reading.office,
+      traced: reading.traced?.path else [],
+    )
     painter.draw(canvas, scene, pointer.lens.camera())
   }
 }

@@ -1,6 +1,6 @@
 // The list of route books, and the one that's open.
 import icons { Icon }
-import ../book { Book, Offer }
+import ../book { Book, Offer, Standing }
 import ../desk
 import ../reading
 import ../rules/treaties { Office, Role }
@@ -44,7 +44,9 @@ view OpenBook(book: Book) {
       if book.is_out_of_date { " " <strong class="stale">"Out of date"</strong> }
     </p>
     <ul class="lines">
-      for offer in book.offers { <OfferLine offer={offer} book={book}/> }
+      for offer in book.offers {
+        <OfferLine office={book.office} offer={offer} standing={offer.standing(book.offers[0])}/>
+      }
       for refusal in book.refusals {
         <li class="line silent">
           <Heading neighbor={refusal.neighbor} role={refusal.role} remark={refusal.silence.words}/>
@@ -72,16 +74,25 @@ view HeldLetters(office: Office) {
   </ul>
 }
 
-view OfferLine(offer: Offer, book: Book) {
-  live standing = offer.standing(book.offers[0])
-
-  <li class="line" class.best={@standing == :best}>
-    <Heading neighbor={offer.neighbor} role={offer.role} remark={@standing.words}/>
-    " "
-    <span class="way">
-      <span class="length">{offer.path.size.with_noun("treaty", "treaties")}</span>
-      ": {words.way(book.office, offer.path, desk.world.atlas)}"
-    </span>
+view OfferLine(office: Office, offer: Offer, standing: Standing) {
+  <li>
+    <button
+      class="plain line"
+      class.best={standing == :best}
+      class.traced={reading.traced?.neighbor == offer.neighbor}
+      on.pointerenter={reading.point_at(offer.neighbor)}
+      on.pointerleave={reading.point_at(none)}
+      on.click={reading.pick(offer.neighbor)}
+      on.focus={reading.pick(offer.neighbor)}
+      on.blur={reading.pick(none)}
+    >
+      <Heading neighbor={offer.neighbor} role={offer.role} remark={standing.words}/>
+      " "
+      <span class="way">
+        <span class="length">{offer.path.size.with_noun("treaty", "treaties")}</span>
+        ": {words.way(office, offer.path, desk.world.atlas)}"
+      </span>
+    </button>
   </li>
 }
 
