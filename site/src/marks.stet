@@ -21,7 +21,10 @@ pub data Mark { event: Event, age: Int = 0 }
 // This runs from 0 to 1 over the mark's life.
 pub fn Mark.progress(self) -> F32 { F32(@age) / F32(lifetime(@event)) }
 
-pub fn grow_older(edit marks: List<Mark>) {
-  for edit mark in marks { mark.age += 1 }
+pub fn grow_older(edit marks: List<Mark>, is_aging: fn(Event) -> Bool) {
+  for edit mark in marks {
+    if is_aging(mark.event) { mark.age += 1 }
+  }
+
   marks.retain(mark => mark.age < lifetime(mark.event))
 }

@@ -20,7 +20,11 @@ const head_start = 15 * ticks_per_second
 // The diplomats wait this long after each change, so that its effects can be seen.
 const diplomatic_pause = 18 * ticks_per_second
 
-// `latest` is the last treaty that was signed or torn up, and `changed_at` is the tick when.
+// What the news has just done: set out from a change of treaties, or changed some routes.
+pub type Bulletin = sets_out | round(number: Int, changed: Int)
+
+// `latest` is the last treaty that was signed or torn up, `changed_at` is the tick when, and
+// `rounds` counts the rounds of news since. A `bulletin` lasts until the next tick.
 pub type World {
   pub readonly page: Int,
   pub readonly is_reopened: Bool,
@@ -33,6 +37,8 @@ pub type World {
   pub readonly ticks: Int = 0,
   pub readonly marks: List<Mark> = [],
   pub readonly latest: Event? = none,
+  pub readonly rounds: Int = 0,
+  pub readonly bulletin: Bulletin? = none,
   pub has_diplomats: Bool,
   changed_at: Int = head_start,
   diplomats: Diplomats,
@@ -124,8 +130,24 @@ pub fn World.step(edit self) {
     }
   }
 
+  // There's a bulletin just if a treaty or a route has changed, and it counts the routes that have.
+  claim @bulletin
+    == if @post.routes != old @post.routes {
+      some(Bulletin.round(@rounds, @post.routes.changes_since(old @post.routes)))
+    } else if @post.treaties != old @post.treaties {
+      some(Bulletin.sets_out)
+    } else {
+      none
+    }
+
+  // Rounds are counted from the latest change of treaties.
+  claim @rounds
+    == (if @post.treaties == old @post.treaties { old @rounds } else { 0 })
+      + (if old @next_round is some(due) and due <= @ticks { 1 } else { 0 })
+
   @ticks += 1
-  marks.grow_older(edit @marks)
+  @bulletin = none
+  marks.grow_older(edit @marks, _ => true)
   if @has_diplomats and @ticks >= @changed_at + diplomatic_pause { @negotiate() }
   if @next_round is some(due) and due <= @ticks { @spread_news() }
   @writers.step(edit @post, @atlas)
@@ -144,6 +166,14 @@ pub fn World.adopt(edit self, take treaties: Treaties) {
   // The news sets out, and a round that's on its way already is neither dropped nor put off.
   claim @ticks == old @ticks and @next_round == (old @next_round else @ticks + ticks_per_round)
 
+  claim (@bulletin, @rounds)
+    == if treaties == old @post.treaties {
+      (old @bulletin, old @rounds)
+    } else {
+      (some(Bulletin.sets_out), 0)
+    }
+
+  if treaties != @post.treaties { (@bulletin, @rounds) = (:sets_out, 0) }
   (before, after) = (@post.treaties.list(), treaties.list())
   for treaty in before {
     if not after.has(treaty) { @report(:torn(treaty), treaty) }
@@ -190,7 +220,17 @@ fn World.spread_news(edit self) {
   known = @affairs()
   @post.spread_news()
   @announce(known)
-  @next_round = if @post.routes == known.routes { none } else { @ticks + ticks_per_round }
+  @rounds += 1
+  changed = @post.routes.changes_since(known.routes)
+  if changed > 0 { @bulletin = :round(@rounds, changed) }
+  @next_round = if changed == 0 { none } else { @ticks + ticks_per_round }
+}
+
+// Lets the ribbons that are being drawn or torn go on for a tick, while all else stands still.
+pub fn World.finish_ribbons(edit self) {
+  claim identical(self, World { ..old self, marks: @marks })
+
+  marks.grow_older(edit @marks, event => event is :signed(_) | :torn(_))
 }
 
 fn World.affairs(self) -> Affairs { Affairs { treaties: @post.treaties, routes: @post.routes } }

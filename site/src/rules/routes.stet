@@ -238,6 +238,20 @@ pub fn Routes.stranded_pairs(self) -> Int {
   @paths.sum(row => row.count(path => path is none))
 }
 
+// How many routes have been gained, lost or altered.
+pub fn Routes.changes_since(self, earlier: Routes) -> Size {
+  claim (result == 0) == (self == earlier)
+
+  changes = List.filled_by(office_count, office => {
+    List.filled_by(
+      office_count,
+      addressee => @path(office, addressee) != earlier.path(office, addressee),
+    )
+  })
+
+  changes.sum(row => row.count(is_changed => is_changed))
+}
+
 // Once the news has stopped, a route leads to its addressee along treaties that are in force, and
 // every office on the way has a customer on one side.
 pub proof fn settled_routes_are_sound(
