@@ -89,7 +89,7 @@ in.
 ## Stopping for the news
 The switch is off at first, and stays as it's set until a reload. Stopping changes no route, letter,
 purse or kept page, and leaves the diplomats in.
-- While it's on, the page pauses at each change of treaties, whoever makes it, and the headline under
+- While it's on, the page pauses at each change of treaties, whoever makes it, and the line under
   the map adds "The news sets out." It also pauses after each round that changes a route, and adds, for
   example, "Round 2 changed 36 routes." Those words go when the stop ends.
 - Rounds count from the latest change of treaties. Each of the 380 routes counts if it was gained, lost

@@ -110,6 +110,8 @@ h1 { margin: 0; font-size: 2rem; font-weight: 400; font-variant: small-caps; let
 .gazette { flex: 1; min-width: 0; }
 .gazette p { margin: 0; overflow: hidden; line-height: 1.2; text-overflow: ellipsis; white-space: nowrap; }
 .headline { font-size: clamp(0.9rem, 1.3vw, 1.15rem); }
+.state { display: flex; gap: 0 0.3em; }
+.bulletin { flex: none; color: #0c6a36; font-size: 0.87rem; font-weight: 700; line-height: 1.2; }
 .tally { display: flex; margin: 0; font-variant-numeric: lining-nums tabular-nums; }
 .tally div { position: relative; display: flex; flex-direction: column-reverse; width: 4.4rem; text-align: center; }
 .tally dd { margin: 0; font-size: 1.2rem; line-height: 1.1; }
@@ -201,6 +203,7 @@ button.line.traced { background: #5a22c820; }
 
 .controls { grid-template-columns: 1fr 6rem; align-items: center; padding: 0 3px 3px; }
 .controls label { font-weight: 400; }
+.controls .pause { grid-area: 1 / 2 / 3; }
 .controls button { flex: auto; padding-inline: 0.4rem; }
 .buttons { grid-column: 1 / -1; display: flex; flex-wrap: wrap; gap: 0.4rem; }
 
@@ -212,6 +215,13 @@ button.line.traced { background: #5a22c820; }
   .album { --footer: 4.8rem; }
   .album > footer { flex-direction: column; text-align: center; }
   .gazette { max-width: 100%; }
+  .state { justify-content: center; }
+}
+
+/* Here a stop's words need a line of their own, which is kept between stops so that nothing jumps. */
+@media (68rem <= width < 76rem), (width < 56rem), (orientation: portrait) {
+  .state { flex-direction: column; }
+  .stopping .bulletin { min-height: 1.2em; }
 }
 
 /* In a narrow or upright window the margin goes under the map, and the page scrolls. */

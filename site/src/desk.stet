@@ -5,11 +5,12 @@ import ./album
 import ./commemoratives { Commemorative }
 import ./leaf { Leaf }
 import ./map/atlas { Pair }
+import ./pace { Pace }
 import ./rules/treaties { Office, Role, Treaties, Treaty }
 import ./world { World }
 
 pub var world = as_left(album.open())
-pub var is_paused = false
+pub var pace = Pace()
 pub var pen = Role.supplier
 var is_players_doing = false  // What the diplomats bring about earns nothing.
 var history = History<Treaties>.new()
@@ -23,12 +24,13 @@ pub live can_turn_back = @world.page > 1
 pub live can_start_over = @world.post.treaties != @world.first_treaties
 
 pub fn step() {
-  if @is_paused { return }
-  @world.step()
+  if not @pace.step(edit @world) { return }
   if @is_players_doing and @world.ticks % 20 == 0 { award_commemoratives() }
 }
 
-pub fn toggle_pause() { @is_paused = not @is_paused }
+pub fn toggle_pause() { @pace.toggle() }
+
+pub fn stop_for_news(is_wanted: Bool) { @pace.stops_for_news = is_wanted }
 
 fn as_left(page: Int) -> World { World(page, left: album.leaf(page)) }
 
@@ -38,7 +40,8 @@ pub fn turn_to(page: Int) {
   @world = as_left(page)
   @history.clear()
   @before_stay = @world.post.treaties
-  (@is_paused, @is_players_doing) = (false, false)
+  @pace.resume()
+  @is_players_doing = false
 }
 
 fn award_commemoratives() {
@@ -89,7 +92,6 @@ pub fn take_back() {
   if @history.undo(edit treaties) { adopt(treaties) }
 }
 
-// A change ends a pause, since it takes time to show.
 fn adopt(take treaties: Treaties) {
   claim after World.adopt(_, _) returned _ { album.keep_leaf called }
   claim before album.keep_leaf(_, leaf) {
@@ -98,7 +100,8 @@ fn adopt(take treaties: Treaties) {
     }
   }
 
-  (@is_paused, @is_players_doing) = (false, true)
+  @is_players_doing = true
   @world.adopt(treaties)
+  @pace.heed(@world.bulletin)
   album.keep_leaf(@world.page, Leaf(@world.post.treaties, @world.followed))
 }

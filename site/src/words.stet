@@ -4,7 +4,7 @@ import ./hand { Draft, Target }
 import ./map/atlas { Atlas }
 import ./rules/routes { Path }
 import ./rules/treaties { Office, Treaty, office_count }
-import ./world { World }
+import ./world { Bulletin, World }
 
 pub fn terms(treaty: Treaty, atlas: Atlas) -> Text {
   (first, second) = (atlas.name(treaty.first), atlas.name(treaty.second))
@@ -26,6 +26,13 @@ pub fn headline(world: World) -> Text {
     none if world.is_reopened => "As you left it."
     else => "Try tearing up the treaty between {atlas.name(world.shortcut.from)} and "
       + "{atlas.name(world.shortcut.to)}."
+  }
+}
+
+pub fn bulletin(news: Bulletin) -> Text {
+  match news {
+    :sets_out => "The news sets out."
+    :round(number, changed) => "Round {number} changed {changed.with_noun("route", "routes")}."
   }
 }
 

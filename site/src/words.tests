@@ -65,6 +65,8 @@ test "at any moment, the gazette says that all mail gets through only if it will
   }
 }
 
+expect bulletin(:round(3, 1)) == "Round 3 changed 1 route."
+
 test "a reopened page says that it's as you left it, until a treaty changes" {
   var world = World(1, left: Leaf(treaties_from([]), Pair { from: 0, to: 1 }))
   expect headline(world) == "As you left it."

@@ -15,8 +15,17 @@ pub view Controls() {
       />
       "Let the diplomats meddle"
     </label>
-    <button on.click={desk.toggle_pause()}>
-      if desk.is_paused {
+    <label>
+      <input
+        type="checkbox"
+        role="switch"
+        checked={desk.pace.stops_for_news}
+        on.change={desk.stop_for_news(checked)}
+      />
+      "Stop for the news"
+    </label>
+    <button class="pause" on.click={desk.toggle_pause()}>
+      if desk.pace.pause is not none {
         <Icon name={icons.play}/>"Resume"
       } else {
         <Icon name={icons.pause}/>"Pause"
