@@ -206,6 +206,11 @@ fn World.negotiate(edit self) {
   }
 
   claim @post.letters == (old @post.letters).map(letter => letter.under(@post.treaties))
+  claim if @post.treaties == old @post.treaties {
+    @bulletin == old @bulletin and @rounds == old @rounds
+  } else {
+    @bulletin == :sets_out and @rounds == 0
+  }
 
   @changed_at = @ticks
   if @diplomats.propose(@post, @atlas) is some(treaty) { @adopt(@post.treaties.amended(treaty)) }
@@ -216,6 +221,12 @@ fn World.spread_news(edit self) {
   claim identical(@post.treaties, old @post.treaties) and @post.letters == old @post.letters
   claim settling.follows(@post.routes, old @post.routes, @post.treaties)
   claim if settling.is_settled(old @post.routes, @post.treaties) { @next_round is none }
+  claim @rounds == old @rounds + 1
+  claim if @post.routes == old @post.routes {
+    @bulletin == old @bulletin
+  } else {
+    @bulletin == :round(@rounds, @post.routes.changes_since(old @post.routes))
+  }
 
   known = @affairs()
   @post.spread_news()
