@@ -44,7 +44,19 @@ pub fn Book.of(world: World, office: Office) -> Book {
   spec next = world.post.routes.after_news(world.post.treaties).path(office, world.followed.to)
   claim if office != result.addressee { next == result.offers.first()?.path }
   claim result.is_out_of_date == (next != result.route)
-  claim every i, offer in result.offers { (offer.standing(result.offers[0]) == :best) == (i == 0) }
+
+  // Only the first is called best, and each other is given the true reason that it loses.
+  claim every i, offer in result.offers {
+    best = result.offers[0]
+    match offer.standing(best) {
+      :best => i == 0
+      :less_profitable => offer.role.earning < best.role.earning
+      :longer => offer.role == best.role and offer.path.size > best.path.size
+      :loses_the_tie => offer.role == best.role
+        and offer.path.size == best.path.size
+        and offer.neighbor > best.neighbor
+    }
+  }
 
   (post, addressee) = (world.post, world.followed.to)
   (offers, refusals) = hear(post, office, addressee)
