@@ -84,7 +84,8 @@ in.
 - A click on a name or a tag only opens the book, even over a treaty or within a seal's reach. A drag
   from there does what it would without the label.
 - The book is in the margin, and is scrolled into view as it opens. In a narrow or upright window it
-  comes straight under the map.
+  comes straight under the map. Beside the map, Undo stays in view above it in a window that's at least
+  560 pixels high.
 
 ## Stopping for the news
 The switch is off at first, and stays as it's set until a reload. Stopping changes no route, letter,
@@ -93,7 +94,7 @@ purse or kept page, and leaves the diplomats in.
   the map adds "The news sets out." It also pauses after each round that changes a route, and adds, for
   example, "Round 2 changed 36 routes." Those words go when the stop ends.
 - Rounds count from the latest change of treaties. Each of the 380 routes counts if it was gained, lost
-  or altered.
+  or altered. If the diplomats' change falls in the very tick of a round, there's one stop for both.
 - Resume runs on to the next stop. Switching off leaves a pause in place, and a turn of the page ends
   one.
 - At a stop, a ribbon still finishes being drawn or torn, so the map shows the treaties in force.
@@ -166,6 +167,23 @@ named are in site/src.
   The scene marks just the countries with no route for the followed mail as cut off, and just the
   offices in profit for a rim.
 
+**The route book** (book.stet and rules/post.stet)
+- At any moment, a book has its office's route, and one line for each neighbor by treaty and nobody
+  else. The addressee's has none. Each line has the neighbor's role and the first of the four answers
+  that's true, and an offer has just that neighbor's route.
+- Offers run from best to worst. Only the first is "Best", and each other has the true reason that it
+  loses.
+- Unless a treaty changes first, the next round gives the office just its first offer, or no route if
+  it has none. The book is out of date exactly when that differs from the route that it has.
+- Its held letters are counted truly, with one entry for each addressee and the most first, and they
+  add up to the office's count for its tag. The orders by name, here and in the lines, are only tested.
+
+**Stopping for the news** (pace.stet and world.stet)
+- A running page stops after a tick exactly when the switch is on and that tick changed a treaty or a
+  route. Rounds count from the latest change of treaties. That your own changes stop it, and the number
+  of routes that a round is said to have changed, are only tested.
+- While the page is paused, it takes no tick, and its routes, letters and purses stand still.
+
 **The album** (leaf.stet, album.stet, desk.stet and world.stet)
 - Each of your changes of treaties is offered to the browser at once, as a record of just those
   treaties, and that record reads back as it was written. Filing it under the right page, and finding
@@ -198,11 +216,16 @@ safe are checked at run time.
   and that the buttons are in view. The labels' widths are estimates, tried only in Liberation Serif.
 - That the gazette says all mail gets through only when it does, and that a hint says what a click
   would do.
+- That opening a book or stopping for the news leaves the kept pages alone, and that a page that stops
+  has the letters and purses of one that doesn't, at every tick.
+- That a click on a name or a tag finds its office, that a book is brought into view, and that the map
+  has a barrier just while the margin says that an office won't carry the mail.
 - The notices, the diplomats, Undo, Start over, pause, and that a commemorative that's earned is put
   in the album.
 - All that's shown, and so the "visibly" of rule 3. site/src/app.tests looks in the picture for the
   map, seals, ribbons, stamps, heaps, news, rings, pigeons and the followed route, and reads the text.
-  One test holds over 700 letters. That's on Chromium's software GPU, and no real one has been tried.
+  The tests in draw/ look for a book's ring, a traced offer and the barrier. One test holds over 700
+  letters. That's on Chromium's software GPU, and no real one has been tried.
 
 ## The code
 It's in site/src.
@@ -212,6 +235,8 @@ It's in site/src.
 | rules/ | Treaties, routes, letters and purses, all in whole numbers. settling.stet and delivery.stet are proofs |
 | map/ | Invents the countries and their first treaties |
 | world.stet | Steps one page: the post, its writers and its diplomats |
+| pace.stet | Pauses it, by hand or for the news |
+| book.stet, reading.stet | What an office's route book says, and which one is open |
 | draw/ | Turns a world into a scene, and has the shaders. There are no image files |
 | desk.stet, pointer.stet | The page's state, and what the player does to it |
 | album.stet, leaf.stet | What the browser keeps. A page's map is invented again from its number, so a change to map/ can put kept treaties on another map |
@@ -223,3 +248,7 @@ which scales markup, since the canvas is drawn afresh for each view and a drag m
 leaves tooltips too: the map's hints are about parts of a canvas, and a commemorative's goal is
 always printed under the mounts. It uses `Storage` and not `storage.slot`, in which two tabs that save
 at once can lose a change, or `storage.records`, which isn't ready as the page opens.
+
+The route book isn't a dialog or a sheet, which would cover the map and keep the player from it. It
+leaves the data table, since its lines are a short list of buttons in an order that the rules fix, and
+the shortcuts widget, since its only key is Escape. It leaves panes, so that the map keeps its size.
