@@ -242,5 +242,5 @@ button.line.traced { background: #5a22c820; }
   .notes { overflow: visible; }
   .route-book { order: -1; }  /* The map and the book can then be seen together. */
   .hint { font-size: 0.8rem; }
-  .toasts { --toasts-inset: auto 1rem 7rem auto; }  /* This is above the controls. */
+  .toasts { --toasts-inset: auto 1rem 8.25rem auto; }  /* This is above the controls. */
 }
