@@ -10,7 +10,7 @@ pub view RouteBook() {
   live offices = desk.world.atlas.offices_by_name()
 
   // The section takes the focus if the control that has it goes.
-  <section class="route-book" class.open={reading.office is not none} tabindex="-1">
+  <section class="route-book" tabindex="-1">
     <h2><label for="books">"Route book"</label></h2>
     <div class="shelf">
       <select id="books" value={reading.office} on.change={choose(value)}>
