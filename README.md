@@ -16,6 +16,7 @@ treaty can send next-door mail around the world, or strand it.
   that can't reach its addressee turn gray, and the margin says why it goes the way it does. While it
   says that an office won't carry the mail, the map has a barrier there. The margin's lists also let
   you follow mail, read its sender's purse and change treaties from the keyboard.
+- **Switch on Only this mail** to clear the map of all mail but the one that you follow.
 - **Open an office's route book** by clicking its name or tag, or by choosing it in the margin. It
   shows what each neighbor has told the office, and whom its held letters are for.
 - **Stop for the news,** and step through it a round at a time with Resume.
@@ -62,6 +63,17 @@ The brief leaves these open, so they were decided here:
   on this page, since it was opened and the diplomats were last let in.
 - The album's page numbers have no limit.
 
+## Only this mail
+The switch is off at first, and stays as it's set until a reload. It changes what's shown, and never a
+route, letter, purse, commemorative or kept page. It leaves the diplomats in, and a pause in place.
+- While it's on, the only stamps, pigeons and delivery rings are those of the letters from the followed
+  sender to the followed addressee. Each of those letters has its stamp until it's delivered. Letters
+  going the opposite way are other mail.
+- It takes effect at once, even in a pause, and so does any change of the followed mail. Switching off
+  shows every stamp just where it would have been.
+- Tags still count all the letters that an office holds, so that those are visibly held, as rule 3
+  asks. A tag may then have no stamps by it, and a followed letter keeps its own place in the heap.
+
 ## The route book
 One book is open at most, and its office is ringed on the map. A button, Escape, a reload or a turn of
 the page closes it. To open one changes no route, letter, purse or kept page, and leaves the diplomats
@@ -98,6 +110,14 @@ purse or kept page, and leaves the diplomats in.
 - Resume runs on to the next stop. Switching off leaves a pause in place, and a turn of the page ends
   one.
 - At a stop, a ribbon still finishes being drawn or torn, so the map shows the treaties in force.
+- At a stop, arcs stand on a treaty wherever one office is about to tell the other something that it
+  didn't in the last round. They point at the listener, and are red if any route is withdrawn, or else
+  green. So news that has been heard, or whose treaty is gone, has none, and nor has a change that's
+  undone before anyone hears of it.
+- The arcs are clear of every seal, and of those that come the other way. They keep off names, tags and
+  other arcs where their treaty has room. On Resume they go on from where they stood.
+- In a narrow or upright window, Pause and Resume are beside the line under the map. A low window has a
+  smaller map, so that the whole map, the line and the button fit on the screen together.
 
 ## What's kept
 The browser keeps the commemoratives and which page is open. For each page it keeps the treaties and
