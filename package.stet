@@ -11,4 +11,7 @@ limits site
   // Nothing else can write over what's kept.
   only site/src/album may use Storage
 
+  // Only the switch and the picture know whether other mail is shown.
+  only site/src/views/journey, site/src/views/plate may use site/src/sieve.stet
+
 ui site/

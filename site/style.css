@@ -160,6 +160,7 @@ button[aria-pressed="true"] { border-color: var(--ink); background: #fff; box-sh
 
 .ends { display: grid; grid-template-columns: 1fr auto 1fr; gap: 0.4rem; }
 aside select { width: 100%; min-width: 0; }
+.sieve { justify-self: center; font-weight: 400; }
 .verdict { font-size: 1.25rem; text-align: center; }
 .stops { font-size: 0.87rem; text-align: center; }
 aside button.link { border: 0; color: inherit; background: none; font: inherit; text-decoration: underline dotted; }

@@ -34,14 +34,19 @@ pub spec fn Flock.shows(self, letters: [Letter]) -> Bool {
   }
 }
 
-// The larger ones, which are being followed, come last and so lie on top.
-pub fn Flock.stamps(self) -> List<Stamp> {
-  claim result.size == @fliers.size
-  claim every _, flier in @fliers {
-    any stamp in result { identical(stamp, flier.stamp) }
+// These letters' stamps. The larger ones, which are being followed, come last and so lie on top.
+pub fn Flock.stamps(self, letters: [Letter]) -> List<Stamp> {
+  claim result.size == letters.size
+  claim every letter in letters {
+    any stamp in result { identical(some(stamp), @stamp_of(letter)) }
   }
 
-  @fliers.values().map(flier => flier.stamp).sorted_by(stamp => stamp.size > usual_size + 0.1)
+  claim every stamp in result {
+    any letter in letters { identical(some(stamp), @stamp_of(letter)) }
+  }
+
+  letters.map(letter => @stamp_of(letter) else panic("the flock follows every letter"))
+    .sorted_by(stamp => stamp.size > usual_size + 0.1)
 }
 
 // Gives every letter in the post one stamp, and moves those on by some seconds.

@@ -2,6 +2,7 @@
 import ../hand { Draft, Target }
 import ../map/land { Land }
 import ../map/road { Road }
+import ../rules/letters { Envelope }
 import ../rules/treaties { Office, office_count }
 import ../world { World }
 import ./flock { Flock }
@@ -27,7 +28,8 @@ pub data Scene {
   markers: List<Marker>,
 }
 
-// `open` is the office whose book is open, and `traced` is the path of an offer in it.
+// `open` is the office whose book is open, and `traced` is the path of an offer in it. The flock
+// has all the mail even if `only_followed`, so that hidden stamps keep their places.
 pub fn Scene.of(
   world: World,
   flock: Flock,
@@ -35,13 +37,15 @@ pub fn Scene.of(
   draft: Draft?,
   open: Office? = none,
   traced: [Office] = [],
+  only_followed: Bool = false,
 ) -> Scene {
   proved require flock.shows(world.post.letters)
 
   // Every letter's stamp is in the scene, however many there are.
-  claim result.stamps.size == world.post.letters.size
-  claim every letter in world.post.letters {
-    any stamp in result.stamps { identical(some(stamp), flock.stamp_of(letter)) }
+  claim if not only_followed {
+    result.stamps.size == world.post.letters.size and every letter in world.post.letters {
+      any stamp in result.stamps { identical(some(stamp), flock.stamp_of(letter)) }
+    }
   }
 
   claim every office: Office {
@@ -60,15 +64,20 @@ pub fn Scene.of(
     flag = world.post.routes.path(office, world.followed.to) is none
   }
 
+  letters = world.post.letters.filter(letter => is_shown(letter.envelope, world, only_followed))
+  marks = world.marks.filter(mark => {
+    mark.event is not :delivered(envelope) or is_shown(envelope, world, only_followed)
+  })
+
   Scene {
     time: world.seconds(),
     land: world.atlas.land,
     is_cut_off,
     highlights: highlights.along_route(world),
     ribbons: treaties,
-    stamps: flock.stamps(),
+    stamps: flock.stamps(letters),
     traces: if open is some(office) { traces.along(office, traced, world.atlas) } else { [] },
-    signals: world.marks.filter_map(mark => Signal.of(mark, world.atlas)),
+    signals: marks.filter_map(mark => Signal.of(mark, world.atlas)),
     seals: List.filled_by(office_count, office => Seal {
       office,
       center: world.atlas.place(office),
@@ -77,4 +86,8 @@ pub fn Scene.of(
     }),
     markers: markers.all(world, open),
   }
+}
+
+fn is_shown(envelope: Envelope, world: World, only_followed: Bool) -> Bool {
+  not only_followed or world.followed.matches(envelope)
 }

@@ -1,6 +1,8 @@
+import random
 import shading { Vec2 }
 import ../map/land { map_size }
-import ../rules/letters { Letter, ticks_per_second }
+import ../rules/examples { any_change }
+import ../rules/letters { Letter, Stage, ticks_per_second }
 import ../rules/treaties { Treaties, Treaty }
 
 // The page draws a frame for every few ticks.
@@ -76,3 +78,49 @@ fn on_the_way(world: World, letter: Letter, end: Office) -> Vec2 {
   world.atlas.road(letter.at, end)
     .point(F32(letter.ticks) / F32(world.atlas.timetable[letter.at][end]))
 }
+
+test "through quarrels, showing only the followed mail takes out all other mail and nothing else" {
+  set_time_limit(2m)
+  var rng = random.new(each(1..=3)), world = World(1), flock = Flock()
+  var stages = Set<Stage>(), rings = 0, opposite = 0
+  world.has_diplomats = false
+  world.adopt(world.post.treaties.amended(Treaty { first: 9, second: 18, role: :stranger }))
+  for second in 0..24 {
+    if second % 6 == 5 {
+      world.adopt(world.post.treaties.amended(any_change(edit rng, world.post.treaties)))
+    }
+
+    play(edit world, edit flock, 1)
+
+    // The followed mail changes with no frame between, as it may in a pause.
+    for pair in [world.followed, world.followed.reversed()] + rng.sample(world.atlas.pairs(), 8) {
+      var page = copy world
+      page.followed = pair
+      all = Scene.of(page, flock, :nothing, none)
+      only = Scene.of(page, flock, :nothing, none, only_followed: true)
+      expect only == Scene { ..all, stamps: only.stamps, signals: only.signals }
+
+      mail = page.post.letters.filter(letter => ends(letter.envelope) == (pair.from, pair.to))
+      stamps = mail.map(letter => stamp_in(only, flock, letter))
+      expect only.stamps == all.stamps.filter(stamp => stamps.has(stamp))
+      expect only.stamps.size == mail.size
+
+      (ringed, calls) = (only.signals.filter(is_ring), only.signals.filter(s => not is_ring(s)))
+      expect calls == all.signals.filter(signal => not is_ring(signal))
+      expect ringed.all(ring => all.signals.has(ring) and ring.center == page.atlas.place(pair.to))
+      expect ringed.size == page.marks.count(mark => {
+        mark.event is :delivered(envelope) and ends(envelope) == (pair.from, pair.to)
+      })
+
+      for letter in mail { stages.add(letter.stage) }
+      rings += ringed.size
+      opposite += page.post.letters.count(letter => ends(letter.envelope) == (pair.to, pair.from))
+    }
+  }
+
+  expect stages.has(:held) and stages.has(:returning) and rings > 0 and opposite > 0
+}
+
+fn ends(envelope: Envelope) -> (Office, Office) { (envelope.sender, envelope.addressee) }
+
+fn is_ring(signal: Signal) -> Bool { signal.form == :ring }

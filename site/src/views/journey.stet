@@ -4,6 +4,7 @@ import ../desk
 import ../map/atlas { Pair }
 import ../reading
 import ../rules/treaties { Office, Role, Treaty }
+import ../sieve
 import ../words { Piece }
 
 pub view Journey() {
@@ -36,6 +37,10 @@ pub view Journey() {
         </option>
       }
     </select>
+    <label class="sieve">
+      <input type="checkbox" role="switch" checked={sieve.is_on} on.change={sieve.set(checked)}/>
+      "Only this mail"
+    </label>
     <p class="verdict" class.stranded={desk.world.followed_path() is none}>
       {words.verdict(desk.world)}
     </p>

@@ -13,6 +13,7 @@ import ../lens { most_zoom }
 import ../pointer
 import ../reading
 import ../rules/letters { ticks_per_second }
+import ../sieve
 import ../words
 import ./labels { Labels }
 
@@ -63,6 +64,7 @@ task play {
       pointer.draft,
       open: reading.office,
       traced: reading.traced?.path else [],
+      only_followed: sieve.is_on,
     )
     painter.draw(canvas, scene, pointer.lens.camera())
   }
