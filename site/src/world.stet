@@ -6,7 +6,7 @@ import ./map/clearings { Clearing }
 import ./map/founding { Founding }
 import ./marks { Event, Mark, ticks_per_round }
 import ./rules/letters { ticks_per_second }
-import ./rules/news { Affairs }
+import ./rules/news { Affairs, Notice }
 import ./rules/post { Post }
 import ./rules/reasons { Reason }
 import ./rules/routes { Path }
@@ -43,6 +43,7 @@ pub type World {
   changed_at: Int = head_start,
   diplomats: Diplomats,
   writers: Writers,
+  heard: Affairs,           // The last round of news told of this.
   next_round: Int? = none,  // This is the tick when the news that's on its way will arrive.
 }
   // The news stops only when the routes have settled, and until then a round is never far off.
@@ -67,12 +68,14 @@ pub fn World.new(page: Int, left: Leaf? = none) -> World {
   }
 
   Founding { atlas, treaties, shortcut } = Founding(page)
+  post = Post(left?.treaties() else treaties)
   var world = World {
     page,
     is_reopened: left is not none,
     clearings: clearings.find(atlas),
     atlas,
-    post: Post(left?.treaties() else treaties),
+    heard: Affairs { treaties: post.treaties, routes: post.routes },
+    post,
     first_treaties: treaties,
     shortcut,
     followed: left?.followed else shortcut,
@@ -233,6 +236,7 @@ fn World.spread_news(edit self) {
   @announce(known)
   @rounds += 1
   changed = @post.routes.changes_since(known.routes)
+  @heard = known
   if changed > 0 { @bulletin = :round(@rounds, changed) }
   @next_round = if changed == 0 { none } else { @ticks + ticks_per_round }
 }
@@ -250,6 +254,10 @@ fn World.affairs(self) -> Affairs { Affairs { treaties: @post.treaties, routes: 
 fn World.announce(edit self, known: Affairs) {
   for notice in news.notices(known, @affairs()) { @marks.push(Mark { event: :told(notice) }) }
 }
+
+// Who will tell whom something new in the next round. The marks can't say, since they outlast a
+// treaty that's torn up under them, and a round that was already on its way when they set out.
+pub fn World.untold(self) -> List<Notice> { news.notices(@heard, @affairs()) }
 
 // Whether every office has heard all that it's going to.
 pub fn World.is_settled(self) -> Bool {

@@ -1,6 +1,7 @@
 import random
 import ./rules/examples { Shape, any_change, whole_map }
 import ./rules/routes { Routes }
+import ./rules/treaties { office_count }
 
 fn run(edit world: World, seconds: Int) {
   for _ in 0..seconds * ticks_per_second { world.step() }
@@ -130,4 +131,45 @@ test "every letter that a reopened page holds is delivered after starting over" 
   world.adopt(copy world.first_treaties)
   run(edit world, 60)
   expect world.post.letters.all(letter => letter.envelope.serial >= stranded)
+}
+
+// What each office would tell each other now, by teller, listener and addressee.
+fn reports(world: World) -> List<Path?> {
+  (routes, treaties) = (world.post.routes, world.post.treaties)
+  world.atlas.pairs().flat_map(pair => List.filled_by(office_count, addressee => {
+    is_told = routes.tells(treaties, pair.from, pair.to, addressee)
+    if is_told { copy routes.path(pair.from, addressee) } else { none }
+  }))
+}
+
+test "whenever the treaties change, the untold news is just what the next round will bring" {
+  set_time_limit(2m)
+  var rng = random.new(each(1..=4)), world = World(1), heard = reports(World(1)), found = 0
+  world.has_diplomats = false
+  for _ in 0..40 {
+    // A change may come at a stop or between rounds, and may undo the one before.
+    before = copy world.post.treaties
+    world.adopt(before.amended(any_change(edit rng, before)))
+    if rng.chance(0.2) { world.adopt(before) }
+    for _ in 0..if rng.chance(0.3) { 0 } else { rng.below(3 * ticks_per_round) } {
+      if world.next_round == world.ticks + 1 { heard = reports(world) }
+      world.step()
+    }
+
+    now = reports(world)
+    var expected = List<Notice>()
+    for i, pair in world.atlas.pairs() {
+      if not world.post.treaties.links(pair.from, pair.to) { continue }
+      changes =
+        List.filled_by(office_count, k => i * office_count + k).filter(at => now[at] != heard[at])
+      if changes.is_empty() { continue }
+      is_withdrawal = changes.any(at => now[at] is none)
+      expected.push(Notice { teller: pair.from, listener: pair.to, is_withdrawal })
+    }
+
+    expect world.untold() == expected
+    found += expected.size
+  }
+
+  expect found > 40
 }
