@@ -52,9 +52,9 @@ fn room_for(wish: Wish, frame: Box, taken: [Box], step: Int) -> Box? {
   best
 }
 
-fn Box.width(self) -> Int { @right - @left }
+pub fn Box.width(self) -> Int { @right - @left }
 
-fn Box.height(self) -> Int { @bottom - @top }
+pub fn Box.height(self) -> Int { @bottom - @top }
 
 fn Box.area(self) -> Int { @width() * @height() }
 

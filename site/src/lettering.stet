@@ -67,6 +67,16 @@ pub fn Lettering.office_at(self, point: Vec2, held: [Int]) -> Office? {
   none
 }
 
+// The room that's taken by the names, and by the tags of the offices that hold some letters.
+pub fn Lettering.shown(self, held: [Int]) -> List<Box> {
+  var found = @names
+  for office, tag in @tags {
+    if held[office] > 0 { found.push(tag) }
+  }
+
+  found
+}
+
 fn covers(box: Box, point: Vec2) -> Bool {
   F32(box.left) <= point.x <= F32(box.right) and F32(box.top) <= point.y <= F32(box.bottom)
 }

@@ -259,6 +259,13 @@ fn World.announce(edit self, known: Affairs) {
 // treaty that's torn up under them, and a round that was already on its way when they set out.
 pub fn World.untold(self) -> List<Notice> { news.notices(@heard, @affairs()) }
 
+// This runs from 0 at the latest round or change of treaties to 1 at the next round.
+pub fn World.news_progress(self) -> F32 {
+  due = @next_round else return 0
+  since = max(@changed_at, due - ticks_per_round)
+  F32(@ticks - since) / F32(due - since)
+}
+
 // Whether every office has heard all that it's going to.
 pub fn World.is_settled(self) -> Bool {
   claim if result { settling.is_settled(@post.routes, @post.treaties) }

@@ -45,7 +45,8 @@ pub fn Flock.stamps(self, letters: [Letter]) -> List<Stamp> {
     any letter in letters { identical(some(stamp), @stamp_of(letter)) }
   }
 
-  letters.map(letter => @stamp_of(letter) else panic("the flock follows every letter"))
+  letters
+    .map(letter => @stamp_of(letter) else panic("the flock follows every letter"))
     .sorted_by(stamp => stamp.size > usual_size + 0.1)
 }
 

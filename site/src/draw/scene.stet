@@ -1,4 +1,5 @@
 // All that one frame shows, as plain values for the GPU.
+import shading { mix }
 import ../hand { Draft, Target }
 import ../map/land { Land }
 import ../map/road { Road }
@@ -8,6 +9,7 @@ import ../world { World }
 import ./flock { Flock }
 import ./highlights { Highlight }
 import ./markers { Marker }
+import ./perches { Perch }
 import ./ribbons { Ribbon }
 import ./seals { Seal }
 import ./signals { Signal }
@@ -29,7 +31,8 @@ pub data Scene {
 }
 
 // `open` is the office whose book is open, and `traced` is the path of an offer in it. The flock
-// has all the mail even if `only_followed`, so that hidden stamps keep their places.
+// has all the mail even if `only_followed`, so that hidden stamps keep their places. If the news
+// has `perches`, it sets out from those and not from the seals.
 pub fn Scene.of(
   world: World,
   flock: Flock,
@@ -38,6 +41,7 @@ pub fn Scene.of(
   open: Office? = none,
   traced: [Office] = [],
   only_followed: Bool = false,
+  perches: List<Perch>? = none,
 ) -> Scene {
   proved require flock.shows(world.post.letters)
 
@@ -65,8 +69,13 @@ pub fn Scene.of(
   }
 
   letters = world.post.letters.filter(letter => is_shown(letter.envelope, world, only_followed))
-  marks = world.marks.filter(mark => {
-    mark.event is not :delivered(envelope) or is_shown(envelope, world, only_followed)
+  marks = world.marks.filter(mark => match mark.event {
+    :delivered(envelope) => is_shown(envelope, world, only_followed)
+    else => perches is none
+  })
+
+  calls = (perches else []).map(perch => {
+    Signal.telling(perch.notice, mix(perch.progress, 1, world.news_progress()), world.atlas)
   })
 
   Scene {
@@ -77,7 +86,7 @@ pub fn Scene.of(
     ribbons: treaties,
     stamps: flock.stamps(letters),
     traces: if open is some(office) { traces.along(office, traced, world.atlas) } else { [] },
-    signals: marks.filter_map(mark => Signal.of(mark, world.atlas)),
+    signals: marks.filter_map(mark => Signal.of(mark, world.atlas)) + calls,
     seals: List.filled_by(office_count, office => Seal {
       office,
       center: world.atlas.place(office),

@@ -3,6 +3,7 @@
 import shading { Quad, Rgb, Rgba, Vec2, abs, clamp, round, smoothstep, vec2 }
 import ../map/atlas { Atlas }
 import ../marks { Mark }
+import ../rules/news { Notice }
 import ./inks
 import ./seals { seal_radius }
 import ./shapes { inside, stroke }
@@ -20,17 +21,20 @@ pub fn Signal.of(mark: Mark, atlas: Atlas) -> Signal? {
       radius: seal_radius + (1 - (1 - progress).powi(2)) * 2.6,
       color: inks.of(envelope.sender).with_alpha(1 - progress),
     }
-    :told(notice) => {
-      road = atlas.road(notice.teller, notice.listener)
-      Signal {
-        form: :call,
-        center: road.point(progress),
-        heading: road.heading(progress),
-        radius: 4,
-        color: (if notice.is_withdrawal { inks.red } else { inks.green }).opaque(),
-      }
-    }
+    :told(notice) => Signal.telling(notice, progress, atlas)
     else => none
+  }
+}
+
+// `progress` runs from 0 at the teller to 1 at the listener.
+pub fn Signal.telling(notice: Notice, progress: F32, atlas: Atlas) -> Signal {
+  road = atlas.road(notice.teller, notice.listener)
+  Signal {
+    form: :call,
+    center: road.point(progress),
+    heading: road.heading(progress),
+    radius: 4,
+    color: (if notice.is_withdrawal { inks.red } else { inks.green }).opaque(),
   }
 }
 

@@ -8,6 +8,7 @@ import extra/zoomable/buttons
 import ../desk
 import ../draw/flock { Flock }
 import ../draw/painter { Painter }
+import ../draw/perches { Plan }
 import ../draw/scene { Scene }
 import ../lens { most_zoom }
 import ../pointer
@@ -22,6 +23,16 @@ const tick_seconds = 1.0 / F64(ticks_per_second)
 var screen: HTMLCanvasElement? = none
 var has_gpu: Bool? = none
 live page = desk.world.page
+
+// The news stands clear of the seals at a stop, and goes on from there to the next one.
+live plan = if desk.pace.stops_for_news or desk.pace.pause is some(:stop(_)) {
+  labels = pointer.labels.shown(desk.world.post.held_by_office())
+  some(Plan(desk.world, labels, pointer.lens.scale()))
+} else {
+  none
+}
+
+live perched = @plan?.perches()
 
 // A browser may take its GPU away, as after a long sleep, and then have none for a while.
 task find_gpu {
@@ -65,6 +76,7 @@ task play {
       open: reading.office,
       traced: reading.traced?.path else [],
       only_followed: sieve.is_on,
+      perches: @perched,
     )
     painter.draw(canvas, scene, pointer.lens.camera())
   }
