@@ -235,10 +235,15 @@ button.line.traced { background: #5a22c820; }
     padding: 1rem 0.7rem;
   }
 
-  .plate { width: 100%; max-height: 85dvh; aspect-ratio: 1.12; }
+  /* The map, the gazette and Resume fit on the screen together. */
+  .plate { width: 100%; max-height: min(85dvh, 100dvh - 5rem); aspect-ratio: 1.12; }
   .album > footer { flex-direction: column; margin: 0; text-align: center; }
-  .gazette { max-width: 100%; }
+  .gazette { box-sizing: border-box; flex: none; width: 100%; min-height: 3.3rem; padding-inline: clamp(0px, 100% - 26rem, 6.3rem) 6.3rem; }
   .gazette p { white-space: normal; }
+
+  /* It's pinned to the top of the album's footer, so that it stays under a finger from stop to stop. */
+  .controls .pause { position: absolute; grid-area: footer; inset: 0.25rem 0 auto auto; width: 6rem; height: 2.75rem; }
+  .controls { grid-template-columns: 1fr; }
   aside { justify-self: center; width: min(100%, 26rem); }
   .notes { overflow: visible; }
   .route-book { order: -1; }  /* The map and the book can then be seen together. */

@@ -1,6 +1,9 @@
 // Stepping through the news, as the player sees it.
-import test_tabs { BrowserTab, css, open_tab, wait }
-import ../looking { book_lines, book_route, headline, open_undrawn, tally, tear_up, treaty_count }
+import test_tabs { BoundingBox, BrowserTab, css, open_tab, wait }
+import ../looking {
+  are_controls_in_view, book_lines, book_route, headline, is_within, open_undrawn, tally, tear_up,
+  treaty_count,
+}
 
 with test_tabs
 
@@ -130,4 +133,43 @@ test "at any width of window, a stop's line can be read to its end" {
       expect not tab.overflows_horizontally(css(part))
     }
   }
+}
+
+// Whether the whole map, the line under it and Resume are in the window, and clear of each other.
+fn can_step_in(tab: BrowserTab, width: Int, height: Int) -> Bool {
+  window = BoundingBox { x: 0.0, y: 0.0, width: F64(width), height: F64(height) }
+  button = tab.bounding_box("Resume")
+  is_within(button, window)
+    and tab.bounding_boxes(css("canvas, .gazette p, .bulletin"))
+      .all(part => is_within(part, window) and not part.overlaps(button))
+    and not tab.bounding_box(css(".tally")).overlaps(button)
+}
+
+test "on a phone, all seven stops can be stepped through with the map in view and no scrolling" {
+  set_time_limit(10m)
+  (width, height) = each((390, 800), (320, 480), (844, 390), (568, 320))
+  tab = open_undrawn(width, height)
+  tab.click(stop)
+  tear_up(tab, "Mirabel", "Lumley")
+  tab.type("Route book", "Ammery")
+  tab.scroll_by(css(".book"), 0.0, tab.bounding_box(css("canvas")).y - 8.0)
+  (map, button) = (tab.bounding_box(css("canvas")), tab.bounding_box("Resume"))
+  var bulletins = List<Text>()
+  while bulletin(tab) is some(news) {
+    bulletins.push(news)
+    expect can_step_in(tab, width, height) and not tab.overflows_horizontally(css("html"))
+    expect tab.bounding_box(css("canvas")) == map and tab.bounding_box("Resume") == button
+    tab.tap("Resume")
+    wait(1s)
+  }
+
+  expect bulletins.size == 7 and bulletins[6] == "Round 6 changed 23 routes."
+  expect tab.bounding_box("Pause") == button and map.width >= 290.0 and map.height >= 220.0
+}
+
+test "beside the map, Resume stays with the switches and the other buttons" {
+  set_time_limit(5m)
+  tab = at_the_quarrel()
+  tab.resize(1280, 640)
+  expect can_step_in(tab, 1280, 640) and are_controls_in_view(tab, 1280, 640)
 }
