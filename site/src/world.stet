@@ -11,7 +11,7 @@ import ./rules/post { Post }
 import ./rules/reasons { Reason }
 import ./rules/routes { Path }
 import ./rules/settling
-import ./rules/treaties { Treaties, Treaty }
+import ./rules/treaties { Office, Treaties, Treaty }
 import ./writers { Writers }
 
 // A page runs for this long before it's shown, so that it opens with mail on the move.
@@ -51,6 +51,9 @@ pub type World {
     some(due) => due <= @ticks + 27
     none => settling.is_settled(@post.routes, @post.treaties)
   }
+
+  // The offices' routes are what they made of the last round's news.
+  claim settling.follows(@post.routes, @heard.routes, @heard.treaties)
 
   // Letters are posted only during a tick.
   claim every method except [step] { @post.posted == old @post.posted }
@@ -98,6 +101,13 @@ pub fn World.step(edit self) {
   } else {
     identical(@post.routes, old @post.routes)
       and (old @next_round is none or @next_round == old @next_round)
+  }
+
+  // A round tells of the routes as they were, and nothing else changes what has been heard.
+  claim if old @next_round is some(due) and due <= @ticks {
+    identical(@heard.routes, old @post.routes) and identical(@heard.treaties, @post.treaties)
+  } else {
+    identical(@heard, old @heard)
   }
 
   // A round that brings nothing new is the last, and the page then says so until a treaty changes.
@@ -164,7 +174,7 @@ pub fn World.step(edit self) {
 pub fn World.adopt(edit self, take treaties: Treaties) {
   claim identical(@post.treaties, treaties) and identical(@post.routes, old @post.routes)
   claim @post.letters == (old @post.letters).map(letter => letter.under(treaties))
-  claim @has_diplomats == old @has_diplomats
+  claim @has_diplomats == old @has_diplomats and identical(@heard, old @heard)
 
   // The news sets out, and a round that's on its way already is neither dropped nor put off.
   claim @ticks == old @ticks and @next_round == (old @next_round else @ticks + ticks_per_round)
@@ -202,6 +212,7 @@ fn World.report(edit self, event: Event, treaty: Treaty) {
 
 fn World.negotiate(edit self) {
   claim @ticks == old @ticks and identical(@post.routes, old @post.routes)
+  claim identical(@heard, old @heard)
   claim if old @next_round is none {
     @next_round is none or @next_round == @ticks + ticks_per_round
   } else {
@@ -224,7 +235,7 @@ fn World.spread_news(edit self) {
   claim identical(@post.treaties, old @post.treaties) and @post.letters == old @post.letters
   claim settling.follows(@post.routes, old @post.routes, @post.treaties)
   claim if settling.is_settled(old @post.routes, @post.treaties) { @next_round is none }
-  claim @rounds == old @rounds + 1
+  claim @rounds == old @rounds + 1 and identical(@heard, old @affairs())
   claim if @post.routes == old @post.routes {
     @bulletin == old @bulletin
   } else {
@@ -233,10 +244,10 @@ fn World.spread_news(edit self) {
 
   known = @affairs()
   @post.spread_news()
+  @heard = known
   @announce(known)
   @rounds += 1
   changed = @post.routes.changes_since(known.routes)
-  @heard = known
   if changed > 0 { @bulletin = :round(@rounds, changed) }
   @next_round = if changed == 0 { none } else { @ticks + ticks_per_round }
 }
@@ -257,7 +268,33 @@ fn World.announce(edit self, known: Affairs) {
 
 // Who will tell whom something new in the next round. The marks can't say, since they outlast a
 // treaty that's torn up under them, and a round that was already on its way when they set out.
-pub fn World.untold(self) -> List<Notice> { news.notices(@heard, @affairs()) }
+pub fn World.untold(self) -> List<Notice> {
+  claim news.are_notices(result, @heard, @affairs())
+
+  // The next round changes no route of an office that has its old treaties and no news coming.
+  claim every office: Office {
+    every addressee: Office {
+      if news.is_left_alone(office, result, @heard, @affairs()) {
+        @post.routes.choose(@post.treaties, office, addressee)
+          == @post.routes.path(office, addressee)
+      }
+    }
+  }
+
+  found = news.notices(@heard, @affairs())
+  prove every office: Office {
+    every addressee: Office {
+      if news.is_left_alone(office, found, @heard, @affairs()) {
+        @post.routes.choose(@post.treaties, office, addressee)
+          == @post.routes.path(office, addressee)
+      }
+    }
+  } by {
+    news.no_surprises(found, @heard, @affairs(), office, addressee)
+  }
+
+  found
+}
 
 // This runs from 0 at the latest round or change of treaties to 1 at the next round.
 pub fn World.news_progress(self) -> F32 {

@@ -52,6 +52,33 @@ pub fn Scene.of(
     }
   }
 
+  // The followed mail never loses a stamp, and with the switch on no other mail has one.
+  claim every letter in world.post.letters {
+    if is_followed(letter.envelope, world) {
+      any stamp in result.stamps { identical(some(stamp), flock.stamp_of(letter)) }
+    }
+  }
+
+  claim if only_followed {
+    result.stamps.size == world.post.letters.count(letter => is_followed(letter.envelope, world))
+      and every stamp in result.stamps {
+        any letter in world.post.letters {
+          is_followed(letter.envelope, world) and identical(some(stamp), flock.stamp_of(letter))
+        }
+      }
+  }
+
+  // Nor has it a delivery ring.
+  claim every signal in result.signals {
+    if only_followed and signal.form == :ring {
+      any mark in world.marks {
+        mark.event is :delivered(envelope)
+          and is_followed(envelope, world)
+          and identical(signal.center, world.atlas.place(envelope.addressee))
+      }
+    }
+  }
+
   claim every office: Office {
     result.is_cut_off[office] == (world.post.routes.path(office, world.followed.to) is none)
       and result.seals[office].in_profit == (world.post.purses.of(office) > 0)
@@ -99,4 +126,8 @@ pub fn Scene.of(
 
 fn is_shown(envelope: Envelope, world: World, only_followed: Bool) -> Bool {
   not only_followed or world.followed.matches(envelope)
+}
+
+spec fn is_followed(envelope: Envelope, world: World) -> Bool {
+  (envelope.sender, envelope.addressee) == (world.followed.from, world.followed.to)
 }
