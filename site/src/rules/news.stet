@@ -46,11 +46,6 @@ pub fn notices(before: Affairs, after: Affairs) -> List<Notice> {
 
   var found = List<Notice>()
   for teller in 0..office_count {
-    invariant every news: Notice {
-      found.has(news)
-        == (news.teller < teller and notice(before, after, news.teller, news.listener) == news)
-    }
-
     for listener in 0..office_count {
       invariant every news: Notice {
         found.has(news)
