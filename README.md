@@ -114,8 +114,9 @@ purse or kept page, and leaves the diplomats in.
   didn't in the last round. They point at the listener, and are red if any route is withdrawn, or else
   green. So news that has been heard, or whose treaty is gone, has none, and nor has a change that's
   undone before anyone hears of it.
-- The arcs are clear of every seal, and of those that come the other way. They keep off names, tags and
-  other arcs where their treaty has room. On Resume they go on from where they stood.
+- The arcs are clear of every seal, and of any arcs that come the other way. They keep off names, tags
+  and other treaties' arcs where there's room. While the switch is on, Resume sends them on from where
+  they stood.
 - In a narrow or upright window, Pause and Resume are beside the line under the map. A low window has a
   smaller map, so that the whole map, the line and the button fit on the screen together.
 
@@ -183,8 +184,10 @@ named are in site/src.
   letter is posted every half second, unless 24 are held. Letters that were on their way can still
   join a heap.
 - A commemorative counts as earned exactly when the news is settled and its goal is met.
-- Each frame's scene has one stamp for each letter, of its sender's country, however many there are.
-  The scene marks just the countries with no route for the followed mail as cut off, and just the
+- With Only this mail off, each frame's scene has one stamp for each letter, of its sender's country,
+  however many there are. With it on, the scene has just the stamps of the followed mail's letters, as
+  they would be with it off, and no delivery ring for other mail.
+- The scene marks just the countries with no route for the followed mail as cut off, and just the
   offices in profit for a rim.
 
 **The route book** (book.stet and rules/post.stet)
@@ -198,11 +201,15 @@ named are in site/src.
 - Its held letters are counted truly, with one entry for each addressee and the most first, and they
   add up to the office's count for its tag. The orders by name, here and in the lines, are only tested.
 
-**Stopping for the news** (pace.stet and world.stet)
+**Stopping for the news** (pace.stet, world.stet and rules/news.stet)
 - A running page stops after a tick exactly when the switch is on and that tick changed a treaty or a
   route. Rounds count from the latest change of treaties. That your own changes stop it, and the number
   of routes that a round is said to have changed, are only tested.
 - While the page is paused, it takes no tick, and its routes, letters and purses stand still.
+- An office has news for another exactly when they have a treaty, and it now tells of some route
+  otherwise than in the last round. That's a withdrawal exactly when it has stopped telling of one. The
+  next round changes no route of an office that has no news coming and the same treaties as in the last.
+  Turning that news into arcs is only tested.
 
 **The album** (leaf.stet, album.stet, desk.stet and world.stet)
 - Each of your changes of treaties is offered to the browser at once, as a record of just those
@@ -238,14 +245,19 @@ safe are checked at run time.
   would do.
 - That opening a book or stopping for the news leaves the kept pages alone, and that a page that stops
   has the letters and purses of one that doesn't, at every tick.
+- That Only this mail takes effect at once, keeps the followed mail's own rings, and leaves the page as
+  it would have been. package.stet lets only the switch's view and the map's read the switch.
+- That the arcs at a stop are on their treaties, and clear of the seals and of those that come the other
+  way, on pages and treaties drawn at random. That the map, its line and Resume fit a phone, at four
+  sizes from 320 by 480 and 568 by 320 up.
 - That a click on a name or a tag finds its office, that a book is brought into view, and that the map
   has a barrier just while the margin says that an office won't carry the mail.
 - The notices, the diplomats, Undo, Start over, pause, and that a commemorative that's earned is put
   in the album.
 - All that's shown, and so the "visibly" of rule 3. site/src/app.tests looks in the picture for the
   map, seals, ribbons, stamps, heaps, news, rings, pigeons and the followed route, and reads the text.
-  The tests in draw/ look for a book's ring, a traced offer and the barrier. One test holds over 700
-  letters. That's on Chromium's software GPU, and no real one has been tried.
+  The tests in draw/ look for a book's ring, a traced offer, the barrier and the arcs at a stop. One
+  test holds over 700 letters. That's on Chromium's software GPU, and no real one has been tried.
 
 ## The code
 It's in site/src.
@@ -257,6 +269,7 @@ It's in site/src.
 | world.stet | Steps one page: the post, its writers and its diplomats |
 | pace.stet | Pauses it, by hand or for the news |
 | book.stet, reading.stet | What an office's route book says, and which one is open |
+| sieve.stet | Whether only the followed mail is shown |
 | draw/ | Turns a world into a scene, and has the shaders. There are no image files |
 | desk.stet, pointer.stet | The page's state, and what the player does to it |
 | album.stet, leaf.stet | What the browser keeps. A page's map is invented again from its number, so a change to map/ can put kept treaties on another map |
