@@ -148,8 +148,8 @@ named are in site/src.
 - The routes settle within 60 rounds of the last change, whatever the offices knew before. What they
   settle on depends on the treaties alone.
 - A settled route reaches its addressee along treaties that are in force, and keeps rule 2 at each
-  stop. If the map has any such way, the sender has a route, through a neighbor that it likes at least
-  as well.
+  stop. If the map has any such way, the sender has a route. It likes that route's first stop at least
+  as well as any other way's, by rule 1.
 
 **Letters** (rules/letters.stet, rules/post.stet and rules/delivery.stet)
 - At every moment, even while news is spreading, each letter that's crossing a treaty keeps rule 2
@@ -160,8 +160,8 @@ named are in site/src.
   stays held only if there's no route or the treaties in force don't allow that step. A crossing or a
   flight takes just as long as the timetable says.
 - A change puts just the given treaties in force. It sends back each letter whose crossing is now
-  forbidden, and disturbs no other. Only rule 2 or the lack of a treaty forbids a crossing, so mail
-  is never called back or held on its way to a customer.
+  forbidden, and disturbs no other. Only rule 2 or the lack of a treaty forbids a crossing, so an
+  office never calls back or keeps a letter whose next stop is its customer.
 - A pigeon takes a letter exactly when another office sent it there, it can't go on, and it has been
   held for four seconds.
 - While the routes stay settled, every letter is delivered in the end, or else comes to be held by a
@@ -169,26 +169,28 @@ named are in site/src.
 
 **Money** (rules/treaties.stet, rules/purses.stet and rules/post.stet)
 - Both sides read a treaty the same way. A customer pays its supplier a penny as a letter ends a
-  crossing between them, and a tick charges nothing else. The purses add up to zero, and no pair of
-  treaties that an office will carry between leaves it out of pocket.
+  crossing between them, and a tick charges nothing else. The purses add up to zero.
+- An office loses no money by passing a letter on, if its two treaties stay the same meanwhile.
 
 **A page** (world.stet, writers.stet, commemoratives.stet, map/atlas.stet, and draw/)
-- It calls itself settled only when its routes are. Until then a round of news is never more than 27
-  ticks away, no change of treaties drops it or puts it off, and one that brings nothing is the last.
-  The page then calls itself settled.
+- It calls itself settled only when its routes are. Until then the next round of news is at most 27
+  ticks away, and no change of treaties cancels or delays it. After a round that changes nothing, the
+  page calls itself settled.
 - With the diplomats off, the treaties stay as you left them, and no tick lets the diplomats back in.
 - Choosing two seals in turn follows the mail from the first to the second.
-- Only the writers post letters, in one turn each tick. No letter is posted while six like it are held,
-  or 24 if it's of the followed mail.
-- Ordinary writers never take the held letters from one country to another above six. A followed
-  letter is posted every half second, unless 24 are held. Letters that were on their way can still
+- Only the writers post letters, in one turn each tick. No letter is posted while six with the same
+  sender and addressee are held, or 24 for the followed mail. Letters that were on their way can still
   join a heap.
+- The followed mail's writer posts a letter every half second, unless 24 are held. That the page gives
+  it the right time and the right mail is only tested.
 - A commemorative counts as earned exactly when the news is settled and its goal is met.
 - With Only this mail off, each frame's scene has one stamp for each letter, of its sender's country,
   however many there are. With it on, the scene has just the stamps of the followed mail's letters, as
-  they would be with it off, and no delivery ring for other mail.
-- The scene marks just the countries with no route for the followed mail as cut off, and just the
-  offices in profit for a rim.
+  they would be with it off.
+- With it on, delivery rings appear only at the followed addressee, just after a followed letter is
+  delivered. That none of those rings is for another sender's letter is only tested.
+- In the scene, a country is gray exactly when it has no route to the followed addressee, and an office
+  has a gold rim exactly when it's in profit.
 
 **The route book** (book.stet and rules/post.stet)
 - At any moment, a book has its office's route, and one line for each neighbor by treaty and nobody
@@ -205,11 +207,13 @@ named are in site/src.
 - A running page stops after a tick exactly when the switch is on and that tick changed a treaty or a
   route. Rounds count from the latest change of treaties. That your own changes stop it, and the number
   of routes that a round is said to have changed, are only tested.
-- While the page is paused, it takes no tick, and its routes, letters and purses stand still.
-- An office has news for another exactly when they have a treaty, and it now tells of some route
-  otherwise than in the last round. That's a withdrawal exactly when it has stopped telling of one. The
-  next round changes no route of an office that has no news coming and the same treaties as in the last.
-  Turning that news into arcs is only tested.
+- While the page is paused, it takes no tick, so its routes, letters and purses stand still. If you
+  change a treaty at a stop, the letters whose crossings it forbids still go back at once.
+- An office has news for a neighbor by treaty exactly when what it would tell it has changed since the
+  last round. The news is a withdrawal exactly when it has stopped telling of some route. Turning the
+  news into arcs is only tested.
+- If an office has no news coming, and its treaties are as they were in the last round, the next round
+  changes none of its routes.
 
 **The album** (leaf.stet, album.stet, desk.stet and world.stet)
 - Each of your changes of treaties is offered to the browser at once, as a record of just those
@@ -220,13 +224,15 @@ named are in site/src.
 
 **Names and tags** (boxes.stet)
 - Each label that finds room gets a box of the size that it asked for, inside the map, and clear of the
-  other such boxes and of what's in the way. That they all find room, and that the words fit their
-  boxes, are only tested.
+  other such boxes and of the places that it's told to avoid. That those places are the seals and the
+  zoom buttons, that every label finds room, and that the words fit their boxes, are only tested.
 
-The proofs stop at the scene, and say nothing of the picture, the markup or the handling of clicks and
-keys. They count in ticks, at 60 to a second. They take the timetable, and which countries are next
-door, as the map gives them. Most are about calls that return: indexes and sums that aren't proved
-safe are checked at run time.
+The proofs stop at the scene, which is the list of things to draw in a frame. They say nothing of the
+picture, so a stamp that's in the scene may still be hidden under a name, a tag or a seal. Nor do they
+cover the markup, the handling of clicks and keys, or the loop that runs each frame. They count in
+ticks, at 60 to a second. They take the timetable, and which countries are next door, as the map gives
+them. Most are about calls that return: indexes and sums that aren't proved safe are checked at run
+time.
 
 ## What's only tested
 - That the settled routes are those that a model with a view of the whole map finds.
@@ -235,7 +241,7 @@ safe are checked at run time.
 - That the margin's reasons are true, against a model of the shortest chains, and their wording.
 - Where a letter's place is on the map, in its lane, under its pigeon or in its office's heap, and that
   its stamp moves toward that place and keeps up with it.
-- That the ordinary writers keep writing, and that the page gives the followed mail its right pace.
+- That people keep writing the mail that isn't followed.
 - That commemoratives and the open page are kept, and what happens with two tabs, a full storage or a
   spoiled one. site/src/keeping.tests plays two tabs at random beside a model. A browser that crashes
   may lose its last minute of storage, which the page can't tell.
