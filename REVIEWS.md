@@ -48,3 +48,54 @@ README.md allows both of these, and each loses a player's treaties for good.
   cut short or is nonsense; page numbers past 2^53; memory over 40 turns of the page; a window of 60 by
   60; and some hundreds of random clicks and keys.
 - The map, its line and Resume at eleven window sizes. They fit in all but 320 by 350, by 8 pixels.
+
+## 2027-01-09, a second review, of 175e8a3
+One more bug. The code is as it was, so the three above still stand. This time the built site was also
+played in real time, in Chromium with a software GPU and simulated touches. Each case begins in a browser
+that has kept nothing, on page 1 at 1100 by 640 unless it says otherwise.
+
+### Bug
+1. **With no GPU, a click on the blank map tears up a treaty that can't be seen, and that's kept.**
+   - Input: sign "Ammery pays Orvia". Take the GPU away, as `tab.lose_gpu(missing_for: 60s)` does, and
+     wait 4 seconds. The frame is empty but for "This page needs WebGPU." Click it at (366, 135) from its
+     top left corner. Reload, as a player would to get the picture back.
+   - Right: the 28 treaties that were left. README.md says to click a treaty to tear it up, and none was
+     shown. A click on an empty frame shouldn't change the player's kept work.
+   - Seen: "Lumley and Ister tear up their treaty." After the reload the page says "As you left it." and
+     "With 27 treaties, 66 of the 380 routes are cut.", and Undo is disabled.
+   - It's the same after Chromium's GPU process has crashed twice. In a browser that never had WebGPU,
+     clicks at (468, 172) and (368, 152) tore up two treaties, and both were kept.
+
+### For the owner to decide
+README.md rules none of these out. The first five keep a change that the player may not have meant. The
+headline names it, and Undo is the way back until a reload or a turn of the page.
+- **The diplomats can change whose treaty an open list is about.** Watch for 30 seconds, open "Their
+  treaty", which is about Orvia and Paravel, and wait for the diplomats' next change, 6 seconds later.
+  The open list is rewritten. The line that was "Orvia and Paravel are equals" now signs "Corvane and Ebrin
+  are equals". Should the diplomats wait while that list is open?
+- **A drag that's dropped on one country's name can sign with another.** On page 2 at 390 by 800, drag
+  from Tessaly's seal to the middle of Lumley's name. That signs "Tessaly pays Hesk", as the hint warns.
+  It's the only such name on the first ten pages at that size. Should a name count as its own country?
+- **Neither Escape nor leaving the map gives up a drag.** Zoom right in on Orvia with the wheel, drag from
+  its seal out to the Undo button, press Escape and let go. That signs "Orvia pays Ebrin", as the hint
+  warns, though Ebrin is out of view.
+- **Two taps on one treaty can tear up two.** On page 7 at 390 by 800, tap twice on the middle of the
+  treaty between Ebrin and Pell. The second tap tears up Nimue and Ebrin's, and cuts routes.
+- **An arrow key in "Their treaty" signs each line that it passes.** Press Down twice to tear up Orvia and
+  Paravel's treaty of equals, and then Undo once. They get "Orvia pays Paravel", and a second Undo is needed.
+- **On the smallest phone, some treaties can't be tapped.** At 320 by 640, page 6 says "Try tearing up the
+  treaty between Fennick and Pell." Each tap along that ribbon opens Pell's book or chooses a seal. By the
+  labels' boxes, pages 3, 7 and 9 have such a treaty too, and none of the first ten has at 390 wide.
+- **The arrow keys don't pan after a press of Zoom in,** until the map itself is given the focus. Three
+  presses leave the view on the inner sea, with no stamp in it.
+
+### Tried, with nothing found
+- Leaving the site and coming Back, with and without the browser's back/forward cache. No list or switch
+  was restored wrongly, and the kept page didn't change.
+- A browser that blocks storage altogether: the player is told once, and turning back finds the work.
+- One crash of the GPU process, after which the page went on. Dark mode.
+- The diplomats left alone for four hours on page 1, and 90 minutes on pages 2 and 3, outside the browser.
+  There were never over 539 letters, and mail was never cut for over 42 seconds together.
+- In real time, 190 random treaties with Start over and Undo at stops, and 2,050 held letters that were
+  then let go. Nothing hung, and all the held mail set out.
+- On the first ten pages, any two countries with a long land border count as next door.
