@@ -1,7 +1,8 @@
 // A double click or tap on the map does just what one would.
+import random { Rng }
 import shading { Vec2 }
 import test_tabs { BoundingBox, BrowserTab, css, wait }
-import ./looking { followed, headline, office_named, on_canvas, open_undrawn, treaty_count }
+import ./looking { followed, headline, office_named, on_canvas, open_undrawn, seal, treaty_count }
 import ./map/founding { Founding }
 
 with test_tabs
@@ -72,4 +73,89 @@ test "a double tap tears up one treaty, and a tap a second later tears up the ne
   wait(1s)
   click_at(tab, :finger, place)
   expect headline(tab) == "Nimue and Ebrin tear up their treaty." and treaty_count(tab) == 25
+}
+
+// All that a click could change: the margin and its controls, what's kept, the focus, the zoom
+// and how far the page is scrolled. The hint comes and goes with the pointer.
+fn all_of(tab: BrowserTab) -> (List<Text>, List<Text?>, List<Int>, List<BoundingBox>) {
+  (
+    tab.texts(css("footer, aside"))
+      + ["From", "To", "Their treaty", "Route book"].map(list => tab.value(list)),
+    tab.stored_keys(:local).map(key => tab.stored(:local, key)),
+    ["aside :focus", "input:checked", "[aria-pressed=true]"].map(kind => tab.count(css(kind))),
+    tab.bounding_boxes(css("canvas, .name")),
+  )
+}
+
+// Some names, seals and treaties of a page, as places in the window. A name may be anywhere on the
+// screen, and its book may scroll any part of the margin there.
+fn any_target(tab: BrowserTab, founding: Founding, edit rng: Rng) -> (F64, F64) {
+  treaty = rng.choice(founding.treaties.list()) else panic("a new page has treaties")
+  match rng.below(4) {
+    0 => in_window(tab, founding.atlas.place(treaty.first))
+    1 => in_window(tab, founding.atlas.road(treaty.first, treaty.second).point(0.5))
+    else => middle_of(tab.bounding_boxes(css(".name"))[treaty.second])
+  }
+}
+
+test "whatever a click on the map has done, another within its limits changes nothing" {
+  set_time_limit(10m)
+  (tool, seed) = (each(Tool.all), each(0..2))
+  var rng = random.new(seed * 2 + Int(tool))
+  page = rng.between(1, 8)
+  (tab, founding) = (open_page(page, 1100, 640), Founding(page))
+
+  // The page then stands still between clicks, even if one changes a treaty.
+  tab.click("Stop for the news")
+  tab.click("Pause")
+  for (width, height) in [(320, 480), (390, 520), (568, 320), (800, 700), (1100, 640)] {
+    tab.resize(width, height)
+    for _ in 0..4 {
+      tab.press_in(css("canvas"), "escape")
+      tab.scroll_by(css("h1"), 0.0, -2000.0)
+      tab.scroll_by(css("h1"), 0.0, max(tab.bounding_box(css("footer")).y - F64(height), 0.0))
+      wait(600ms)
+      (x, y) = any_target(tab, founding, edit rng)
+      click_at(tab, tool, (x, y))
+      wait(Duration.from_ms(rng.between(100, 490)))
+      once = all_of(tab)
+      click_at(tab, tool, (x + F64(rng.between(-6, 6)), y + F64(rng.between(-6, 6))))
+      expect all_of(tab) == once
+    }
+  }
+}
+
+test "a click counts again after half a second, or over 10 pixels away" {
+  set_time_limit(5m)
+  (tab, tool) = (open_page(1, 1440, 900), each(Tool.all))
+  for (gap, across, down, counts) in [
+    (490ms, 0.0, 0.0, false),
+    (510ms, 0.0, 0.0, true),
+    (100ms, 7.0, -7.0, false),
+    (100ms, -8.0, 8.0, true),
+  ] {
+    wait(1s)
+    (x, y) = in_window(tab, seal("Korvat"))
+    click_at(tab, tool, (x, y))
+
+    // The same click has something to do once the ends are swapped.
+    tab.press_in("Swap", "enter")
+    wait(gap)
+    click_at(tab, tool, (x + across, y + down))
+    expect (followed(tab).1 == office_named("Korvat")) == counts
+  }
+}
+
+test "straight after a click on a seal, a drag from it signs, and Zoom in zooms at each press" {
+  set_time_limit(5m)
+  (tab, map) = (open_page(1, 1100, 640), css("canvas"))
+  click_at(tab, :mouse, in_window(tab, seal("Fennick")))
+  tab.pointer_down()
+  (x, y) = on_canvas(tab.bounding_box(map), seal("Rooke"))
+  tab.point_at(map, x, y)
+  tab.pointer_up()
+  expect headline(tab) == "Signed: Fennick pays Rooke."
+
+  double_click_at(tab, each(Tool.all), middle_of(tab.bounding_box("Zoom in")))
+  expect tab.is_disabled("Zoom in")  // That takes two presses.
 }
