@@ -63,6 +63,12 @@ The brief leaves these open, so they were decided here:
   on this page, since it was opened and the diplomats were last let in.
 - The album's page numbers have no limit.
 
+## Clicks on the map
+- A double click or tap on the map does just what one would. After any click or tap there, another
+  that begins within half a second and 10 pixels on the screen does nothing, whatever has come to lie
+  there, even a control of the margin's. It may still begin a drag. A press of a zoom button isn't a
+  click on the map, so two of those zoom twice.
+
 ## Only this mail
 The switch is off at first, and stays as it's set until a reload. It changes what's shown, and never a
 route, letter, purse, commemorative or kept page. It leaves the diplomats in, and a pause in place.
@@ -258,6 +264,7 @@ time.
   sizes from 320 by 480 and 568 by 320 up.
 - That a click on a name or a tag finds its office, that a book is brought into view, and that the map
   has a barrier just while the margin says that an office won't carry the mail.
+- That a second click or tap changes nothing, on pages, windows and targets drawn at random.
 - The notices, the diplomats, Undo, Start over, pause, and that a commemorative that's earned is put
   in the album.
 - All that's shown, and so the "visibly" of rule 3. site/src/app.tests looks in the picture for the
@@ -278,6 +285,7 @@ It's in site/src.
 | sieve.stet | Whether only the followed mail is shown |
 | draw/ | Turns a world into a scene, and has the shaders. There are no image files |
 | desk.stet, pointer.stet | The page's state, and what the player does to it |
+| clicks.stet | Keeps the second half of a double click from the map and from every control |
 | album.stet, leaf.stet | What the browser keeps. A page's map is invented again from its number, so a change to map/ can put kept treaties on another map |
 | lettering.stet, boxes.stet | Finds room for the names and tags |
 | views/, words.stet | The markup, and its sentences |
@@ -285,7 +293,8 @@ It's in site/src.
 It uses Stet's look, icons, toasts, gestures, undo and zoom buttons. It leaves `Zoomable` itself,
 which scales markup, since the canvas is drawn afresh for each view and a drag may be a treaty. It
 leaves tooltips too: the map's hints are about parts of a canvas, and a commemorative's goal is
-always printed under the mounts. It uses `Storage` and not `storage.slot`, in which two tabs that save
+always printed under the mounts. It leaves gestures' `Taps`, whose limits can't be set, and which knows a
+double tap only as it lifts, when a list may have opened. It uses `Storage` and not `storage.slot`, in which two tabs that save
 at once can lose a change, or `storage.records`, which isn't ready as the page opens.
 
 The route book isn't a dialog or a sheet, which would cover the map and keep the player from it. It

@@ -1,5 +1,6 @@
 // The album page: a title, the map, and a margin to write in.
 import widgets/toasts
+import ./clicks
 import ./desk
 import ./reading
 import ./views/collection { Collection }
@@ -20,7 +21,7 @@ claim never uses Writers.step except [World.step]
 claim never uses writers.keep_up except [World.step]
 
 view Page() {
-  <main class="album" on.keydown.escape={reading.close()}>
+  <clicks.Guarded class="album" on.keydown.escape={reading.close()}>
     <header>
       <h1>"Mail by Treaty"</h1>
       <p class="aside">
@@ -41,5 +42,5 @@ view Page() {
     </aside>
     <p class="folio">"Page {desk.world.page}"</p>
     <toasts.ToastList/>
-  </main>
+  </clicks.Guarded>
 }

@@ -249,6 +249,7 @@ test "a click on one seal and then another follows the mail between them" {
   expect not tab.is_checked("Let the diplomats meddle")
 
   // The first seal may be the addressee's of the mail that's being followed already.
+  wait(600ms)
   click_on_map(tab, seal("Rooke"))
   click_on_map(tab, seal("Saltby"))
   expect tab.texts(css(".stops")) == ["Rooke › Saltby"]

@@ -125,6 +125,26 @@ test "whatever a click on the map has done, another within its limits changes no
   }
 }
 
+test "a second click works no control that has scrolled under it, though a later one does" {
+  set_time_limit(5m)
+  (tab, tool) = (open_page(1, 390, 400), each(Tool.all))
+  tab.click("Stop for the news")
+  tab.click("Pause")
+  for control in ["Swap", "Only this mail", "Zoom in", "Turn the page"] {
+    tab.scroll_by(css("h1"), 0.0, -2000.0)
+    place = (middle_of(tab.bounding_box(control)).0, 375.0)
+    click_at(tab, tool, place)
+    tab.hover(control)
+    tab.scroll_by(control, 0.0, middle_of(tab.bounding_box(control)).1 - place.1)
+    once = all_of(tab)
+    click_at(tab, tool, place)
+    expect all_of(tab) == once
+    wait(600ms)
+    click_at(tab, tool, place)
+    expect all_of(tab) != once
+  }
+}
+
 test "a click counts again after half a second, or over 10 pixels away" {
   set_time_limit(5m)
   (tab, tool) = (open_page(1, 1440, 900), each(Tool.all))

@@ -2,6 +2,7 @@
 // of the lens.
 import shading { Vec2, vec2 }
 import extra/gestures { Motion }
+import ./clicks
 import ./desk
 import ./hand { Draft, Target }
 import ./lens { Lens }
@@ -71,7 +72,11 @@ pub fn move(event: PointerEvent) {
 pub fn lift(event: PointerEvent) {
   is_tap = @pointers.lift(event)
   if @draft?.treaty() is some(treaty) { desk.sign(treaty) }
-  if is_tap { tap(@hovered) }
+  if is_tap {
+    clicks.remember(event.time_stamp)
+    if not clicks.is_repeat { tap(@hovered) }
+  }
+
   let_go()
 }
 
