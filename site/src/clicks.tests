@@ -2,7 +2,7 @@
 import random { Rng }
 import shading { Vec2 }
 import test_tabs { BoundingBox, BrowserTab, css, wait }
-import ./looking { followed, headline, office_named, on_canvas, open_undrawn, seal, treaty_count }
+import ./looking { followed, headline, office_named, on_canvas, open_undrawn, seal, state_of, treaty_count }
 import ./map/founding { Founding }
 
 with test_tabs
@@ -75,18 +75,6 @@ test "a double tap tears up one treaty, and a tap a second later tears up the ne
   expect headline(tab) == "Nimue and Ebrin tear up their treaty." and treaty_count(tab) == 25
 }
 
-// All that a click could change: the margin and its controls, what's kept, the focus, the zoom
-// and how far the page is scrolled. The hint comes and goes with the pointer.
-fn all_of(tab: BrowserTab) -> (List<Text>, List<Text?>, List<Int>, List<BoundingBox>) {
-  (
-    tab.texts(css("footer, aside"))
-      + ["From", "To", "Their treaty", "Route book"].map(list => tab.value(list)),
-    tab.stored_keys(:local).map(key => tab.stored(:local, key)),
-    ["aside :focus", "input:checked", "[aria-pressed=true]"].map(kind => tab.count(css(kind))),
-    tab.bounding_boxes(css("canvas, .name")),
-  )
-}
-
 // Some names, seals and treaties of a page, as places in the window. A name may be anywhere on the
 // screen, and its book may scroll any part of the margin there.
 fn any_target(tab: BrowserTab, founding: Founding, edit rng: Rng) -> (F64, F64) {
@@ -118,9 +106,9 @@ test "whatever a click on the map has done, another within its limits changes no
       (x, y) = any_target(tab, founding, edit rng)
       click_at(tab, tool, (x, y))
       wait(Duration.from_ms(rng.between(100, 490)))
-      once = all_of(tab)
+      once = state_of(tab)
       click_at(tab, tool, (x + F64(rng.between(-6, 6)), y + F64(rng.between(-6, 6))))
-      expect all_of(tab) == once
+      expect state_of(tab) == once
     }
   }
 }
@@ -136,12 +124,12 @@ test "a second click works no control that has scrolled under it, though a later
     click_at(tab, tool, place)
     tab.hover(control)
     tab.scroll_by(control, 0.0, middle_of(tab.bounding_box(control)).1 - place.1)
-    once = all_of(tab)
+    once = state_of(tab)
     click_at(tab, tool, place)
-    expect all_of(tab) == once
+    expect state_of(tab) == once
     wait(600ms)
     click_at(tab, tool, place)
-    expect all_of(tab) != once
+    expect state_of(tab) != once
   }
 }
 

@@ -163,6 +163,18 @@ pub fn followed(tab: BrowserTab) -> (Int, Int) {
   (from, to)
 }
 
+// All that a click could change: the margin and its controls, what's kept, the focus, the zoom
+// and how far the page is scrolled. The hint comes and goes with the pointer.
+pub fn state_of(tab: BrowserTab) -> (List<Text>, List<Text?>, List<Int>, List<BoundingBox>) {
+  (
+    tab.texts(css("footer, aside"))
+      + ["From", "To", "Their treaty", "Route book"].map(list => tab.value(list)),
+    tab.stored_keys(:local).map(key => tab.stored(:local, key)),
+    ["aside :focus", "input:checked", "[aria-pressed=true]"].map(kind => tab.count(css(kind))),
+    tab.bounding_boxes(css("canvas, .name")),
+  )
+}
+
 // What the open route book begins with.
 pub fn book_route(tab: BrowserTab) -> Text { tab.texts(css(".book .route"))[0] }
 

@@ -1,8 +1,11 @@
 // A frame without a GPU changes nothing.
-import test_tabs { BrowserTab, becomes_true, css, wait }
+import random { Rng }
+import test_tabs { BrowserTab, becomes_true, css, open_tab, wait }
 import ../looking {
-  followed, headline, office_named, open_undrawn, point_on_map, seal, sign_in_margin, treaty_count,
+  followed, headline, office_named, on_canvas, open_undrawn, point_on_map, seal, sign_in_margin,
+  state_of, treaty_count,
 }
+import ../map/founding { Founding }
 
 with test_tabs
 
@@ -39,4 +42,98 @@ test "a frame that has lost its GPU gives no hint and takes no click or drag, un
   tab.pointer_down()
   tab.pointer_up()
   expect headline(tab) == "Lumley and Ister tear up their treaty."
+}
+
+type Gesture = point | mouse_button | first_finger | second_finger | wheel | key
+
+// What's pressed.
+data Hands { mouse: Bool = false, fingers: Set<Int> = Set() }
+
+// Makes a gesture at a seal, or at the middle of a treaty.
+fn Hands.make(edit self, tab: BrowserTab, gesture: Gesture, founding: Founding, edit rng: Rng) {
+  treaty = rng.choice(founding.treaties.list()) else panic("a new page has treaties")
+  road = founding.atlas.road(treaty.first, treaty.second)
+  map = css("canvas")
+  (x, y) = on_canvas(tab.bounding_box(map), road.point(if rng.chance(0.7) { 0 } else { 0.5 }))
+  match gesture {
+    :point => tab.point_at(map, x, y)
+    :mouse_button => {
+      if @mouse {
+        tab.pointer_up()
+      } else {
+        tab.point_at(map, x, y)
+        tab.pointer_down()
+      }
+
+      @mouse = not @mouse
+    }
+    :first_finger | :second_finger => {
+      finger = if gesture == :first_finger { 1 } else { 2 }
+      if not @fingers.has(finger) {
+        tab.finger_down(map, x, y, finger: finger)
+        @fingers.add(finger)
+      } else if rng.chance(0.5) {
+        tab.finger_move(map, x, y, finger: finger)
+      } else {
+        tab.finger_up(finger: finger)
+        _ = @fingers.swap_remove(finger)
+      }
+    }
+    :wheel => tab.scroll_by(map, 0.0, -200.0)
+    :key => tab.press_in(map, "+")
+  }
+}
+
+fn Hands.lift(self, tab: BrowserTab) {
+  if @mouse { tab.pointer_up() }
+  for finger in @fingers { tab.finger_up(finger: finger) }
+}
+
+test "no gesture changes anything without a GPU, even if it began before or ends afterward" {
+  set_time_limit(10m)
+  (tab, founding) = (open_undrawn(), Founding(1))
+  var rng = random.new(each(0..2))
+  tab.click("Pause")
+  tab.focus(css("canvas"))
+  beginnings: List<List<Gesture>> = [
+    [:point],
+    [:mouse_button],
+    [:mouse_button, :point],
+    [:first_finger],
+    [:first_finger, :second_finger],
+  ]
+  for begun in beginnings {
+    for count in [0, 12] {
+      wait(1s)
+      var hands = Hands {}
+      for gesture in begun { hands.make(tab, gesture, founding, edit rng) }
+      before = state_of(tab)
+      tab.lose_gpu(missing_for: 3s)
+      wait(Duration.from_ms(rng.between(100, 2500)))  // The notice takes two seconds to come.
+      for _ in 0..count {
+        expect tab.count(css(".hint, .pointing")) == 0
+        hands.make(tab, Gesture.all[rng.below(Gesture.all.size)], founding, edit rng)
+      }
+
+      wait_for_the_map(tab)
+      hands.lift(tab)
+      expect state_of(tab) == before
+    }
+  }
+}
+
+test "a browser that never had a GPU takes no clicks on the frame, and its margin works" {
+  tab = open_tab("/")
+  tab.resize(1100, 640)
+  before = state_of(tab)
+  for (x, y) in [(468.0, 172.0), (368.0, 152.0)] {
+    tab.point_at(css("canvas"), x, y)
+    expect tab.count(css(".hint")) == 0
+    tab.pointer_down()
+    tab.pointer_up()
+  }
+
+  expect state_of(tab) == before and tab.is_visible(notice)
+  sign_in_margin(tab, "Ammery", "Orvia", "Ammery pays Orvia")
+  expect treaty_count(tab) == 28
 }
