@@ -68,6 +68,9 @@ The brief leaves these open, so they were decided here:
   that begins within half a second and 10 pixels on the screen does nothing, whatever has come to lie
   there, even a control of the margin's. It may still begin a drag. A press of a zoom button isn't a
   click on the map, so two of those zoom twice.
+- Without a GPU, the frame gives no hint and changes nothing. It ignores clicks, taps, drags, the wheel
+  and the keys that pan and zoom, and gives up a drag that had begun, even if the map is back before
+  you let go. Its notice is on a slip of paper, and the margin still works.
 
 ## Only this mail
 The switch is off at first, and stays as it's set until a reload. It changes what's shown, and never a
@@ -264,7 +267,8 @@ time.
   sizes from 320 by 480 and 568 by 320 up.
 - That a click on a name or a tag finds its office, that a book is brought into view, and that the map
   has a barrier just while the margin says that an office won't carry the mail.
-- That a second click or tap changes nothing, on pages, windows and targets drawn at random.
+- That a second click or tap changes nothing, on pages, windows and targets drawn at random, and that
+  random gestures change nothing without a GPU. That the notice can be read was only seen in pictures.
 - The notices, the diplomats, Undo, Start over, pause, and that a commemorative that's earned is put
   in the album.
 - All that's shown, and so the "visibly" of rule 3. site/src/app.tests looks in the picture for the

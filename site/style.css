@@ -52,7 +52,6 @@ h1 { margin: 0; font-size: 2rem; font-weight: 400; font-variant: small-caps; let
 .plate canvas { position: absolute; inset: 0; width: 100%; height: 100%; touch-action: none; }
 .plate canvas:focus-visible { outline-offset: -3px; }
 .plate canvas.pointing { cursor: pointer; }
-.no-gpu { position: absolute; inset: 45% 0 auto; text-align: center; }
 
 /* src/lettering.stet leaves room for labels of these sizes. */
 .labels span {
@@ -89,7 +88,8 @@ h1 { margin: 0; font-size: 2rem; font-weight: 400; font-variant: small-caps; let
   -webkit-text-stroke: 0;
 }
 
-.hint {
+/* These are on slips of paper, since the canvas may be black or have any picture. */
+.hint, .no-gpu {
   position: absolute;
   top: 0.6rem;
   left: 50%;
@@ -103,6 +103,8 @@ h1 { margin: 0; font-size: 2rem; font-weight: 400; font-variant: small-caps; let
   text-align: center;
   pointer-events: none;
 }
+
+.no-gpu { top: 45%; }
 
 /* Under the map */
 

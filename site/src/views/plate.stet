@@ -39,7 +39,9 @@ task find_gpu {
   loop {
     @has_gpu = await gpu.start()
     if @has_gpu == true {
+      pointer.set_has_map(true)
       await gpu.lost()
+      pointer.set_has_map(false)
       @has_gpu = none
     }
 
