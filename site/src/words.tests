@@ -1,5 +1,6 @@
 import random
 import ./leaf { Leaf }
+import ./looking { office_named }
 import ./map/atlas { Pair }
 import ./rules/examples { Deal, any_change, equals, pays, treaties_from }
 import ./rules/routes { Routes }
@@ -42,6 +43,43 @@ test "the margin names the office that won't carry mail, or that prefers a longe
     "Saltby › Tolvay › Tessaly",
     "Saltby knows a shorter way, but prefers its customer, Tolvay.",
   ]
+}
+
+// The first page, once the news of one more treaty has settled.
+fn after_signing(customer: Str, supplier: Str) -> World {
+  var world = World(1)
+  world.has_diplomats = false
+  treaty = Treaty { first: office_named(customer), second: office_named(supplier), role: :supplier }
+  world.adopt(world.post.treaties.amended(treaty))
+  while not world.is_settled() { world.step() }
+  world
+}
+
+// The route and its reason.
+fn told(take world: World, from: Str, to: Str) -> (Text, Text) {
+  world.followed = Pair { from: office_named(from), to: office_named(to) }
+  (spelled(stops(world), world), spelled(reason(world), world))
+}
+
+test "the margin blames a sender that would turn down a shorter way, though it's offered none" {
+  world = after_signing("Ammery", "Orvia")
+  expect told(world, "Orvia", "Paravel").1
+    == "Orvia knows a shorter way, but prefers its customer, Ammery."
+  expect told(world, "Korvat", "Ammery").1
+    == "Ister knows a shorter way, but prefers its customer, Rooke."
+  expect told(world, "Ammery", "Paravel")
+    == (
+      "Ammery › Ebrin › Corvane › Paravel",
+      "Ammery prefers its customer, Ebrin, to the shorter way through Orvia.",
+    )
+}
+
+test "the margin blames the first office on the way that would turn it down, and not the last" {
+  expect told(after_signing("Belisar", "Tolvay"), "Paravel", "Ammery")
+    == (
+      "Paravel › Corvane › Tolvay › Belisar › Ammery",
+      "Corvane prefers its equal, Tolvay, to the shorter way through Ebrin.",
+    )
 }
 
 test "the gazette doesn't say that all mail gets through just after every treaty is torn up" {
