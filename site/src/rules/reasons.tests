@@ -54,6 +54,28 @@ fn model_distances(treaties: Treaties, addressee: Office) -> List<Int?> {
   distances
 }
 
+// The shortest chain from a sender, which is these distances from each office. Of several, it's the
+// one that goes back from the addressee by the lowest-numbered office each time.
+fn model_chain(treaties: Treaties, from_sender: [Int?], addressee: Office) -> List<Office> {
+  var chain: List<Office> = [addressee]
+  for distance in reverse 0..(from_sender[addressee] else panic("there's a chain")) {
+    earlier = List<Office>
+      .filled_by(office_count, office => office)
+      .first_where(office => from_sender[office] == distance and treaties.links(office, chain[0]))
+    chain.insert(0, earlier else panic("a neighbor is one step nearer"))
+  }
+
+  chain
+}
+
+// Whether a chain's first office would like it better than its route, by rule 1, if it were
+// offered.
+fn would_take(treaties: Treaties, routes: Routes, chain: [Office]) -> Bool {
+  route = routes.path(chain[0], chain[chain.size - 1]) else return true
+  (treaties.role(chain[0], chain[1]).rank, chain.size - 1)
+    < (treaties.role(chain[0], route[0]).rank, route.size)
+}
+
 test "among all twenty offices, each reason is true, and is about a shortest chain" (
   shape: Shape,
   seed: u32,
@@ -85,6 +107,11 @@ test "among all twenty offices, each reason is true, and is about a shortest cha
             and before + after == shortest
           expect routes.next_stop(office, addressee) == via and treaties.role(office, via) == role
           expect knows_a_shorter_way(treaties, routes, office, addressee, role)
+
+          // It would turn the chain down, and every office before it would take it.
+          chain = model_chain(treaties, from_sender, addressee)
+          at = chain.find(office) else panic("the office that's blamed is on the chain")
+          for i in 0..=at { expect would_take(treaties, routes, chain[i..]) == (i < at) }
         }
         :shortest | :no_chain => {}
       }
