@@ -46,6 +46,10 @@ The brief leaves these open, so they were decided here:
   office that's in profit has a gold rim.
 - Any two countries may have a treaty, and offices may pay each other in a circle.
 - Of two routes that are just as good, an office takes the one through the lower-numbered neighbor.
+- Where the margin's reason is a preference, it names the first office on the shortest chain, counting
+  from the sender, that would turn that chain down even if it were offered. If its book has an offer
+  that's shorter than its route, it "knows a shorter way". If not, it prefers its own "to the shorter
+  way through" the chain's next office.
 - A change of treaties ends a pause, unless you stop for the news. The page then follows the mail
   between those two countries. If several change at once, it follows the two that the headline names.
 - Start over is one change like any other. All that the diplomats change in one stay is one step of
@@ -247,7 +251,8 @@ time.
 - That the settled routes are those that a model with a view of the whole map finds.
 - That a new page gets all mail through and has a long detour, on the first twenty pages and on others
   drawn at random. Its search for such a map has no proved bound.
-- That the margin's reasons are true, against a model of the shortest chains, and their wording.
+- That the margin's reasons are true, against a model of the shortest chains, and their wording. That
+  includes that an office is blamed for a preference only if every one before it would take the chain.
 - Where a letter's place is on the map, in its lane, under its pigeon or in its office's heap, and that
   its stamp moves toward that place and keeps up with it.
 - That people keep writing the mail that isn't followed.

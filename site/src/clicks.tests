@@ -2,7 +2,9 @@
 import random { Rng }
 import shading { Vec2 }
 import test_tabs { BoundingBox, BrowserTab, css, wait }
-import ./looking { followed, headline, office_named, on_canvas, open_undrawn, seal, state_of, treaty_count }
+import ./looking {
+  followed, headline, office_named, on_canvas, open_undrawn, seal, state_of, treaty_count,
+}
 import ./map/founding { Founding }
 
 with test_tabs

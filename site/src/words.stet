@@ -118,6 +118,14 @@ pub fn reason(world: World) -> List<Piece> {
       :country(via),
       :plain("."),
     ]
+    :would_prefer(office, via, role, spurned) => [
+      :country(office),
+      :plain(" prefers its {role.name}, "),
+      :country(via),
+      :plain(", to the shorter way through "),
+      :country(spurned),
+      :plain("."),
+    ]
   }
 }
 

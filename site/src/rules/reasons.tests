@@ -13,6 +13,13 @@ test "each kind of reason is found" {
   expect reason([equals(0, 2), pays(1, 0), pays(2, 1)], 0, 2) == :preferred(0, 1, :customer)
 }
 
+test "an office that's offered some other shorter way is said to know one" {
+  // The shortest chain from 0 to 6 is by way of 1, which prefers the long way through its customer.
+  deals = [pays(0, 1), equals(1, 6), pays(2, 1), pays(3, 2), pays(4, 3), pays(6, 4), pays(2, 0)]
+  expect reason(deals, 0, 6) == :would_prefer(0, 2, :customer, 1)
+  expect reason(deals + [pays(0, 4)], 0, 6) == :preferred(0, 2, :customer)
+}
+
 test "stranded mail is blamed on the office that won't carry it, and not on what that one prefers" {
   // Office 1 prefers the long way through its equal, but wouldn't carry 0's mail either way.
   deals = [equals(0, 1), pays(1, 3), equals(1, 2), pays(3, 2)]
@@ -30,7 +37,7 @@ test "a reason is true of the treaties" (deals: [Deal; 12], sender: Few, address
       expect treaties.role(carrier, from) is :equal | :supplier
       expect treaties.role(carrier, to) is :equal | :supplier
     }
-    :preferred(office, via, role) =>
+    :preferred(office, via, role) | :would_prefer(office, via, role, _) =>
       expect routes.next_stop(office, addressee) == via and role is :customer | :equal
   }
 }
@@ -99,7 +106,7 @@ test "among all twenty offices, each reason is true, and is about a shortest cha
             and to_go[to] is some(after)
             and before + 2 + after == shortest
         }
-        :preferred(office, via, role) => {
+        :preferred(office, via, role) | :would_prefer(office, via, role, _) => {
           // No mere preference is blamed for stranding mail.
           expect routes.path(sender, addressee) is not none
           expect from_sender[office] is some(before)
@@ -107,11 +114,13 @@ test "among all twenty offices, each reason is true, and is about a shortest cha
             and before + after == shortest
           expect routes.next_stop(office, addressee) == via and treaties.role(office, via) == role
           expect knows_a_shorter_way(treaties, routes, office, addressee, role)
+            == (found is :preferred(..))
 
           // It would turn the chain down, and every office before it would take it.
           chain = model_chain(treaties, from_sender, addressee)
           at = chain.find(office) else panic("the office that's blamed is on the chain")
           for i in 0..=at { expect would_take(treaties, routes, chain[i..]) == (i < at) }
+          if found is :would_prefer(_, _, _, spurned) { expect spurned == chain[at + 1] }
         }
         :shortest | :no_chain => {}
       }

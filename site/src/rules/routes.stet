@@ -103,6 +103,23 @@ fn Routes.offer(
   Offer { via, role: treaties.role(office, via), length: path.size }
 }
 
+// Whether a neighbor offers the office a way that's shorter than its route.
+pub fn Routes.has_shorter_offer(
+  self,
+  treaties: Treaties,
+  office: Office,
+  addressee: Office,
+) -> Bool {
+  own = @length(office, addressee) else return false
+  for via in 0..office_count {
+    if @offer(treaties, office, via, addressee) is some(offer) and offer.length + 1 < own {
+      return true
+    }
+  }
+
+  false
+}
+
 // A customer's offer is best, then an equal's, and then a supplier's. Length only settles a tie.
 fn Routes.best_offer(self, treaties: Treaties, office: Office, addressee: Office) -> Offer? {
   claim if result is some(best) { @offer(treaties, office, best.via, addressee) == best }

@@ -107,6 +107,20 @@ test "a country that's chosen in the margin's reason has its book opened" {
   expect tab.texts(css(".best .way")) == ["4 treaties: Orvia › Ammery › Ebrin › Corvane › Paravel"]
 }
 
+test "each name in the reason of an office that's offered no shorter way opens its book" {
+  tab = open_tab("/")
+  sign_in_margin(tab, "Belisar", "Tolvay", "Belisar pays Tolvay")
+  tab.reload()  // This settles the news, with no need for a GPU.
+  tab.type("From", "Paravel")
+  tab.type("To", "Ammery")
+  expect tab.texts(css(".reason"))
+    == ["Corvane prefers its equal, Tolvay, to the shorter way through Ebrin."]
+  for name in ["Corvane", "Tolvay", "Ebrin"] {
+    tab.click(css(".reason button", text: name))
+    expect tab.texts(css(".book h3"))[0] == "{name}, on mail for Ammery"
+  }
+}
+
 test "each stop on the margin's route opens its own book, and leaves the diplomats in" {
   tab = open_tab("/")
   for name in ["Orvia", "Paravel"] {
