@@ -1,9 +1,13 @@
 import json
 import random
-import shading { Vec2 }
+import shading { Vec2, direction }
 import test_tabs { BoundingBox, BrowserTab, css, wait }
+import ../draw/inks
 import ../leaf { Leaf }
-import ../looking { is_within, on_canvas, open_undrawn, tear_up }
+import ../looking {
+  count_ink, develop, first_atlas, is_within, office_named, on_canvas, open_album, open_undrawn,
+  tear_up,
+}
 import ../map/atlas { Pair }
 import ../map/clearings
 import ../map/founding { Founding }
@@ -79,6 +83,33 @@ fn gap(label: BoundingBox, place: Vec2, map: BoundingBox) -> F64 {
   across = (map.x + x - label.x - label.width / 2.0).abs() - label.width / 2.0
   down = (map.y + y - label.y - label.height / 2.0).abs() - label.height / 2.0
   max(across, down)
+}
+
+// The names and tags that lie over this place on the map.
+fn covering(tab: BrowserTab, place: Vec2) -> List<Text> {
+  (labels, map) = (css(".name, .held"), tab.bounding_box(css("canvas")))
+  (texts, boxes) = (tab.texts(labels), tab.bounding_boxes(labels))
+  List
+    .filled_by(texts.size, i => i)
+    .filter(i => gap(boxes[i], place, map) <= 0.0)
+    .map(i => texts[i])
+}
+
+test "the followed mail's heap isn't hidden by its sender's name" {
+  set_time_limit(10m)
+  (width, height) = each((390, 800), (320, 640), (1280, 640))
+  (tab, sender) = (open_album(width, height), office_named("Tessaly"))
+  tab.click("Only this mail")
+  tear_up(tab, "Lumley", "Mirabel")
+  tab.type("From", "Tessaly")
+  tab.type("To", "Mirabel")
+  wait(20s)
+  tab.type("Route book", "Tessaly")
+  develop(tab)
+  heap = clearings.find(first_atlas())[sender].heap
+  spots = List.filled_by(16, k => heap + direction(F32(k) * 2.4) * (F32(k) / 8))
+  expect tab.is_visible("24 for Mirabel") and count_ink(tab, spots, inks.of(sender)) > 0
+  expect covering(tab, heap) == [] and clashes(tab) == []
 }
 
 test "on any page, in any window, whatever is followed, each label is clear and by its office" {
