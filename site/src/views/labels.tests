@@ -123,7 +123,7 @@ test "on any page, in any window, whatever is followed, each label is clear and 
     heaps = clearings.find(atlas).map(clearing => clearing.heap)
     for widest in [320, 450, 900, 2000] {
       resize(tab, rng.between(320, widest), rng.between(400, 1200))
-      expect clashes(tab) == []
+      expect clashes(tab) == [] and covering(tab, heaps[offices[0]]) == []
 
       map = tab.bounding_box(css("canvas"))
       (names, tags) = (tab.bounding_boxes(css(".name")), tab.bounding_boxes(css(".held")))
