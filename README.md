@@ -56,10 +56,10 @@ The brief leaves these open, so they were decided here:
   Undo, and a stay that leaves the treaties as it found them is none. Undo sends the diplomats out.
 - Choosing the same country for both ends of the followed mail swaps them. If that list moves on
   before you leave it, as it does under an arrow key, the other end is given back.
-- With the whole map in view, each name and tag lies inside it, clear of the others, the seals and the
-  zoom buttons. That's for a map of at least 290 by 220 pixels, as on a phone that's 320 wide. On a
-  smaller one, a label that finds no room may overlap. The smaller the map, the further a label may
-  be moved from its office.
+- With the whole map in view, each name and tag lies inside it, clear of the others, the seals, the
+  zoom buttons and the middle of the followed sender's heap. That's for a map of at least 290 by 220
+  pixels, as on a phone that's 320 wide. On a smaller one, a label that finds no room may overlap. The
+  smaller the map, the further a label may be moved from its office.
 - On a map that's under about 635 pixels wide or 480 high, a tag is just its number until you zoom in.
 - Beside the map, the margin's notes scroll if they must, and its buttons stay in view in a window
   that's at least 320 pixels high. In a narrow or upright window, the whole page scrolls.
@@ -237,8 +237,9 @@ named are in site/src.
 
 **Names and tags** (boxes.stet)
 - Each label that finds room gets a box of the size that it asked for, inside the map, and clear of the
-  other such boxes and of the places that it's told to avoid. That those places are the seals and the
-  zoom buttons, that every label finds room, and that the words fit their boxes, are only tested.
+  other such boxes and of the places that it's told to avoid. That those places are the seals, the zoom
+  buttons and the middle of the followed sender's heap, that every label finds room, and that the words
+  fit their boxes, are only tested.
 
 The proofs stop at the scene, which is the list of things to draw in a frame. They say nothing of the
 picture, so a stamp that's in the scene may still be hidden under a name, a tag or a seal. Nor do they

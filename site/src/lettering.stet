@@ -37,11 +37,13 @@ pub fn Plan.new(world: World, lens: Lens) -> Plan {
     Wish { home: name_box(world, office, lens), subject: seals[office] }
   })
 
+  // The followed sender's heap is kept clear even while it's empty, so that nothing moves.
+  followed_heap = tags[world.followed.from].subject
   whole = lens.size * lens.zoom
   Plan {
     wishes: tags + names,
     frame: box_at(Vec2.zero(), whole - 4),
-    obstacles: seals + [box_at((whole - zoom_buttons) / 2, zoom_buttons)],
+    obstacles: seals + [followed_heap, box_at((whole - zoom_buttons) / 2, zoom_buttons)],
     step: pixels(font_size(lens) / 4),
   }
 }
