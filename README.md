@@ -55,7 +55,8 @@ The brief leaves these open, so they were decided here:
 - Start over is one change like any other. All that the diplomats change in one stay is one step of
   Undo, and a stay that leaves the treaties as it found them is none. Undo sends the diplomats out.
 - Choosing the same country for both ends of the followed mail swaps them. If that list moves on
-  before you leave it, as it does under an arrow key, the other end is given back.
+  before you leave it, as it does under an arrow key, the other end is given back. That's only if
+  nothing else has changed the followed mail since the swap, even to change it back.
 - With the whole map in view, each name and tag lies inside it, clear of the others, the seals, the
   zoom buttons and the middle of the followed sender's heap. That's for a map of at least 290 by 220
   pixels, as on a phone that's 320 wide. On a smaller one, a label that finds no room may overlap. The

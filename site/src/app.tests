@@ -297,8 +297,10 @@ test "mail can be followed and treaties signed from the margin" {
 test "an arrow key that passes the addressee in the list of senders leaves the addressee alone" {
   tab = open_tab("/")
   tab.focus("From")
-  for _ in 0..3 { tab.press("down") }  // These are Ostrey, Paravel and Rooke.
-  expect followed(tab) == (office_named("Rooke"), office_named("Paravel"))
+  for (from, to) in [("Ostrey", "Paravel"), ("Paravel", "Ostrey"), ("Rooke", "Paravel")] {
+    tab.press("down")
+    expect followed(tab) == (office_named(from), office_named(to))
+  }
 
   // To stop on the addressee and leave the list is a swap, and that lasts.
   tab.press("up")

@@ -72,17 +72,26 @@ fn treaty_of(pair: Pair, role: Role) -> Treaty {
 // The list for one end of the mail. `on.choose` gets this end and then the other.
 view Countries(label: Str, chosen: Office, other: Office, on.choose: (Office, Office)) {
   // To choose the other end's country swaps the two. But an arrow key chooses each one that it
-  // passes, so the country is given back if this list moves on before it loses the focus.
-  var borrowed: Office? = none
+  // passes, so the country is given back if this list moves on before it loses the focus. `swapped`
+  // is the mail as such a swap left it.
+  var swapped: (Int, Pair)? = none
+  live mail = (desk.world.page, desk.world.followed)
   live offices = desk.world.atlas.offices_by_name()
 
-  fn choose(office: Office) {
-    kept = if @borrowed == chosen { chosen } else { other }
-    @borrowed = if office == kept { kept } else { none }
-    on.choose((office, kept))
+  // A tap on the map, for one, changes the mail and leaves the focus here.
+  task forget_an_outdated_swap {
+    run while @swapped is not none and @swapped != @mail
+
+    @swapped = none
   }
 
-  <select aria-label={label} value={chosen} on.change={choose(value)} on.blur={@borrowed = none}>
+  fn choose(office: Office) {
+    kept = if @swapped is none { other } else { chosen }
+    on.choose((office, kept))
+    @swapped = if office == kept { @mail } else { none }
+  }
+
+  <select aria-label={label} value={chosen} on.change={choose(value)} on.blur={@swapped = none}>
     for office in @offices {
       <option value="{office}">{desk.world.atlas.name(office)}</option>
     }
