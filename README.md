@@ -150,6 +150,14 @@ such changes, and the diplomats' work isn't.
   only a part is spoiled, the rest is still found.
 - If the browser refuses to keep something, you're told once, and the tab holds it until a reload.
 
+## Its limits
+- A second tab's change replaces a page without warning, and a turn of the page makes Start over final.
+- The diplomats don't wait for an open list, so they may change whose treaty "Their treaty" is about.
+  Each arrow key in that list signs a line.
+- A drag signs what its hint says, even after Escape.
+- On the smallest phones, some treaties can't be tapped without zooming.
+- The arrow keys pan only while the map has the focus.
+
 ## What's proved
 These hold for any treaties among all twenty offices, and any order of changes. The files that are
 named are in site/src.
@@ -263,8 +271,8 @@ time.
   may lose its last minute of storage, which the page can't tell.
 - That the labels are clear and by their offices, on the first ten pages and on others drawn at random,
   and that the buttons are in view. The labels' widths are estimates, tried only in Liberation Serif.
-- That the gazette says all mail gets through only when it does, and that a hint says what a click
-  would do.
+- That the gazette says all mail gets through only when it does, and that a hint says what a single
+  click would do.
 - That opening a book or stopping for the news leaves the kept pages alone, and that a page that stops
   has the letters and purses of one that doesn't, at every tick.
 - That Only this mail takes effect at once, keeps the followed mail's own rings, and leaves the page as
@@ -276,6 +284,7 @@ time.
   has a barrier just while the margin says that an office won't carry the mail.
 - That a second click or tap changes nothing, on pages, windows and targets drawn at random, and that
   random gestures change nothing without a GPU. That the notice can be read was only seen in pictures.
+- That a list gives the other end back only while its swap stands.
 - The notices, the diplomats, Undo, Start over, pause, and that a commemorative that's earned is put
   in the album.
 - All that's shown, and so the "visibly" of rule 3. site/src/app.tests looks in the picture for the
@@ -304,9 +313,10 @@ It's in site/src.
 It uses Stet's look, icons, toasts, gestures, undo and zoom buttons. It leaves `Zoomable` itself,
 which scales markup, since the canvas is drawn afresh for each view and a drag may be a treaty. It
 leaves tooltips too: the map's hints are about parts of a canvas, and a commemorative's goal is
-always printed under the mounts. It leaves gestures' `Taps`, whose limits can't be set, and which knows a
-double tap only as it lifts, when a list may have opened. It uses `Storage` and not `storage.slot`, in which two tabs that save
-at once can lose a change, or `storage.records`, which isn't ready as the page opens.
+always printed under the mounts. It leaves gestures' `Taps`, whose limits can't be set, and which
+knows a double tap only as it lifts, when a list may have opened. It uses `Storage` and not
+`storage.slot`, in which two tabs that save at once can lose a change, or `storage.records`, which
+isn't ready as the page opens.
 
 The route book isn't a dialog or a sheet, which would cover the map and keep the player from it. It
 leaves the data table, since its lines are a short list of buttons in an order that the rules fix, and

@@ -77,8 +77,8 @@ test "a double tap tears up one treaty, and a tap a second later tears up the ne
   expect headline(tab) == "Nimue and Ebrin tear up their treaty." and treaty_count(tab) == 25
 }
 
-// Some names, seals and treaties of a page, as places in the window. A name may be anywhere on the
-// screen, and its book may scroll any part of the margin there.
+// A seal, a treaty or a name, as a place in the window. Half are names, whose books scroll the
+// page.
 fn any_target(tab: BrowserTab, founding: Founding, edit rng: Rng) -> (F64, F64) {
   treaty = rng.choice(founding.treaties.list()) else panic("a new page has treaties")
   match rng.below(4) {
