@@ -1,5 +1,6 @@
 import test_tabs { BrowserTab, css, open_blank_tab, open_tab, wait }
-import ./looking { headline, open_undrawn, tally, tear_up, treaty_count }
+import ./helpers/margin { headline, tally, tear_up, treaty_count }
+import ./helpers/tabs { open_undrawn }
 
 with test_tabs
 

@@ -1,11 +1,12 @@
 import shading { direction, vec2 }
 import test_tabs { BrowserTab, becomes_true, css, open_tab, wait }
 import ./draw/inks
-import ./looking {
-  along, are_controls_in_view, click_on_map, color_on_map, colors_on_map, count_ink, develop,
-  first_atlas, followed, is_dark, is_like, office_named, on_canvas, open_album, point_on_map,
-  road_between, seal, tally,
-}
+import ./helpers/first_page { first_atlas, office_named, road_between, seal }
+import ./helpers/layout { are_controls_in_view, on_canvas }
+import ./helpers/margin { followed, tally }
+import ./helpers/picture { along, color_on_map, colors_on_map, count_ink, is_dark, is_like }
+import ./helpers/pointing { click_on_map, point_on_map }
+import ./helpers/tabs { develop, open_album }
 import ./map/clearings
 import ./map/founding { Founding }
 import ./map/road { Road }

@@ -2,9 +2,10 @@
 import random { Rng }
 import shading { Vec2 }
 import test_tabs { BoundingBox, BrowserTab, css, wait }
-import ./looking {
-  followed, headline, office_named, on_canvas, open_undrawn, seal, state_of, treaty_count,
-}
+import ./helpers/first_page { office_named, seal }
+import ./helpers/layout { on_canvas }
+import ./helpers/margin { followed, headline, state_of, treaty_count }
+import ./helpers/tabs { open_undrawn }
 import ./map/founding { Founding }
 
 with test_tabs

@@ -1,6 +1,7 @@
 import json
 import test_tabs { BrowserTab, css, open_tab, wait }
-import ./looking { headline, open_undrawn, sign_in_margin, tally, tear_up, treaty_count }
+import ./helpers/margin { headline, sign_in_margin, tally, tear_up, treaty_count }
+import ./helpers/tabs { open_undrawn }
 
 with test_tabs
 

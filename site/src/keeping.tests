@@ -1,10 +1,10 @@
 // Two tabs are played at random, beside a plain model of what should be kept.
 import random
 import test_tabs { BrowserTab, css, open_tab }
-import ./looking { followed, headline, sign_in_margin, treaty_count }
+import ./helpers/margin { followed, headline, sign_in_margin, treaty_count }
 import ./map/founding { Founding }
-import ./rules/treaties { Treaties }
 import ./rules/examples { any_change }
+import ./rules/treaties { Treaties }
 import ./words
 
 with test_tabs

@@ -1,10 +1,11 @@
 import json
 import test_tabs { css, wait }
+import ./helpers/first_page { first_atlas, office_named }
+import ./helpers/layout { is_within }
+import ./helpers/margin { book_lines, book_route, followed, tear_up, treaty_count }
+import ./helpers/pointing { click_label, point_at_label }
+import ./helpers/tabs { open_undrawn }
 import ./leaf { Leaf }
-import ./looking {
-  book_lines, book_route, click_label, first_atlas, followed, is_within, office_named, open_undrawn,
-  point_at_label, tear_up, treaty_count,
-}
 import ./map/atlas { Pair }
 import ./map/founding { Founding }
 import ./rules/treaties { Treaties, office_count }

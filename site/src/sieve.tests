@@ -2,10 +2,10 @@
 import shading { Vec2, direction }
 import test_tabs { BrowserTab, TestColor, css, open_blank_tab, wait }
 import ./draw/inks
-import ./looking {
-  along, color_on_map, colors_on_map, count_ink, develop, is_like, office_named, open_album,
-  open_undrawn, road_between, tally, tear_up,
-}
+import ./helpers/first_page { office_named, road_between }
+import ./helpers/margin { tally, tear_up }
+import ./helpers/picture { along, color_on_map, colors_on_map, count_ink, is_like }
+import ./helpers/tabs { develop, open_album, open_undrawn }
 import ./map/founding { Founding }
 import ./map/road { Road }
 

@@ -1,6 +1,6 @@
 import random
+import ./helpers/first_page { office_named }
 import ./leaf { Leaf }
-import ./looking { office_named }
 import ./map/atlas { Pair }
 import ./rules/examples { Deal, any_change, equals, pays, treaties_from }
 import ./rules/routes { Routes }

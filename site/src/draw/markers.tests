@@ -1,7 +1,10 @@
 import random
 import shading { Rgb, direction }
 import test_tabs { BrowserTab, css, wait }
-import ../looking { count_ink, develop, open_album, seal, sign_in_margin, tear_up }
+import ../helpers/first_page { seal }
+import ../helpers/margin { sign_in_margin, tear_up }
+import ../helpers/picture { count_ink }
+import ../helpers/tabs { develop, open_album }
 import ../marks { ticks_per_round }
 import ../rules/examples { any_change }
 import ../words

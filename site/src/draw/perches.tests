@@ -1,10 +1,11 @@
 import random
 import shading { Rgb }
 import test_tabs { BrowserTab, wait }
+import ../helpers/first_page { office_named, road_between }
+import ../helpers/margin { sign_in_margin, tear_up }
+import ../helpers/picture { count_ink }
+import ../helpers/tabs { develop, open_album }
 import ../lens { Lens }
-import ../looking {
-  count_ink, develop, office_named, open_album, road_between, sign_in_margin, tear_up,
-}
 import ../pace { Pace }
 import ../rules/examples { Shape, any_change, whole_map }
 import ../rules/treaties { Role, Treaty }

@@ -1,5 +1,7 @@
 import test_tabs { BrowserTab, css, open_tab }
-import ../looking { count_ink, develop, open_album, road_between }
+import ../helpers/first_page { road_between }
+import ../helpers/picture { count_ink }
+import ../helpers/tabs { develop, open_album }
 
 with test_tabs
 
@@ -11,7 +13,7 @@ fn beaded(tab: BrowserTab) -> List<Bool> {
   [
     ("Orvia", "Paravel"), ("Orvia", "Fennick"), ("Marrow", "Saltby"), ("Corvane", "Paravel"),
     ("Orvia", "Sorrel"),
-  ].map(((from, to)) => count_ink(tab, looking.along(road_between(from, to)), inks.violet) > 3)
+  ].map(((from, to)) => count_ink(tab, picture.along(road_between(from, to)), inks.violet) > 3)
 }
 
 test "pointing at an offer, or focusing it, traces its whole route on the map" {

@@ -1,9 +1,8 @@
 // Stepping through the news, as the player sees it.
 import test_tabs { BoundingBox, BrowserTab, css, open_tab, wait }
-import ../looking {
-  are_controls_in_view, book_lines, book_route, headline, is_within, open_undrawn, tally, tear_up,
-  treaty_count,
-}
+import ../helpers/layout { are_controls_in_view, is_within }
+import ../helpers/margin { book_lines, book_route, headline, tally, tear_up, treaty_count }
+import ../helpers/tabs { open_undrawn }
 
 with test_tabs
 

@@ -1,7 +1,9 @@
 // The lists for the two ends of the followed mail.
 import random
 import test_tabs { BrowserTab, css, open_blank_tab, open_tab, wait }
-import ../looking { followed, office_named, on_canvas, seal }
+import ../helpers/first_page { office_named, seal }
+import ../helpers/layout { on_canvas }
+import ../helpers/margin { followed }
 
 with test_tabs
 

@@ -3,11 +3,12 @@ import random
 import shading { Vec2, direction }
 import test_tabs { BoundingBox, BrowserTab, css, wait }
 import ../draw/inks
+import ../helpers/first_page { first_atlas, office_named }
+import ../helpers/layout { is_within, on_canvas }
+import ../helpers/margin { tear_up }
+import ../helpers/picture { count_ink }
+import ../helpers/tabs { develop, open_album, open_undrawn }
 import ../leaf { Leaf }
-import ../looking {
-  count_ink, develop, first_atlas, is_within, office_named, on_canvas, open_album, open_undrawn,
-  tear_up,
-}
 import ../map/atlas { Pair }
 import ../map/clearings
 import ../map/founding { Founding }

@@ -1,10 +1,11 @@
 // A frame without a GPU changes nothing.
 import random { Rng }
 import test_tabs { BrowserTab, becomes_true, css, open_tab, wait }
-import ../looking {
-  followed, headline, office_named, on_canvas, open_undrawn, point_on_map, seal, sign_in_margin,
-  state_of, treaty_count,
-}
+import ../helpers/first_page { office_named, seal }
+import ../helpers/layout { on_canvas }
+import ../helpers/margin { followed, headline, sign_in_margin, state_of, treaty_count }
+import ../helpers/pointing { point_on_map }
+import ../helpers/tabs { open_undrawn }
 import ../map/founding { Founding }
 
 with test_tabs

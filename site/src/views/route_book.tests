@@ -1,8 +1,8 @@
 import test_tabs { BoundingBox, BrowserTab, css, open_tab, wait }
-import ../looking {
-  are_controls_in_view, book_lines, book_route, first_atlas, followed, is_within, office_named,
-  open_undrawn, sign_in_margin, tally,
-}
+import ../helpers/first_page { first_atlas, office_named }
+import ../helpers/layout { are_controls_in_view, is_within }
+import ../helpers/margin { book_lines, book_route, followed, sign_in_margin, tally }
+import ../helpers/tabs { open_undrawn }
 import ../rules/treaties { office_count }
 
 with test_tabs
