@@ -1,10 +1,8 @@
 import test_tabs { BrowserTab, css, open_blank_tab, open_tab, wait }
-import ./helpers/margin { headline, tally, tear_up, treaty_count }
+import ./helpers/margin { headline, meddle, tally, tear_up, treaty_count }
 import ./helpers/tabs { open_undrawn }
 
 with test_tabs
-
-const meddle = "Let the diplomats meddle"
 
 test "a page that's turned at once after a change is found again, and can be started over" {
   set_time_limit(5m)

@@ -3,9 +3,9 @@ import test_tabs { BrowserTab, becomes_true, css, open_tab, wait }
 import ./draw/inks
 import ./helpers/first_page { first_atlas, office_named, road_between, seal }
 import ./helpers/layout { are_controls_in_view, on_canvas }
-import ./helpers/margin { followed, tally }
+import ./helpers/margin { followed, meddle, tally }
 import ./helpers/picture { along, color_on_map, colors_on_map, count_ink, is_dark, is_like }
-import ./helpers/pointing { click_on_map, point_on_map }
+import ./helpers/pointing { click_in, click_on_map, drag_on_map, point_on_map }
 import ./helpers/tabs { develop, open_album }
 import ./map/clearings
 import ./map/founding { Founding }
@@ -108,10 +108,7 @@ test "a drag from a seal signs a treaty with the chosen pen, and Undo takes it b
 test "the office that a drag starts from is the one that pays" {
   set_time_limit(5m)
   tab = open_album()
-  point_on_map(tab, seal("Fennick"))
-  tab.pointer_down()
-  point_on_map(tab, seal("Rooke"))
-  tab.pointer_up()
+  drag_on_map(tab, seal("Fennick"), seal("Rooke"))
   point_on_map(tab, road_between("Rooke", "Fennick").point(0.5))
   expect tab.is_visible("Fennick pays Rooke. Click to tear it up.")
 }
@@ -247,7 +244,7 @@ test "a click on one seal and then another follows the mail between them" {
   expect tab.has_text(css(".hint"), "or click to follow mail from Korvat to Rooke.")
   click_on_map(tab, seal("Rooke"))
   expect tab.texts(css(".stops")) == ["Korvat › Ister › Rooke"]
-  expect not tab.is_checked("Let the diplomats meddle")
+  expect not tab.is_checked(meddle)
 
   // The first seal may be the addressee's of the mail that's being followed already.
   wait(600ms)
@@ -341,10 +338,9 @@ test "the diplomats act while the player watches, and stop when the player does 
 
   tab.type("Their treaty", "Orvia pays Paravel")
   wait(40s)
-  expect tab.is_visible("Signed: Orvia pays Paravel.")
-    and not tab.is_checked("Let the diplomats meddle")
+  expect tab.is_visible("Signed: Orvia pays Paravel.") and not tab.is_checked(meddle)
 
-  tab.click("Let the diplomats meddle")
+  tab.click(meddle)
   wait(1s)
   expect not tab.is_visible("Signed: Orvia pays Paravel.") and tab.is_enabled("Undo")
 }
@@ -353,7 +349,7 @@ test "a change earns nothing once the diplomats have been let in, or the page ha
   set_time_limit(5m)
   tab = open_album()
   tab.type("Their treaty", "Orvia and Paravel have no treaty")
-  tab.click(each("Let the diplomats meddle", "Turn the page"))
+  tab.click(each(meddle, "Turn the page"))
 
   // The diplomats tear up a new page's shortcut after 18 seconds.
   expect becomes_true(30s, () => has_settled_on_a_detour(tab))
@@ -421,10 +417,7 @@ test "zooming in moves the picture, the names and the pointer's reach together" 
   expect tab.has_text(css(".hint"), "Orvia is down")
 
   before = tab.bounding_box(css(".name", text: "Orvia"))
-  point_on_map(tab, vec2(0, 0))
-  tab.pointer_down()
-  point_on_map(tab, vec2(0, -20))
-  tab.pointer_up()
+  drag_on_map(tab, vec2(0, 0), vec2(0, -20))
   after = tab.bounding_box(css(".name", text: "Orvia"))
   expect after.x == before.x and 70.0 < before.y - after.y < 90.0
 }
@@ -485,8 +478,7 @@ test "the page fits a phone, and a finger can tear up a treaty" {
   tab = open_album(390, 800)
   expect not tab.overflows_horizontally(css("html"))
   (x, y) = on_canvas(tab.bounding_box(css("canvas")), road_between("Orvia", "Paravel").point(0.5))
-  tab.finger_down(css("canvas"), x - 6.0, y + 7.0)
-  tab.finger_up()
+  click_in(tab, css("canvas"), (x - 6.0, y + 7.0), :finger)
   expect tab.is_visible("Paravel and Orvia tear up their treaty.")
 }
 

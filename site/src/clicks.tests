@@ -4,30 +4,12 @@ import shading { Vec2 }
 import test_tabs { BoundingBox, BrowserTab, css, wait }
 import ./helpers/first_page { office_named, seal }
 import ./helpers/layout { on_canvas }
-import ./helpers/margin { followed, headline, state_of, treaty_count }
+import ./helpers/margin { followed, headline, meddle, state_of, treaty_count }
+import ./helpers/pointing { Tool, click_at, point_on_map }
 import ./helpers/tabs { open_undrawn }
 import ./map/founding { Founding }
 
 with test_tabs
-
-type Tool = mouse | finger
-
-// Clicks a place in the window, whatever lies there.
-fn click_at(tab: BrowserTab, tool: Tool, place: (F64, F64)) {
-  page = tab.bounding_box(css("html"))
-  (x, y) = (place.0 - page.x, place.1 - page.y)
-  match tool {
-    :mouse => {
-      tab.point_at(css("html"), x, y)
-      tab.pointer_down()
-      tab.pointer_up()
-    }
-    :finger => {
-      tab.finger_down(css("html"), x, y)
-      tab.finger_up()
-    }
-  }
-}
 
 fn double_click_at(tab: BrowserTab, tool: Tool, place: (F64, F64)) {
   click_at(tab, tool, place)
@@ -61,7 +43,7 @@ test "a double click on a name only opens its book, though that scrolls the map"
   double_click_at(tab, tool, middle_of(before))
   expect tab.value("Route book") == "{office_named(name)}" and treaty_count(tab) == 27
   expect followed(tab) == (office_named("Orvia"), office_named("Paravel"))
-  expect tab.is_checked("Let the diplomats meddle") and tab.is_disabled("Undo")
+  expect tab.is_checked(meddle) and tab.is_disabled("Undo")
   expect tab.bounding_box(css(".name", text: name)).y < before.y - 10.0
 }
 
@@ -159,11 +141,10 @@ test "a click counts again after half a second, or over 10 pixels away" {
 
 test "straight after a click on a seal, a drag from it signs, and Zoom in zooms at each press" {
   set_time_limit(5m)
-  (tab, map) = (open_page(1, 1100, 640), css("canvas"))
+  tab = open_page(1, 1100, 640)
   click_at(tab, :mouse, in_window(tab, seal("Fennick")))
   tab.pointer_down()
-  (x, y) = on_canvas(tab.bounding_box(map), seal("Rooke"))
-  tab.point_at(map, x, y)
+  point_on_map(tab, seal("Rooke"))
   tab.pointer_up()
   expect headline(tab) == "Signed: Fennick pays Rooke."
 

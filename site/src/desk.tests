@@ -1,11 +1,9 @@
 import json
 import test_tabs { BrowserTab, css, open_tab, wait }
-import ./helpers/margin { headline, sign_in_margin, tally, tear_up, treaty_count }
+import ./helpers/margin { headline, meddle, sign_in_margin, tally, tear_up, treaty_count }
 import ./helpers/tabs { open_undrawn }
 
 with test_tabs
-
-const meddle = "Let the diplomats meddle"
 
 fn kept_treaties(tab: BrowserTab) -> Treaties {
   text = tab.stored(:local, "album/page/1") else panic("the first page is kept")

@@ -2,8 +2,8 @@ import json
 import test_tabs { css, wait }
 import ./helpers/first_page { first_atlas, office_named }
 import ./helpers/layout { is_within }
-import ./helpers/margin { book_lines, book_route, followed, tear_up, treaty_count }
-import ./helpers/pointing { click_label, point_at_label }
+import ./helpers/margin { book_lines, book_route, followed, meddle, tear_up, treaty_count }
+import ./helpers/pointing { click_here, click_in, click_label, point_at_label }
 import ./helpers/tabs { open_undrawn }
 import ./leaf { Leaf }
 import ./map/atlas { Pair }
@@ -12,8 +12,6 @@ import ./rules/treaties { Treaties, office_count }
 
 with test_tabs
 
-const meddle = "Let the diplomats meddle"
-
 test "a click on a country's name opens its book, and does nothing else" {
   set_time_limit(5m)
   tab = open_undrawn()
@@ -21,8 +19,7 @@ test "a click on a country's name opens its book, and does nothing else" {
   before = followed(tab)
   point_at_label(tab, tab.bounding_box(css(".name", text: "Orvia")))
   expect tab.texts(css(".hint")) == ["Click to open Orvia's route book."]
-  tab.pointer_down()
-  tab.pointer_up()
+  click_here(tab)
   expect book_route(tab) == "Orvia › Paravel" and book_lines(tab).size == 3
   expect treaty_count(tab) == 27 and followed(tab) == before and tab.is_checked(meddle)
 
@@ -70,10 +67,7 @@ test "the end of every name and tag opens its own book, whatever is under it" {
     expect labels.size == office_count and labels.count(label => is_within(label, map)) > 1
     for office, label in labels {
       if not is_within(label, map) { continue }
-      x = label.x + label.width * if office % 2 == 0 { 0.1 } else { 0.9 }
-      tab.point_at(css("canvas"), x - map.x, label.y + label.height / 2.0 - map.y)
-      tab.pointer_down()
-      tab.pointer_up()
+      click_label(tab, label, along: if office % 2 == 0 { 0.1 } else { 0.9 })
       expect tab.value("Route book") == "{office}"
     }
   }
@@ -98,8 +92,7 @@ test "a finger's tap on a name presses nothing that the opening book scrolls und
   for name in ["Paravel", "Orvia", "Ebrin", "Mirabel", "Saltby", "Fennick"] {
     tab.focus(css("canvas"))
     (map, label) = (tab.bounding_box(css("canvas")), tab.bounding_box(css(".name", text: name)))
-    tab.finger_down(css("canvas"), label.x - map.x + 9.0, label.y - map.y + 4.0)
-    tab.finger_up()
+    click_in(tab, css("canvas"), (label.x - map.x + 9.0, label.y - map.y + 4.0), :finger)
     expect tab.value("Route book") == "{office_named(name)}" and followed(tab) == before
     expect tab.count(css("aside :focus, .route-book:focus")) == 0
   }

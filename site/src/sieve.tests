@@ -1,11 +1,11 @@
 // Showing only the followed mail, as the player sees it.
 import shading { Vec2, direction }
-import test_tabs { BrowserTab, TestColor, css, open_blank_tab, wait }
+import test_tabs { BrowserTab, TestColor, css, wait }
 import ./draw/inks
 import ./helpers/first_page { office_named, road_between }
-import ./helpers/margin { tally, tear_up }
+import ./helpers/margin { meddle, tally, tear_up }
 import ./helpers/picture { along, color_on_map, colors_on_map, count_ink, is_like }
-import ./helpers/tabs { develop, open_album, open_undrawn }
+import ./helpers/tabs { develop, open_album, open_undrawn, tab_with_gpu }
 import ./map/founding { Founding }
 import ./map/road { Road }
 
@@ -54,7 +54,7 @@ test "the switch clears the map of other mail, and keeps up with the mail that's
   tab.press("space")
   expect tab.is_checked(only) and busy_lanes(tab) == ["Orvia to Paravel"]
   expect has_stamps_of(tab, "Orvia", "Orvia", "Paravel")
-  expect tally(tab)[2] > 100 and tab.is_checked("Let the diplomats meddle")
+  expect tally(tab)[2] > 100 and tab.is_checked(meddle)
 
   bare = lane(tab, "Tolvay", "Ebrin")
   tab.type("From", "Tolvay")
@@ -74,14 +74,8 @@ test "the switch clears the map of other mail, and keeps up with the mail that's
 // Opens the page in each of these browsers at the same moment, tears up the treaty between Orvia
 // and Paravel, and waits for 30 seconds.
 fn on_the_detour(browsers: [Text]) -> List<BrowserTab> {
-  tabs = browsers.map(browser => open_blank_tab(browser: browser))
-  for tab in tabs {
-    tab.add_gpu()
-    tab.resize(1100, 640)
-    tab.set_frame_rate(10)
-    tab.visit("/")
-  }
-
+  tabs = browsers.map(browser => tab_with_gpu(browser: browser))
+  for tab in tabs { tab.visit("/") }
   wait(200ms)
   for tab in tabs {
     tab.set_gpu_drawing(false)

@@ -1,6 +1,8 @@
 // Works the margin's controls, and reads what's written around the map.
 import test_tabs { BoundingBox, BrowserTab, css }
 
+pub const meddle = "Let the diplomats meddle"
+
 // Signs a treaty from the margin, whose `terms` are such as "Orvia pays Paravel".
 pub fn sign_in_margin(tab: BrowserTab, first: Str, second: Str, terms: Str) {
   tab.type("From", first)

@@ -1,13 +1,12 @@
 // Stepping through the news, as the player sees it.
 import test_tabs { BoundingBox, BrowserTab, css, open_tab, wait }
 import ../helpers/layout { are_controls_in_view, is_within }
-import ../helpers/margin { book_lines, book_route, headline, tally, tear_up, treaty_count }
+import ../helpers/margin { book_lines, book_route, headline, meddle, tally, tear_up, treaty_count }
 import ../helpers/tabs { open_undrawn }
 
 with test_tabs
 
 const stop = "Stop for the news"
-const meddle = "Let the diplomats meddle"
 
 // What the line under the map adds, at a stop.
 fn bulletin(tab: BrowserTab) -> Text? {

@@ -1,28 +1,19 @@
 // The lists for the two ends of the followed mail.
 import random
-import test_tabs { BrowserTab, css, open_blank_tab, open_tab, wait }
+import test_tabs { BrowserTab, css, open_tab, wait }
 import ../helpers/first_page { office_named, seal }
-import ../helpers/layout { on_canvas }
 import ../helpers/margin { followed }
+import ../helpers/pointing { click_on_map }
+import ../helpers/tabs { open_undrawn }
 
 with test_tabs
 
 test "after taps on the map, choosing a sender leaves the addressee that was tapped" {
   set_time_limit(5m)
-  tab = open_blank_tab()
-  tab.add_gpu()
-  tab.add_touch_screen()
-  tab.resize(390, 800)
-  tab.set_gpu_drawing(false)
-  tab.visit("/")
+  tab = open_undrawn(390, 800, has_touch_screen: true)
   wait(500ms)
   tab.type("From", "Paravel")
-  for name in ["Paravel", "Tolvay"] {
-    (x, y) = on_canvas(tab.bounding_box(css("canvas")), seal(name))
-    tab.finger_down(css("canvas"), x, y)
-    tab.finger_up()
-  }
-
+  for name in ["Paravel", "Tolvay"] { click_on_map(tab, seal(name), :finger) }
   expect followed(tab) == (office_named("Paravel"), office_named("Tolvay"))
   tab.type("From", "Ister")
   expect followed(tab) == (office_named("Ister"), office_named("Tolvay"))

@@ -4,7 +4,7 @@ import test_tabs { BrowserTab, becomes_true, css, open_tab, wait }
 import ../helpers/first_page { office_named, seal }
 import ../helpers/layout { on_canvas }
 import ../helpers/margin { followed, headline, sign_in_margin, state_of, treaty_count }
-import ../helpers/pointing { point_on_map }
+import ../helpers/pointing { click_here, drag_on_map }
 import ../helpers/tabs { open_undrawn }
 import ../map/founding { Founding }
 
@@ -26,12 +26,8 @@ test "a frame that has lost its GPU gives no hint and takes no click or drag, un
   wait(4s)
   tab.point_at(css("canvas"), 366.0, 135.0)
   expect tab.is_visible(notice) and tab.count(css(".hint")) == 0
-  tab.pointer_down()
-  tab.pointer_up()
-  point_on_map(tab, seal("Orvia"))
-  tab.pointer_down()
-  point_on_map(tab, seal("Ebrin"))
-  tab.pointer_up()
+  click_here(tab)
+  drag_on_map(tab, seal("Orvia"), seal("Ebrin"))
   expect treaty_count(tab) == 28
   expect followed(tab) == (office_named("Ammery"), office_named("Orvia"))
 
@@ -40,8 +36,7 @@ test "a frame that has lost its GPU gives no hint and takes no click or drag, un
   expect treaty_count(tab) == 28
   tab.point_at(css("canvas"), 366.0, 135.0)
   expect tab.texts(css(".hint")) == ["Lumley and Ister are equals. Click to tear it up."]
-  tab.pointer_down()
-  tab.pointer_up()
+  click_here(tab)
   expect headline(tab) == "Lumley and Ister tear up their treaty."
 }
 
@@ -130,8 +125,7 @@ test "a browser that never had a GPU takes no clicks on the frame, and its margi
   for (x, y) in [(468.0, 172.0), (368.0, 152.0)] {
     tab.point_at(css("canvas"), x, y)
     expect tab.count(css(".hint")) == 0
-    tab.pointer_down()
-    tab.pointer_up()
+    click_here(tab)
   }
 
   expect state_of(tab) == before and tab.is_visible(notice)

@@ -1,13 +1,11 @@
 import test_tabs { BoundingBox, BrowserTab, css, open_tab, wait }
 import ../helpers/first_page { first_atlas, office_named }
 import ../helpers/layout { are_controls_in_view, is_within }
-import ../helpers/margin { book_lines, book_route, followed, sign_in_margin, tally }
+import ../helpers/margin { book_lines, book_route, followed, meddle, sign_in_margin, tally }
 import ../helpers/tabs { open_undrawn }
 import ../rules/treaties { office_count }
 
 with test_tabs
-
-const meddle = "Let the diplomats meddle"
 
 test "a book shows its office's route, and what each neighbor has told it" {
   tab = open_tab("/")
