@@ -1,4 +1,5 @@
 import random
+import ./helpers/first_page { run }
 import ./leaf { Leaf }
 import ./map/atlas { Pair }
 import ./marks { ticks_per_round }
@@ -89,7 +90,7 @@ test "as the news spreads, each book has the model's lines, and foretells the ne
 
 test "each office's held letters are counted by addressee, most first and then by name" {
   var world = World(each(1..=2), left: Leaf(treaties_from([]), Pair { from: 0, to: 6 }))
-  for _ in 0..20 * 60 { world.step() }
+  run(edit world, 20)
   expect bundles(world, 0)[0] == Bundle { addressee: 6, count: 24 }
   for office in 0..office_count {
     held = world.post.letters.filter(letter => letter.stage == :held and letter.at == office)

@@ -1,12 +1,11 @@
+import ./helpers/first_page { first_page_under, run }
 import ./map/atlas { Pair }
 import ./rules/treaties { Office, Treaties, Treaty }
 
 fn settled_under(take treaties: Treaties, from: Office, to: Office, seconds: Int = 12) -> World {
-  var world = World(1)
-  world.has_diplomats = false
-  world.adopt(treaties)
+  var world = first_page_under(treaties)
   world.followed = Pair { from, to }
-  for _ in 0..seconds * 60 { world.step() }
+  run(edit world, seconds)
   world
 }
 
@@ -90,10 +89,9 @@ test "express allows a route of five treaties, and thrift no twentieth treaty" {
 }
 
 test "dead letters is earned by the two hundredth" {
-  var world = World(1), counts = Set<Int>()
-  world.has_diplomats = false
-  world.adopt(tree(office => if office <= 3 { 19 } else { 0 })
-    .amended(Treaty { first: 19, second: 0, role: :stranger }))
+  treaties = tree(office => if office <= 3 { 19 } else { 0 })
+    .amended(Treaty { first: 19, second: 0, role: :stranger })
+  var world = first_page_under(treaties), counts = Set<Int>()
   for _ in 0..60 * 60 {
     world.step()
     if not world.is_settled() { continue }

@@ -1,11 +1,9 @@
 import random
 import ./draw/ribbons
+import ./helpers/first_page { quarrel }
 import ./marks { ticks_per_round }
 import ./rules/examples { any_change }
 import ./rules/treaties { Treaties, Treaty }
-
-// Lumley and Mirabel tear up their treaty.
-const quarrel = Treaty { first: 9, second: 18, role: :stranger }
 
 // A page that stops for the news, beside one that never pauses.
 data Twins { pace: Pace = Pace { stops_for_news: true }, world: World, plain: World }
@@ -41,14 +39,14 @@ fn Twins.expect_rounds(edit self, counts: [Int]) {
 
 test "a quarrel's news stops after each of its six rounds, and then the page runs on" {
   var page = twins()
-  page.change(page.world.post.treaties.amended(quarrel))
+  page.change(page.world.post.treaties.amended(quarrel()))
   page.expect_rounds([40, 36, 32, 32, 27, 23])
   expect page.resume() is none and page.world.post.routes.stranded_pairs() == 190
 }
 
 test "a change at a stop starts the count again, and no stop changes a letter or a purse" {
   var page = twins()
-  page.change(page.world.post.treaties.amended(quarrel))
+  page.change(page.world.post.treaties.amended(quarrel()))
   page.expect_rounds([40, 36])
   page.change(copy page.world.first_treaties)
   page.expect_rounds([52, 52, 63, 55, 32, 27, 23])
@@ -92,7 +90,7 @@ test "whenever the player or the diplomats change a treaty, each stop says what 
 test "at a stop, the ribbons come to show just the treaties in force" {
   var page = twins()
   signed = Treaty { first: 0, second: 1, role: :equal }
-  page.change(page.world.post.treaties.amended(quarrel).amended(signed))
+  page.change(page.world.post.treaties.amended(quarrel()).amended(signed))
   notices = page.world.marks.filter(mark => mark.event is :told(_))
   for _ in 0..60 { page.step() }
   shown = ribbons.all(page.world, none)

@@ -1,5 +1,5 @@
 import random
-import ./helpers/first_page { office_named }
+import ./helpers/first_page { first_page_under, first_page_with, mail_between, run, treaty_between }
 import ./leaf { Leaf }
 import ./map/atlas { Pair }
 import ./rules/examples { Deal, any_change, equals, pays, treaties_from }
@@ -16,13 +16,11 @@ fn spelled(pieces: [Piece], world: World) -> Text {
 
 // On the first page, offices 0 to 2 are Saltby, Tolvay and Tessaly.
 fn margin(deals: [Deal], from: Office, to: Office) -> List<Text> {
-  var world = World(1)
-  world.has_diplomats = false
-  world.adopt(treaties_from(deals))
+  var world = first_page_under(treaties_from(deals))
   world.followed = Pair { from, to }
   expect spelled(reason(world), world) == "The news is still spreading…"
 
-  for _ in 0..30 * 60 { world.step() }
+  run(edit world, 30)
   [verdict(world), spelled(stops(world), world), spelled(reason(world), world)]
 }
 
@@ -47,17 +45,14 @@ test "the margin names the office that won't carry mail, or that prefers a longe
 
 // The first page, once the news of one more treaty has settled.
 fn after_signing(customer: Str, supplier: Str) -> World {
-  var world = World(1)
-  world.has_diplomats = false
-  treaty = Treaty { first: office_named(customer), second: office_named(supplier), role: :supplier }
-  world.adopt(world.post.treaties.amended(treaty))
+  var world = first_page_with(treaty_between(customer, supplier, :supplier))
   while not world.is_settled() { world.step() }
   world
 }
 
 // The route and its reason.
 fn told(take world: World, from: Str, to: Str) -> (Text, Text) {
-  world.followed = Pair { from: office_named(from), to: office_named(to) }
+  world.followed = mail_between(from, to)
   (spelled(stops(world), world), spelled(reason(world), world))
 }
 

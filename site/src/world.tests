@@ -1,11 +1,8 @@
 import random
+import ./helpers/first_page { first_page_under, mail_between, quarrel, run, without_diplomats }
 import ./rules/examples { Shape, any_change, whole_map }
 import ./rules/routes { Routes }
 import ./rules/treaties { office_count }
-
-fn run(edit world: World, seconds: Int) {
-  for _ in 0..seconds * ticks_per_second { world.step() }
-}
 
 test "after a treaty is torn up, the news goes round and then stops" {
   var world = World(1)
@@ -22,12 +19,6 @@ test "after a treaty is torn up, the news goes round and then stops" {
   run(edit world, 10)
   expect world.is_settled() and world.post.routes == Routes.settled(treaties)
   expect world.marks.all(mark => mark.event is :delivered(_))
-}
-
-fn without_diplomats() -> World {
-  var world = World(1)
-  world.has_diplomats = false
-  world
 }
 
 test "a second change while the first one's news is on its way doesn't stop the news" {
@@ -66,21 +57,18 @@ test "the player and the diplomats may change treaties at any pace, and the page
 }
 
 test "mail that was stranded is all delivered once the treaties are restored" {
-  var world = without_diplomats()
-  founding = copy world.post.treaties
-  world.adopt(Treaties())
+  var world = first_page_under(Treaties())
   run(edit world, 10)
   stranded = world.post.posted
   expect world.post.held() > 300
 
-  world.adopt(founding)
+  world.adopt(copy world.first_treaties)
   run(edit world, 60)
   expect world.post.letters.all(letter => letter.envelope.serial >= stranded)
 }
 
 test "on a page with no treaties, 24 of the followed letters are held" {
-  var world = without_diplomats()
-  world.adopt(Treaties())
+  var world = first_page_under(Treaties())
   world.followed = Pair { from: 0, to: 1 }
   run(edit world, 60)
   expect world.post.letters.count(letter => world.followed.matches(letter.envelope)) == 24
@@ -92,8 +80,7 @@ fn held_between(world: World, pair: Pair) -> Int {
 
 test "after two stranded minutes, 24 followed letters are held, and 6 the other way" {
   set_time_limit(2m)
-  var world = without_diplomats()
-  world.adopt(Treaties())
+  var world = first_page_under(Treaties())
   world.followed = Pair { from: 0, to: 1 }  // These are Saltby and Tolvay.
   run(edit world, 120)
   expect held_between(world, world.followed) == 24
@@ -123,8 +110,8 @@ test "a reopened page is settled on the treaties that were left, with fresh mail
 }
 
 test "every letter that a reopened page holds is delivered after starting over" {
-  cut = Founding(1).treaties.amended(Treaty { first: 9, second: 18, role: :stranger })
-  var world = World(1, left: Leaf(cut, Pair { from: 18, to: 9 }))  // Mirabel writes to Lumley.
+  cut = Founding(1).treaties.amended(quarrel())
+  var world = World(1, left: Leaf(cut, mail_between("Mirabel", "Lumley")))
   stranded = world.post.posted
   expect world.post.routes.stranded_pairs() == 190 and world.post.held() > 100
 
@@ -144,8 +131,8 @@ fn reports(world: World) -> List<Path?> {
 
 test "whenever the treaties change, the untold news is just what the next round will bring" {
   set_time_limit(2m)
-  var rng = random.new(each(1..=4)), world = World(1), heard = reports(World(1)), found = 0
-  world.has_diplomats = false
+  var rng = random.new(each(1..=4)), world = without_diplomats()
+  var heard = reports(world), found = 0
   for _ in 0..40 {
     // A change may come at a stop or between rounds, and may undo the one before.
     before = copy world.post.treaties

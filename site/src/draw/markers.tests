@@ -1,7 +1,7 @@
 import random
 import shading { Rgb, direction }
 import test_tabs { BrowserTab, css, wait }
-import ../helpers/first_page { seal }
+import ../helpers/first_page { seal, without_diplomats }
 import ../helpers/margin { sign_in_margin, tear_up }
 import ../helpers/picture { count_ink }
 import ../helpers/tabs { develop, open_album }
@@ -11,8 +11,7 @@ import ../words
 
 test "the map has a barrier just while the margin says that an office won't carry the mail" {
   set_time_limit(2m)
-  var rng = random.new(1), world = World(1), barriers = 0
-  world.has_diplomats = false
+  var rng = random.new(1), world = without_diplomats(), barriers = 0
   for _ in 0..40 {
     world.adopt(world.post.treaties.amended(any_change(edit rng, world.post.treaties)))
     for _ in 0..rng.below(20) {

@@ -1,7 +1,7 @@
 import random
 import shading { Rgb }
 import test_tabs { BrowserTab, wait }
-import ../helpers/first_page { office_named, road_between }
+import ../helpers/first_page { first_page_with, quarrel, road_between, treaty_between }
 import ../helpers/margin { sign_in_margin, tear_up }
 import ../helpers/picture { count_ink }
 import ../helpers/tabs { develop, open_album }
@@ -71,14 +71,6 @@ fn run_to_a_stop(edit world: World) -> Bool {
   pace.pause is not none
 }
 
-fn first_page_with(first: Str, second: Str, role: Role) -> World {
-  var world = World(1)
-  world.has_diplomats = false
-  treaty = Treaty { first: office_named(first), second: office_named(second), role }
-  world.adopt(world.post.treaties.amended(treaty))
-  world
-}
-
 // Such as "red from Lumley to Ister".
 fn described(world: World) -> List<Text> {
   world.untold()
@@ -90,7 +82,7 @@ fn described(world: World) -> List<Text> {
 }
 
 test "each stop of a quarrel shows who's about to tell whom, and on a phone no label hides that" {
-  var world = first_page_with("Lumley", "Mirabel", :stranger), stops = List<List<Text>>()
+  var world = first_page_with(quarrel()), stops = List<List<Text>>()
   while stops.is_empty() or run_to_a_stop(edit world) {
     stops.push(described(world))
     expect_clear(world, phone)
@@ -115,13 +107,14 @@ test "each stop of a quarrel shows who's about to tell whom, and on a phone no l
 }
 
 test "a new treaty has green arcs each way, though it passes under another seal" {
-  world = first_page_with("Ammery", "Orvia", :supplier)
+  world = first_page_with(treaty_between("Ammery", "Orvia", :supplier))
   expect described(world) == ["green from Ammery to Orvia", "green from Orvia to Ammery"]
   expect_clear(world, Lens {})
 }
 
 test "a change that's undone before anyone hears of it has no arcs" {
-  var world = first_page_with("Lumley", each("Mirabel", "Orvia"), each(Role.stranger, Role.equal))
+  change = treaty_between("Lumley", each("Mirabel", "Orvia"), each(Role.stranger, Role.equal))
+  var world = first_page_with(change)
   world.adopt(copy world.first_treaties)
   expect calls_on(world, perches_on(world, phone)) == []
 }
@@ -145,7 +138,7 @@ test "on any page, with any treaties, the arcs at each stop are clear" {
 }
 
 test "after a stop the news goes on from its perch, and is at its listener for the next round" {
-  var world = first_page_with("Lumley", "Mirabel", :stranger)
+  var world = first_page_with(quarrel())
   for _ in 0..each(0, 10) { world.step() }
   world.adopt(world.post.treaties.amended(Treaty { first: 0, second: 1, role: :equal }))
   perches = perches_on(world, phone)

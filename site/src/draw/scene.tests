@@ -1,5 +1,6 @@
 import random
 import shading { Vec2 }
+import ../helpers/first_page { first_page_with, quarrel }
 import ../map/land { map_size }
 import ../rules/examples { any_change }
 import ../rules/letters { Letter, Stage, ticks_per_second }
@@ -81,10 +82,8 @@ fn on_the_way(world: World, letter: Letter, end: Office) -> Vec2 {
 
 test "through quarrels, showing only the followed mail takes out all other mail and nothing else" {
   set_time_limit(2m)
-  var rng = random.new(each(1..=3)), world = World(1), flock = Flock()
+  var rng = random.new(each(1..=3)), world = first_page_with(quarrel()), flock = Flock()
   var stages = Set<Stage>(), rings = 0, opposite = 0
-  world.has_diplomats = false
-  world.adopt(world.post.treaties.amended(Treaty { first: 9, second: 18, role: :stranger }))
   for second in 0..24 {
     if second % 6 == 5 {
       world.adopt(world.post.treaties.amended(any_change(edit rng, world.post.treaties)))

@@ -133,8 +133,11 @@ test "a book ends with its office's held letters, and an entry follows that mail
   tab.type("Route book", "Mirabel")
   expect tab.is_visible("No letters are held here.")
 
-  // With no treaties, the page opens with mail held everywhere. Mirabel writes to Lumley.
-  tab.store(:local, "album/page/1", `{"signed":[],"followed":{"from":18,"to":9}}`)
+  // With no treaties, the page opens with mail held everywhere. This is written out as the browser
+  // has it, so that a page that was kept by an earlier version is known to open.
+  (mirabel, lumley) = (office_named("Mirabel"), office_named("Lumley"))
+  mail = "\{\"from\":{mirabel},\"to\":{lumley}}"
+  tab.store(:local, "album/page/1", `{"signed":[],"followed":` + mail + "}")
   tab.reload()
   tab.click(meddle)
   tab.type("Route book", "Mirabel")
@@ -143,7 +146,7 @@ test "a book ends with its office's held letters, and an entry follows that mail
 
   tab.click(entries[1])
   (from, to) = followed(tab)
-  expect from == office_named("Mirabel") and entries[1].ends_with(" for {first_atlas().name(to)}")
+  expect from == mirabel and entries[1].ends_with(" for {first_atlas().name(to)}")
   expect tab.value("Route book") == "{from}" and not tab.is_checked(meddle)
 
   // The addressee holds other people's mail too.
