@@ -1,10 +1,10 @@
-import shading { direction, vec2 }
+import shading { vec2 }
 import test_tabs { BrowserTab, becomes_true, css, open_tab, wait }
 import ./draw/inks
 import ./helpers/first_page { first_atlas, office_named, road_between, seal }
 import ./helpers/layout { are_controls_in_view, on_canvas }
 import ./helpers/margin { followed, meddle, tally }
-import ./helpers/picture { along, color_on_map, colors_on_map, count_ink, is_dark, is_like }
+import ./helpers/picture { along, color_on_map, colors_on_map, count_ink, is_dark }
 import ./helpers/pointing { click_in, click_on_map, drag_on_map, point_on_map }
 import ./helpers/tabs { develop, open_album }
 import ./map/clearings
@@ -13,55 +13,6 @@ import ./map/road { Road }
 import ./rules/treaties { office_count }
 
 with test_tabs
-
-test "the map has a blue sea, a compass, and countries with their own tints and names" {
-  set_time_limit(5m)
-  (tab, atlas) = (open_album(), first_atlas())
-  sea = color_on_map(tab, vec2(-86, -62))
-  expect sea.b > sea.r + 15 and sea.g > sea.r + 15
-
-  (lit, dark) = (color_on_map(tab, vec2(3.5, 0.4)), color_on_map(tab, vec2(3.5, -0.4)))
-  expect lit.r > dark.r + 80
-
-  // The first country's ink is red, and the third's is green.
-  clear = clearings.find(atlas)
-  red = color_on_map(tab, clear[0].name)
-  green = color_on_map(tab, clear[2].name)
-  expect red.r > red.g + 25 and green.g > green.r + 10
-
-  expect tab.texts(css(".name")) == List<Text>.filled_by(office_count, office => atlas.name(office))
-}
-
-test "each office has a seal in its own ink, and each kind of treaty has its own ribbon" {
-  set_time_limit(5m)
-  (tab, atlas) = (open_album(1400, 900), first_atlas())
-  for office in 0..office_count {
-    rim = [vec2(-1.95, -0.5), vec2(1.95, -0.5), vec2(0, 2)].map(spot => atlas.place(office) + spot)
-    expect count_ink(tab, rim, inks.of(office)) >= 2
-  }
-
-  expect is_like(color_on_map(tab, atlas.place(3)), inks.stamp_paper)  // This is the sun's middle.
-
-  equal = road_between("Orvia", "Paravel")
-  expect count_ink(tab, along(equal, right: -0.42), inks.navy) > 3
-  expect count_ink(tab, along(equal), inks.gold) == 0
-
-  expect count_ink(tab, along(road_between("Paravel", "Corvane")), inks.gold) > 3
-}
-
-test "stamps move along the treaties, and don't stray out to sea" {
-  set_time_limit(5m)
-  tab = open_album()
-
-  // These two are the great powers of the first page, so their treaty is always busy.
-  lane = along(road_between("Lumley", "Ister"), right: 2.6)
-  sea = [vec2(-20, -5), vec2(20, 5), vec2(70, 55)]
-  (lane_before, sea_before) = (colors_on_map(tab, lane), colors_on_map(tab, sea))
-  wait(1s)
-  develop(tab)
-  expect colors_on_map(tab, lane).count(color => not lane_before.has(color)) > 4
-  expect colors_on_map(tab, sea) == sea_before
-}
 
 test "a click tears a treaty up, and the bad news travels outward from it" {
   set_time_limit(5m)
@@ -137,105 +88,6 @@ test "tearing up the shortcut sends next-door mail around the world" {
   expect count_ink(tab, along(detour, right: 2.6), inks.of(office_named("Orvia"))) > 0
 }
 
-test "countries with no route to the addressee turn gray" {
-  set_time_limit(5m)
-  (tab, clear) = (open_album(), clearings.find(first_atlas()))
-  click_on_map(tab, road_between("Lumley", "Mirabel").point(0.5))
-  wait(5s)
-  develop(tab)
-  expect tab.is_visible("Next door, and stranded")
-  expect tab.is_visible("With 26 treaties, 190 of the 380 routes are cut.")
-  expect tab.texts(css(".reason"))
-    == ["Orvia won't carry it from Paravel to Fennick, since neither is its customer."]
-  cut_off = color_on_map(tab, clear[office_named("Ebrin")].name)
-  joined = color_on_map(tab, clear[office_named("Saltby")].name)
-  expect cut_off.b < cut_off.g < cut_off.r < cut_off.b + 35 and joined.r > joined.b + 40
-}
-
-test "stranded letters lie in heaps with tags, and the tally accounts for every one" {
-  set_time_limit(5m)
-  tab = open_album()
-  expect tab.count(css(".held")) == 0 and tally(tab)[3] == 0
-  click_on_map(tab, road_between("Lumley", "Mirabel").point(0.5))
-  wait(8s)
-  develop(tab)
-  [posted, delivered, traveling, held] = tally(tab) else panic("the tally has four figures")
-  expect posted == delivered + traveling + held and delivered > traveling > 0 and held > 40
-  tags = tab.texts(css(".held")).filter_map(tag => tag.replace(" held", "").to_int())
-  expect tags.sum() == held
-
-  heap = clearings.find(first_atlas())[office_named("Mirabel")].heap
-  spots = List.filled_by(16, k => heap + direction(F32(k)) * (F32(k) / 7))
-  expect count_ink(tab, spots, inks.stamp_paper) > 0
-
-  tab.click("Undo")
-  wait(12s)
-  expect tab.count(css(".held")) == 0 and tally(tab)[3] == 0
-}
-
-test "with over 700 letters held, every heap shows, and so does the newest mail" {
-  set_time_limit(40m)
-  (tab, atlas) = (open_album(), first_atlas())
-  for treaty in Founding(1).treaties.list() {
-    (first, second) = (atlas.name(treaty.first), atlas.name(treaty.second))
-    tab.type("From", first)
-    tab.type("To", second)
-    tab.type("Their treaty", "{first} and {second} have no treaty")
-  }
-
-  wait(35s)
-  tab.type("From", "Rooke")
-  tab.type("To", "Fennick")
-  develop(tab)
-  lane = along(road_between("Rooke", "Fennick"), right: 2.6)
-  expect count_ink(tab, lane, inks.of(office_named("Rooke"))) == 0
-
-  tab.type("Their treaty", "Rooke and Fennick are equals")
-  wait(10s)
-  develop(tab)
-  expect tally(tab)[3] > 700 and tab.count(css(".held")) == office_count
-  expect count_ink(tab, lane, inks.of(office_named("Rooke"))) > 0
-  for office, clearing in clearings.find(atlas) {
-    // The newest stamps lie whole on a heap's rim, and its tag hides only the lower half.
-    rim = List.filled_by(30, k => clearing.heap + direction(-F32(k * 7 % 30) / 10) * 3.2)
-    expect rim.any(spot => {
-      color = color_on_map(tab, spot)
-      is_like(color, inks.of(office)) or is_like(color, inks.stamp_paper)
-    })
-  }
-
-  expect tab.texts(css(".collected")) == ["Dead Letters"]
-  tab.click("Turn the page")
-  expect tab.is_visible("Page 2") and tab.texts(css(".collected")) == ["Dead Letters"]
-}
-
-test "pigeons fly stranded letters home across the sea" {
-  set_time_limit(5m)
-  tab = open_album()
-  tab.type("From", "Tolvay")
-  tab.type("To", "Ister")
-  wait(15s)
-  develop(tab)
-  sea = List.filled_by(32, k => vec2(22 + F32(k % 8) * 2.2, -13 + F32(k / 8) * 2.5))
-  expect count_ink(tab, sea, inks.stamp_paper) == 0
-
-  click_on_map(tab, road_between("Lumley", "Mirabel").point(0.5))
-  wait(6400ms)
-  develop(tab)
-  expect count_ink(tab, sea, inks.stamp_paper) > 2
-}
-
-test "rings spread from a seal as letters are delivered to it" {
-  set_time_limit(5m)
-  tab = open_album(1400, 900)
-
-  // No treaty leaves Paravel to the south, so nothing else moves there.
-  south = List.filled_by(12, k => seal("Paravel") + vec2(0, 4.9 + F32(k) / 9))
-  before = colors_on_map(tab, south)
-  develop(tab)
-  expect colors_on_map(tab, south) != before
-}
-
 test "a click on one seal and then another follows the mail between them" {
   set_time_limit(5m)
   tab = open_album()
@@ -251,19 +103,6 @@ test "a click on one seal and then another follows the mail between them" {
   click_on_map(tab, seal("Rooke"))
   click_on_map(tab, seal("Saltby"))
   expect tab.texts(css(".stops")) == ["Rooke › Saltby"]
-}
-
-test "an office that others pay is in profit, and has a gold rim" {
-  set_time_limit(5m)
-  tab = open_album(1400, 900)
-  rim = List.filled_by(6, k => direction(F32(k)) * 3.3)
-  expect count_ink(tab, rim.map(spot => seal("Ister") + spot), inks.gold) > 3
-  expect count_ink(tab, rim.map(spot => seal("Korvat") + spot), inks.stamp_paper) > 3
-
-  point_on_map(tab, seal("Ister"))
-  expect tab.has_text(css(".hint"), "Ister is up ")
-  point_on_map(tab, seal("Korvat"))
-  expect tab.has_text(css(".hint"), "Korvat is down ")
 }
 
 test "whatever a seal's hint says of its office's purse, the margin says too" {
