@@ -1,4 +1,7 @@
+import test_tabs { BrowserTab, becomes_true, css, wait }
 import ./helpers/first_page { first_page_under, run }
+import ./helpers/margin { meddle }
+import ./helpers/tabs { open_album }
 import ./map/atlas { Pair }
 import ./rules/treaties { Office, Treaties, Treaty }
 
@@ -106,4 +109,22 @@ test "nothing is earned while the news is spreading" {
   var world = settled_under(tree(_ => 0), 1, 2)
   world.adopt(tree(_ => 0).amended(Treaty { first: 3, second: 4, role: :equal }))
   expect earned(world).is_empty()
+}
+
+test "a change earns nothing once the diplomats have been let in, or the page has been turned"
+    with test_tabs {
+  set_time_limit(5m)
+  tab = open_album()
+  tab.type("Their treaty", "Orvia and Paravel have no treaty")
+  tab.click(each(meddle, "Turn the page"))
+
+  // The diplomats tear up a new page's shortcut after 18 seconds.
+  expect becomes_true(30s, () => has_settled_on_a_detour(tab))
+  wait(1s)
+  expect has_settled_on_a_detour(tab) and tab.count(css(".collected")) == 0
+}
+
+fn has_settled_on_a_detour(tab: BrowserTab) -> Bool {
+  tab.has_text(css(".verdict"), "Next door, by ")
+    and not tab.is_visible("The news is still spreading…")
 }

@@ -1,7 +1,7 @@
 import json
 import test_tabs { BrowserTab, css, open_tab, wait }
 import ./helpers/margin { headline, meddle, sign_in_margin, tally, tear_up, treaty_count }
-import ./helpers/tabs { open_undrawn }
+import ./helpers/tabs { open_album, open_undrawn }
 
 with test_tabs
 
@@ -108,4 +108,24 @@ test "Start over undoes the diplomats' work too, and sends them out" {
   expect treaty_count(tab) == 26
   tab.click("Undo")
   expect treaty_count(tab) == 27 and tab.is_disabled("Undo") and tab.is_disabled("Start over")
+}
+
+test "the diplomats act while the player watches, and stop when the player does something" {
+  set_time_limit(20m)
+  tab = open_album()
+  expect tab.texts(css(".gazette p")) == [
+    "Try tearing up the treaty between Orvia and Paravel.",
+    "With 27 treaties, all mail gets through.",
+  ]
+  wait(25s)
+  expect tab.count(css(".collected")) == 0 and tab.is_visible("Next door, by 12 treaties")
+  expect tab.is_visible("Paravel and Orvia tear up their treaty.")
+
+  tab.type("Their treaty", "Orvia pays Paravel")
+  wait(40s)
+  expect tab.is_visible("Signed: Orvia pays Paravel.") and not tab.is_checked(meddle)
+
+  tab.click(meddle)
+  wait(1s)
+  expect not tab.is_visible("Signed: Orvia pays Paravel.") and tab.is_enabled("Undo")
 }

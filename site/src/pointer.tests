@@ -1,16 +1,24 @@
 import json
+import shading { vec2 }
 import test_tabs { css, wait }
-import ./helpers/first_page { first_atlas, office_named }
+import ./draw/inks
+import ./helpers/first_page { first_atlas, office_named, road_between, seal }
 import ./helpers/layout { is_within }
 import ./helpers/margin { book_lines, book_route, followed, meddle, tear_up, treaty_count }
-import ./helpers/pointing { click_here, click_in, click_label, point_at_label }
-import ./helpers/tabs { open_undrawn }
+import ./helpers/picture { along, count_ink }
+import ./helpers/pointing {
+  click_here, click_in, click_label, click_on_map, drag_on_map, point_at_label, point_on_map,
+}
+import ./helpers/tabs { develop, open_album, open_undrawn }
 import ./leaf { Leaf }
 import ./map/atlas { Pair }
 import ./map/founding { Founding }
+import ./map/road { Road }
 import ./rules/treaties { Treaties, office_count }
 
 with test_tabs
+
+// ## Names and tags
 
 test "a click on a country's name opens its book, and does nothing else" {
   set_time_limit(5m)
@@ -125,4 +133,73 @@ test "a drag that begins on a name pans the map, and opens no book" {
   tab.pointer_up()
   expect (tab.bounding_box(name).x - before.x - before.width).abs() < 2.0
   expect tab.count(css(".book")) == 0 and treaty_count(tab) == 27
+}
+
+// ## Seals and treaties
+
+test "a click tears a treaty up, and the bad news travels outward from it" {
+  set_time_limit(5m)
+  (tab, torn) = (open_album(), road_between("Lumley", "Mirabel"))
+  click_on_map(tab, torn.point(0.5))
+  develop(tab)
+  onward = road_between("Mirabel", "Belisar")
+  expect count_ink(tab, along(onward, right: 0.8), inks.red) > 0
+
+  wait(1s)
+  develop(tab)
+  expect count_ink(tab, along(torn), inks.gold) == 0
+  expect count_ink(tab, along(onward), inks.gold) > 3
+}
+
+test "a drag from a seal signs a treaty with the chosen pen, and Undo takes it back" {
+  set_time_limit(5m)
+  (tab, crossing) = (open_album(), road_between("Rooke", "Fennick"))
+  expect tab.is_disabled("Undo")
+  tab.click("Equals")
+  point_on_map(tab, seal("Rooke"))
+  tab.pointer_down()
+  point_on_map(tab, crossing.point(0.5))
+  expect tab.is_visible("Drag to another country.")
+  develop(tab)
+  drawn = Road.between(seal("Rooke"), crossing.point(0.5))
+  expect count_ink(tab, along(drawn, right: 0.42), inks.navy) > 3
+
+  point_on_map(tab, seal("Fennick") + vec2(0, -7))
+  expect tab.is_visible("Let go to sign: Rooke and Fennick are equals.")
+  tab.pointer_up()
+  develop(tab)
+  expect count_ink(tab, along(crossing, right: 1.2), inks.green) > 0  // They trade their news.
+  wait(500ms)
+  develop(tab)
+  expect count_ink(tab, along(crossing, right: 0.42), inks.navy) > 3
+
+  tab.click("Undo")
+  wait(1s)
+  develop(tab)
+  expect count_ink(tab, along(crossing, right: 0.42), inks.navy) == 0 and tab.is_disabled("Undo")
+}
+
+test "the office that a drag starts from is the one that pays" {
+  set_time_limit(5m)
+  tab = open_album()
+  drag_on_map(tab, seal("Fennick"), seal("Rooke"))
+  point_on_map(tab, road_between("Rooke", "Fennick").point(0.5))
+  expect tab.is_visible("Fennick pays Rooke. Click to tear it up.")
+}
+
+test "a click on one seal and then another follows the mail between them" {
+  set_time_limit(5m)
+  tab = open_album()
+  click_on_map(tab, seal("Korvat"))
+  point_on_map(tab, seal("Rooke"))
+  expect tab.has_text(css(".hint"), "or click to follow mail from Korvat to Rooke.")
+  click_on_map(tab, seal("Rooke"))
+  expect tab.texts(css(".stops")) == ["Korvat › Ister › Rooke"]
+  expect not tab.is_checked(meddle)
+
+  // The first seal may be the addressee's of the mail that's being followed already.
+  wait(600ms)
+  click_on_map(tab, seal("Rooke"))
+  click_on_map(tab, seal("Saltby"))
+  expect tab.texts(css(".stops")) == ["Rooke › Saltby"]
 }

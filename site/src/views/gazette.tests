@@ -1,4 +1,4 @@
-// Stepping through the news, as the player sees it.
+// The lines under the map, and stepping through the news as the player sees it.
 import test_tabs { BoundingBox, BrowserTab, css, open_tab, wait }
 import ../helpers/layout { are_controls_in_view, is_within }
 import ../helpers/margin { book_lines, book_route, headline, meddle, tally, tear_up, treaty_count }
@@ -170,4 +170,18 @@ test "beside the map, Resume stays with the switches and the other buttons" {
   tab = at_the_quarrel()
   tab.resize(1280, 640)
   expect can_step_in(tab, 1280, 640) and are_controls_in_view(tab, 1280, 640)
+}
+
+test "at any width of window, the gazette's sentences can be read to their ends" {
+  set_time_limit(5m)
+  tab = open_tab("/")
+
+  // The tenth page has a long headline.
+  for _ in 1..10 { tab.click("Turn the page") }
+  expect tab.is_visible("Try tearing up the treaty between Ammery and Wexmark.")
+  for width in 320..=1440 by 16 {
+    tab.resize(width, 700)
+    expect not tab.overflows_horizontally(css(".gazette .headline"))
+    expect not tab.overflows_horizontally(css(".gazette .aside"))
+  }
 }

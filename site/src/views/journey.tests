@@ -4,7 +4,8 @@ import test_tabs { BrowserTab, css, open_tab, wait }
 import ../helpers/first_page { office_named, seal }
 import ../helpers/margin { followed }
 import ../helpers/pointing { click_on_map }
-import ../helpers/tabs { open_undrawn }
+import ../helpers/tabs { open_album, open_undrawn }
+import ../rules/treaties { office_count }
 
 with test_tabs
 
@@ -60,5 +61,52 @@ test "a list gives the other end back just if nothing else has changed the mail 
     choose(tab, list, third)
     (_, chosen, other) = mail(tab, list)
     expect (chosen, other) == (third, if is_changed { far } else { lent })
+  }
+}
+
+test "mail can be followed and treaties signed from the margin" {
+  set_time_limit(5m)
+  tab = open_album()
+  tab.type("From", "Nimue")
+  tab.type("To", "Ysolde")
+  tab.type("Their treaty", "Ysolde pays Nimue")
+  wait(1s)
+  tab.click("Swap")
+  expect tab.texts(css(".stops")) == ["Ysolde › Nimue"] and tab.value("Their treaty") == "supplier"
+
+  tab.type("To", "Ysolde")
+  expect tab.texts(css(".stops")) == ["Nimue › Ysolde"]
+}
+
+test "an arrow key that passes the addressee in the list of senders leaves the addressee alone" {
+  tab = open_tab("/")
+  tab.focus("From")
+  for (from, to) in [("Ostrey", "Paravel"), ("Paravel", "Ostrey"), ("Rooke", "Paravel")] {
+    tab.press("down")
+    expect followed(tab) == (office_named(from), office_named(to))
+  }
+
+  // To stop on the addressee and leave the list is a swap, and that lasts.
+  tab.press("up")
+  tab.focus("Swap")
+  tab.press_in("From", "up")
+  expect followed(tab) == (office_named("Ostrey"), office_named("Rooke"))
+}
+
+test "wherever the keys turn back in one list of countries, the other end is kept" {
+  set_time_limit(2m)
+  (tab, is_sender, depth) = (open_tab("/"), each(true, false), each(1..office_count))
+  (from, to) = followed(tab)
+  kept = if is_sender { to } else { from }
+  tab.focus(if is_sender { "From" } else { "To" })
+  for (key, presses) in [("up", office_count), ("down", depth), ("up", depth)] {
+    for _ in 0..presses {
+      tab.press(key)
+      ends = followed(tab)
+      (moved, other) = if is_sender { ends } else { (ends.1, ends.0) }
+
+      // It gives way only while this list is on it.
+      expect (other == kept) == (moved != kept)
+    }
   }
 }

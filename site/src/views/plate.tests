@@ -1,11 +1,13 @@
-// A frame without a GPU changes nothing.
+// The page without a GPU, whose frame changes nothing.
 import random { Rng }
+import shading { vec2 }
 import test_tabs { BrowserTab, becomes_true, css, open_tab, wait }
 import ../helpers/first_page { office_named, seal }
 import ../helpers/layout { on_canvas }
 import ../helpers/margin { followed, headline, sign_in_margin, state_of, treaty_count }
+import ../helpers/picture { color_on_map }
 import ../helpers/pointing { click_here, drag_on_map }
-import ../helpers/tabs { open_undrawn }
+import ../helpers/tabs { develop, open_album, open_undrawn }
 import ../map/founding { Founding }
 
 with test_tabs
@@ -131,4 +133,21 @@ test "a browser that never had a GPU takes no clicks on the frame, and its margi
   expect state_of(tab) == before and tab.is_visible(notice)
   sign_in_margin(tab, "Ammery", "Orvia", "Ammery pays Orvia")
   expect treaty_count(tab) == 28
+}
+
+test "the world goes on as it was after the GPU is lost" {
+  set_time_limit(5m)
+  tab = open_album()
+  tab.type("Their treaty", "Orvia pays Paravel")
+  tab.set_gpu_drawing(true)
+  tab.lose_gpu(missing_for: 1s)
+  expect becomes_true(10s, () => tab.count(css(".name")) == 0)
+  expect becomes_true(10s, () => tab.count(css(".name")) == 20)
+  develop(tab)
+  sea = color_on_map(tab, vec2(-86, -62))
+  expect sea.b > sea.r + 15 and tab.is_visible("Signed: Orvia pays Paravel.")
+}
+
+test "a browser that has no GPU is told so" {
+  expect open_tab("/").is_visible("This page needs WebGPU.")
 }
