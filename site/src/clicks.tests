@@ -47,17 +47,35 @@ test "a double click on a name only opens its book, though that scrolls the map"
   expect tab.bounding_box(css(".name", text: name)).y < before.y - 10.0
 }
 
+// On a phone, this place on page 7 is within a finger's reach of a second treaty.
+fn between_ebrin_and_pell(tab: BrowserTab) -> (F64, F64) {
+  atlas = Founding(7).atlas
+  ends = atlas.offices_by_name().filter(office => atlas.name(office) is "Ebrin" | "Pell")
+  in_window(tab, atlas.road(ends[0], ends[1]).point(0.5))
+}
+
 test "a double tap tears up one treaty, and a tap a second later tears up the next" {
   set_time_limit(5m)
-  (tab, atlas) = (open_page(7, 390, 800), Founding(7).atlas)
-  ends = atlas.offices_by_name().filter(office => atlas.name(office) is "Ebrin" | "Pell")
-  place = in_window(tab, atlas.road(ends[0], ends[1]).point(0.5))
+  tab = open_page(7, 390, 800)
+  place = between_ebrin_and_pell(tab)
   double_click_at(tab, :finger, place)
   expect headline(tab) == "Ebrin and Pell tear up their treaty." and treaty_count(tab) == 26
 
   wait(1s)
   click_at(tab, :finger, place)
   expect headline(tab) == "Nimue and Ebrin tear up their treaty." and treaty_count(tab) == 25
+}
+
+test "a tap that's ignored starts another half second, so three taps tear up one treaty" {
+  set_time_limit(5m)
+  tab = open_page(7, 390, 800)
+  place = between_ebrin_and_pell(tab)
+  for _ in 0..3 {
+    click_at(tab, :finger, place)
+    wait(400ms)
+  }
+
+  expect headline(tab) == "Ebrin and Pell tear up their treaty." and treaty_count(tab) == 26
 }
 
 // A seal, a treaty or a name, as a place in the window. Half are names, whose books scroll the

@@ -1,6 +1,7 @@
 import json
 import test_tabs { BrowserTab, css, open_tab, wait }
-import ./helpers/margin { headline, meddle, sign_in_margin, tally, tear_up, treaty_count }
+import ./helpers/first_page { office_named }
+import ./helpers/margin { followed, headline, meddle, sign_in_margin, tally, tear_up, treaty_count }
 import ./helpers/tabs { open_album, open_undrawn }
 
 with test_tabs
@@ -96,6 +97,16 @@ test "Start over is one change, which keeps the letters and which Undo takes bac
   expect tab.is_visible("With 27 treaties, all mail gets through.") and tally(tab)[3] == 0
   tab.click("Undo")
   expect treaty_count(tab) == 26 and tab.is_enabled("Start over")
+}
+
+test "when Start over changes several treaties, the page follows the two that the headline names" {
+  tab = open_tab("/")
+  tear_up(tab, "Lumley", "Mirabel")
+  sign_in_margin(tab, "Ammery", "Orvia", "Ammery pays Orvia")
+  tear_up(tab, "Orvia", "Paravel")
+  tab.click("Start over")
+  expect headline(tab) == "Signed: Mirabel pays Lumley."
+  expect followed(tab) == (office_named("Mirabel"), office_named("Lumley"))
 }
 
 test "Start over undoes the diplomats' work too, and sends them out" {

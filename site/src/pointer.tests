@@ -1,10 +1,12 @@
 import json
 import shading { vec2 }
-import test_tabs { css, wait }
+import test_tabs { becomes_true, css, wait }
 import ./draw/inks
 import ./helpers/first_page { first_atlas, office_named, road_between, seal }
-import ./helpers/layout { is_within }
-import ./helpers/margin { book_lines, book_route, followed, meddle, tear_up, treaty_count }
+import ./helpers/layout { is_within, on_canvas }
+import ./helpers/margin {
+  book_lines, book_route, followed, headline, meddle, tear_up, treaty_count,
+}
 import ./helpers/picture { along, count_ink }
 import ./helpers/pointing {
   click_here, click_in, click_label, click_on_map, drag_on_map, point_at_label, point_on_map,
@@ -202,4 +204,50 @@ test "a click on one seal and then another follows the mail between them" {
   click_on_map(tab, seal("Rooke"))
   click_on_map(tab, seal("Saltby"))
   expect tab.texts(css(".stops")) == ["Rooke › Saltby"]
+}
+
+test "a drag that ends at sea, or that draws a treaty that's in force, changes nothing" {
+  set_time_limit(5m)
+  (tab, compass) = (open_undrawn(), vec2(0, 0))
+  wait(500ms)
+  for (from, to, hint) in [
+    (seal("Orvia"), compass, "Drag to another country."),
+    (seal("Paravel"), seal("Corvane"), "Let go to sign: Paravel pays Corvane."),
+  ] {
+    point_on_map(tab, from)
+    tab.pointer_down()
+    point_on_map(tab, to)
+    expect tab.texts(css(".hint")) == [hint]
+    tab.pointer_up()
+    expect treaty_count(tab) == 27
+    expect followed(tab) == (office_named("Orvia"), office_named("Paravel"))
+    expect tab.is_checked(meddle) and tab.is_disabled("Undo") and tab.stored_keys(:local) == []
+  }
+}
+
+test "a drag the other way along a treaty makes its supplier pay" {
+  set_time_limit(5m)
+  tab = open_undrawn()
+  wait(500ms)
+  drag_on_map(tab, seal("Corvane"), seal("Paravel"))
+  expect headline(tab) == "Signed: Corvane pays Paravel."
+  expect becomes_true(30s, () => not tab.is_visible("The news is still spreading…"))
+  expect tab.is_visible("With 27 treaties, 34 of the 380 routes are cut.")
+}
+
+test "a second finger turns a drag into a pinch, which signs nothing" {
+  set_time_limit(5m)
+  (tab, map) = (open_undrawn(390, 800), css("canvas"))
+  wait(500ms)
+  (from_x, from_y) = on_canvas(tab.bounding_box(map), seal("Orvia"))
+  (x, y) = on_canvas(tab.bounding_box(map), seal("Ebrin"))
+  tab.finger_down(map, from_x, from_y)
+  tab.finger_move(map, x, y)
+  expect tab.texts(css(".hint")) == ["Let go to sign: Orvia pays Ebrin."]
+  tab.finger_down(map, x - 50.0, y, finger: 2)
+  expect tab.count(css(".hint")) == 0 and tab.is_disabled("Zoom out")
+
+  tab.finger_move(map, x - 100.0, y, finger: 2)
+  for finger in each([1, 2], [2, 1]) { tab.finger_up(finger: finger) }
+  expect tab.is_enabled("Zoom out") and treaty_count(tab) == 27 and tab.is_disabled("Undo")
 }

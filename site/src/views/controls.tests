@@ -1,12 +1,13 @@
-import test_tabs { css, open_tab, wait }
+import test_tabs { BrowserTab, css, open_tab, wait }
 import ../helpers/first_page { road_between }
-import ../helpers/layout { are_controls_in_view }
+import ../helpers/layout { are_controls_in_view, is_within }
 import ../helpers/margin { tally }
 import ../helpers/picture { color_on_map }
 import ../helpers/pointing { click_on_map }
-import ../helpers/tabs { develop, open_album }
+import ../helpers/tabs { develop, open_album, open_undrawn }
 import ../map/clearings
 import ../map/founding { Founding }
+import ../rules/treaties { office_count }
 
 with test_tabs
 
@@ -30,6 +31,26 @@ test "a pause stops the mail, and turning the page brings a new map" {
   expect tab.texts(css(".name"))[0] == atlas.name(0)
   red = color_on_map(tab, clearings.find(atlas)[0].name)
   expect red.r > red.g + 25
+}
+
+test "a turn of the page ends a pause and shows the whole map, and keeps the pen" {
+  set_time_limit(5m)
+  tab = open_undrawn()
+  wait(500ms)
+  for control in ["Equals", "Zoom in", "Zoom in", "Pause"] { tab.click(control) }
+  expect not are_all_names_in_view(tab) and tab.is_enabled("Zoom out")
+
+  tab.click("Turn the page")
+  before = tally(tab)
+  wait(1s)
+  expect tab.is_visible("Page 2") and tab.is_visible("Pause") and tally(tab)[0] > before[0]
+  expect are_all_names_in_view(tab) and tab.is_disabled("Zoom out")
+  expect tab.texts(css("[aria-pressed=true]")) == ["Equals"]
+}
+
+fn are_all_names_in_view(tab: BrowserTab) -> Bool {
+  map = tab.bounding_box(css("canvas"))
+  tab.bounding_boxes(css(".name")).count(name => is_within(name, map)) == office_count
 }
 
 test "in a low window, the buttons stay in view when the margin tells of a long route" {
