@@ -12,6 +12,6 @@ limits site
   only site/src/album may use Storage
 
   // Only the switch and the picture know whether other mail is shown.
-  only site/src/views/journey, site/src/views/plate may use site/src/sieve.stet
+  only site/src/views/journey, site/src/frames may use site/src/sieve.stet
 
 ui site/

@@ -4,6 +4,7 @@ import shading { Vec2, vec2 }
 import extra/gestures { Motion }
 import ./clicks
 import ./desk
+import ./display
 import ./hand { Draft, Target }
 import ./lens { Lens }
 import ./lettering { Plan }
@@ -15,7 +16,6 @@ const finger_pixels: F32 = 13
 pub var lens = Lens {}
 pub var draft: Draft? = none
 var pointers = gestures.Pointers.new()
-var has_map = false
 
 live plan = Plan(desk.world, @lens)
 pub live labels = @plan.lettering()
@@ -48,13 +48,15 @@ fn point(x: F64, y: F64) -> Vec2 { vec2(F32(x), F32(y)) }
 fn place_of(event: PointerEvent) -> Vec2 { @lens.to_map(point(event.x, event.y)) }
 
 // Without a map to see, no gesture does anything, and one that had begun is forgotten.
-pub fn set_has_map(has_map: Bool) {
-  (@has_map, @pointers) = (has_map, gestures.Pointers.new())
+task forget_gestures {
+  run while not display.has_map
+
+  @pointers = gestures.Pointers.new()
   let_go()
 }
 
 pub fn press(event: PointerEvent) {
-  if not @has_map or event.button != 0 { return }
+  if not display.has_map or event.button != 0 { return }
   @pointers.press(event)
 
   // A second finger begins a pinch, whatever the first was doing.
@@ -63,7 +65,7 @@ pub fn press(event: PointerEvent) {
 }
 
 pub fn move(event: PointerEvent) {
-  if not @has_map { return }
+  if not display.has_map { return }
   if @pointers.count() == 0 { @spot = :resting(point(event.x, event.y)) }
   motion = @pointers.move(event) else return
 
@@ -114,7 +116,7 @@ pub fn resize(size: Vec2) {
 }
 
 pub fn move_lens(motion: Motion) {
-  if not @has_map { return }
+  if not display.has_map { return }
   to = point(motion.x, motion.y)
   @lens.drag(to - point(motion.dx, motion.dy), to, F32(motion.scale))
 }

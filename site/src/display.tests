@@ -2,13 +2,13 @@
 import random { Rng }
 import shading { vec2 }
 import test_tabs { BrowserTab, becomes_true, css, open_tab, wait }
-import ../helpers/first_page { office_named, seal }
-import ../helpers/layout { on_canvas }
-import ../helpers/margin { followed, headline, sign_in_margin, state_of, treaty_count }
-import ../helpers/picture { color_on_map }
-import ../helpers/pointing { click_here, drag_on_map }
-import ../helpers/tabs { develop, open_album, open_undrawn }
-import ../map/founding { Founding }
+import ./helpers/first_page { office_named, seal }
+import ./helpers/layout { on_canvas }
+import ./helpers/margin { followed, headline, sign_in_margin, state_of, treaty_count }
+import ./helpers/picture { color_on_map }
+import ./helpers/pointing { click_here, drag_on_map }
+import ./helpers/tabs { develop, open_album, open_undrawn }
+import ./map/founding { Founding }
 
 with test_tabs
 
