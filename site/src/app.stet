@@ -1,7 +1,7 @@
 // The album page: a title, the map, and a margin to write in.
 import widgets/toasts
-import ./clicks
 import ./desk
+import ./presses { GuardedPage }
 import ./reading
 import ./views/collection { Collection }
 import ./views/controls { Controls }
@@ -21,7 +21,7 @@ claim never uses Writers.step except [World.step]
 claim never uses writers.keep_up except [World.step]
 
 view Page() {
-  <clicks.Guarded class="album" on.keydown.escape={reading.close()}>
+  <GuardedPage class="album" on.keydown.escape={reading.close()}>
     <header>
       <h1>"Mail by Treaty"</h1>
       <p class="aside">
@@ -42,5 +42,5 @@ view Page() {
     </aside>
     <p class="folio">"Page {desk.world.page}"</p>
     <toasts.ToastList/>
-  </clicks.Guarded>
+  </GuardedPage>
 }

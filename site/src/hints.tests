@@ -24,8 +24,9 @@ test "the hint keeps up with a treaty that changes under a resting pointer" {
   tab = open_album()
   point_on_map(tab, road_between("Orvia", "Paravel").point(0.5))
   expect tab.is_visible("Paravel and Orvia are equals. Click to tear it up.")
+  expect tab.count(css("canvas.pointing")) == 1
   wait(19s)
-  expect tab.count(css(".hint")) == 0
+  expect tab.count(css(".hint, .pointing")) == 0
 }
 
 test "the hint lets go of a seal that the wheel zooms away from under the pointer" {

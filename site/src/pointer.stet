@@ -1,10 +1,8 @@
 // Turns the pointer's events into treaties, choices of mail to follow or a book to read, and moves
-// of the lens.
+// of the lens. presses.stet has already decided which of them count.
 import shading { Vec2, vec2 }
 import extra/gestures { Motion }
-import ./clicks
 import ./desk
-import ./display
 import ./hand { Draft, Target }
 import ./lens { Lens }
 import ./lettering { Plan }
@@ -47,16 +45,7 @@ fn point(x: F64, y: F64) -> Vec2 { vec2(F32(x), F32(y)) }
 
 fn place_of(event: PointerEvent) -> Vec2 { @lens.to_map(point(event.x, event.y)) }
 
-// Without a map to see, no gesture does anything, and one that had begun is forgotten.
-task forget_gestures {
-  run while not display.has_map
-
-  @pointers = gestures.Pointers.new()
-  let_go()
-}
-
 pub fn press(event: PointerEvent) {
-  if not display.has_map or event.button != 0 { return }
   @pointers.press(event)
 
   // A second finger begins a pinch, whatever the first was doing.
@@ -65,7 +54,6 @@ pub fn press(event: PointerEvent) {
 }
 
 pub fn move(event: PointerEvent) {
-  if not display.has_map { return }
   if @pointers.count() == 0 { @spot = :resting(point(event.x, event.y)) }
   motion = @pointers.move(event) else return
 
@@ -79,18 +67,15 @@ pub fn move(event: PointerEvent) {
   }
 }
 
-pub fn lift(event: PointerEvent) {
-  is_tap = @pointers.lift(event)
+// Ends a press, and signs any treaty that it has drawn. If it was a click, this returns its target.
+pub fn lift(event: PointerEvent) -> Target? {
+  clicked = if @pointers.lift(event) { some(@hovered) } else { none }
   if @draft?.treaty() is some(treaty) { desk.sign(treaty) }
-  if is_tap {
-    clicks.remember(event.time_stamp)
-    if not clicks.is_repeat { tap(@hovered) }
-  }
-
   let_go()
+  clicked
 }
 
-fn tap(target: Target) {
+pub fn click(target: Target) {
   match target {
     :treaty(treaty) => desk.sign(Treaty { ..treaty, role: :stranger })
     :office(office) => {
@@ -109,6 +94,12 @@ pub fn cancel(event: PointerEvent) {
 
 pub fn let_go() { (@spot, @draft) = (:away, none) }
 
+// The buttons and fingers that are still down then do nothing, even as they lift.
+pub fn forget_gestures() {
+  @pointers = gestures.Pointers.new()
+  let_go()
+}
+
 // ## The lens
 
 pub fn resize(size: Vec2) {
@@ -116,15 +107,10 @@ pub fn resize(size: Vec2) {
 }
 
 pub fn move_lens(motion: Motion) {
-  if not display.has_map { return }
   to = point(motion.x, motion.y)
   @lens.drag(to - point(motion.dx, motion.dy), to, F32(motion.scale))
 }
 
-pub fn press_key(event: KeyEvent) {
-  motion = gestures.key(event, F64(@lens.size.x), F64(@lens.size.y)) else return
-  event.prevent_default()
-  move_lens(motion)
-}
-
 pub fn zoom(growth: F64) { @lens.drag(@lens.size / 2, @lens.size / 2, F32(growth)) }
+
+pub fn show_whole_map() { @lens = Lens { size: @lens.size } }

@@ -39,8 +39,9 @@ pub view Controls() {
   </section>
 }
 
+// The view and the open book were of the last page's countries, so neither carries over.
 fn turn(pages: Int) {
   desk.turn_to(desk.world.page + pages)
-  pointer.zoom(0.0)
+  pointer.show_whole_map()
   reading.close()
 }

@@ -1,33 +1,24 @@
 // The map: a canvas that the GPU draws, with the countries' names over it.
 import browser
-import extra/gestures
 import extra/zoomable/buttons
 import ../desk
 import ../display
 import ../frames
 import ../lens { most_zoom }
 import ../pointer
+import ../presses { GuardedMap }
 import ../words
 import ./labels { Labels }
 
 pub view Plate() {
   <div class="plate">
-    <canvas
+    <GuardedMap
       role="img"
       tabindex="0"
       aria-label="A map of invented countries, with stamps streaming between their post offices."
       class.pointing={pointer.hovered != :nothing}
       on.mount={frames.draw_on(element)}
-      on.pointerdown={pointer.press(event)}
-      on.pointermove={pointer.move(event)}
-      on.pointerup={pointer.lift(event)}
-      // A tap may scroll a book under the finger, and the click that follows would land on that.
-      on.touchend={event.prevent_default()}
-      on.pointercancel={pointer.cancel(event)}
-      on.pointerleave={pointer.let_go()}
-      on.keydown={pointer.press_key(event)}
-      on.wheel.prevent={pointer.move_lens(gestures.wheel(event, always_zooms: true))}
-    ></canvas>
+    />
     if display.has_map {
       <Labels/>
       <buttons.Buttons
