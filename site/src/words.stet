@@ -112,18 +112,18 @@ pub fn reason(world: World) -> List<Piece> {
       :country(to),
       :plain(", since neither is its customer."),
     ]
-    :preferred(office, via, role) => [
+    :prefers(office, via, role, :offered) => [
       :country(office),
       :plain(" knows a shorter way, but prefers its {role.name}, "),
       :country(via),
       :plain("."),
     ]
-    :would_prefer(office, via, role, spurned) => [
+    :prefers(office, via, role, :not_offered(through)) => [
       :country(office),
       :plain(" prefers its {role.name}, "),
       :country(via),
       :plain(", to the shorter way through "),
-      :country(spurned),
+      :country(through),
       :plain("."),
     ]
   }

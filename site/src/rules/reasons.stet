@@ -3,75 +3,97 @@
 import ./routes { Routes }
 import ./treaties { Office, Role, Treaties, office_count, will_carry }
 
-// An office that has `preferred` a way is offered a shorter one. One that `would_prefer` it isn't,
-// but would turn down the one through `spurned` if it were.
 pub type Reason =
   | shortest
   | no_chain
   | unpaid(carrier: Office, from: Office, to: Office)
-  | preferred(office: Office, via: Office, role: Role)
-  | would_prefer(office: Office, via: Office, role: Role, spurned: Office)
+  | prefers(office: Office, via: Office, role: Role, spurned: ShorterWay)
 
-// One step along a shortest chain of treaties to the addressee, and the length of that chain.
-data Link { next: Office, length: Int }
+// An office may turn down a shorter way that it's `offered`. If it's offered none, it would still
+// turn down the one `through` the chain's next office.
+pub type ShorterWay = offered | not_offered(through: Office)
 
 pub fn explain(treaties: Treaties, routes: Routes, sender: Office, addressee: Office) -> Reason {
-  chains = shortest_chains(treaties, addressee)
-  var office = sender
-  var link = chains.get(office) else return :no_chain
-  if routes.length(sender, addressee) == link.length { return :shortest }
+  chain = shortest_chain(treaties, sender, addressee) else return :no_chain
+  if routes.length(sender, addressee) == chain.size - 1 { return :shortest }
 
-  // The fault is where the chain first reaches an office whose own route is as short as can be.
-  // If that's a preference, the first office on the way to have one is to blame.
-  var refusal: Reason? = none
-  var preference = preference_at(treaties, routes, office, link.next, addressee)
-  while routes.length(link.next, addressee) != link.length - 1 {
-    (carrier, onward) = (link.next, chains[link.next])
-    if not will_carry(treaties.role(carrier, office), treaties.role(carrier, onward.next)) {
-      refusal = Reason.unpaid(carrier, office, onward.next)
-    }
+  // The fault is in the stretch up to the first office whose own route is as short as can be.
+  var end = 1
+  while routes.length(chain[end], addressee) != chain.size - 1 - end { end += 1 }
+  stretch = chain[..end + 1]
 
-    (office, link) = (carrier, onward)
-    preference = preference else preference_at(treaties, routes, office, link.next, addressee)
-  }
-
-  if routes.tells(treaties, link.next, office, addressee) {
-    // What an office prefers makes no difference to mail that can't come this way.
-    if refusal is some(reason) { return reason }
-    return preference else panic("an office that's told of a shorter route prefers its own")
-  }
-
-  beyond = routes.next_stop(link.next, addressee) else panic("an addressee tells every neighbor")
-  :unpaid(link.next, office, beyond)
+  // A refusal wins, since a preference makes no difference to mail that can't come this way.
+  if refusal_at_end(treaties, routes, stretch, addressee) is some(reason) { return reason }
+  if last_refusal_within(treaties, stretch) is some(reason) { return reason }
+  first_preference(treaties, routes, stretch, addressee)
+    else panic("an office that's told of a shorter route prefers its own")
 }
 
-// Why this office would turn down a shorter way through `next`, if it would.
-fn preference_at(
+// The stretch's last office may keep its route from the one before it. That route needn't follow
+// the chain, so the refusal is about its own next stop.
+fn refusal_at_end(
   treaties: Treaties,
   routes: Routes,
-  office: Office,
-  next: Office,
+  stretch: [Office],
   addressee: Office,
 ) -> Reason? {
-  via = try routes.next_stop(office, addressee)
-  role = treaties.role(office, via)
-  if treaties.role(office, next).rank <= role.rank { return none }
-  if routes.has_shorter_offer(treaties, office, addressee) { return :preferred(office, via, role) }
-  :would_prefer(office, via, role, next)
+  (from, carrier) = (stretch[stretch.size - 2], stretch[stretch.size - 1])
+  if routes.tells(treaties, carrier, from, addressee) { return none }
+  to = routes.next_stop(carrier, addressee) else panic("an addressee tells every neighbor")
+  :unpaid(carrier, from, to)
 }
 
-// A breadth-first search outward from the addressee.
-fn shortest_chains(treaties: Treaties, addressee: Office) -> Map<Office, Link> {
-  var chains = Map<Office, Link>(), waiting = Deque<Office>()
-  chains[addressee] = Link { next: addressee, length: 0 }
+// The last office between the stretch's ends that has no customer on either side.
+fn last_refusal_within(treaties: Treaties, stretch: [Office]) -> Reason? {
+  for i in reverse 1..stretch.size - 1 {
+    (from, carrier, to) = (stretch[i - 1], stretch[i], stretch[i + 1])
+    if not will_carry(treaties.role(carrier, from), treaties.role(carrier, to)) {
+      return :unpaid(carrier, from, to)
+    }
+  }
+
+  none
+}
+
+// The first office that likes its own route's neighbor better than the stretch's next office.
+fn first_preference(
+  treaties: Treaties,
+  routes: Routes,
+  stretch: [Office],
+  addressee: Office,
+) -> Reason? {
+  for i in 0..stretch.size - 1 {
+    (office, next) = (stretch[i], stretch[i + 1])
+    via = routes.next_stop(office, addressee) else continue
+    role = treaties.role(office, via)
+    if role.rank >= treaties.role(office, next).rank { continue }
+    is_offered = routes.has_shorter_offer(treaties, office, addressee)
+    return :prefers(office, via, role, if is_offered { :offered } else { :not_offered(next) })
+  }
+
+  none
+}
+
+// The offices on a shortest chain of treaties, with both of its ends. It's found by a breadth-first
+// search outward from the addressee.
+fn shortest_chain(treaties: Treaties, sender: Office, addressee: Office) -> List<Office>? {
+  var next_of = Map<Office, Office>(), waiting = Deque<Office>()
+  next_of[addressee] = addressee
   waiting.push_back(addressee)
-  while waiting.pop_front() is some(next) {
+  while not next_of.has(sender) {
+    next = try waiting.pop_front()
     for office in 0..office_count {
-      if chains.has(office) or not treaties.links(office, next) { continue }
-      chains[office] = Link { next, length: chains[next].length + 1 }
+      if next_of.has(office) or not treaties.links(office, next) { continue }
+      next_of[office] = next
       waiting.push_back(office)
     }
   }
 
-  chains
+  var chain: List<Office> = [sender], at = sender
+  while at != addressee {
+    at = next_of[at]
+    chain.push(at)
+  }
+
+  chain
 }

@@ -10,21 +10,28 @@ test "each kind of reason is found" {
   expect reason([pays(0, 1), pays(2, 1)], 0, 2) == :shortest
   expect reason([pays(0, 1)], 0, 2) == :no_chain
   expect reason([pays(0, 1), equals(1, 2), equals(2, 3)], 0, 3) == :unpaid(2, 1, 3)
-  expect reason([equals(0, 2), pays(1, 0), pays(2, 1)], 0, 2) == :preferred(0, 1, :customer)
+  expect reason([equals(0, 2), pays(1, 0), pays(2, 1)], 0, 2) == :prefers(0, 1, :customer, :offered)
 }
 
 test "an office that's offered some other shorter way is said to know one" {
   // The shortest chain from 0 to 6 is by way of 1, which prefers the long way through its customer.
   deals = [pays(0, 1), equals(1, 6), pays(2, 1), pays(3, 2), pays(4, 3), pays(6, 4), pays(2, 0)]
-  expect reason(deals, 0, 6) == :would_prefer(0, 2, :customer, 1)
-  expect reason(deals + [pays(0, 4)], 0, 6) == :preferred(0, 2, :customer)
+  expect reason(deals, 0, 6) == :prefers(0, 2, :customer, :not_offered(1))
+  expect reason(deals + [pays(0, 4)], 0, 6) == :prefers(0, 2, :customer, :offered)
 }
 
 test "stranded mail is blamed on the office that won't carry it, and not on what that one prefers" {
   // Office 1 prefers the long way through its equal, but wouldn't carry 0's mail either way.
   deals = [equals(0, 1), pays(1, 3), equals(1, 2), pays(3, 2)]
-  expect reason(deals, 1, 3) == :preferred(1, 2, :equal)
+  expect reason(deals, 1, 3) == :prefers(1, 2, :equal, :offered)
   expect reason(deals, 0, 3) == :unpaid(1, 0, 3)
+}
+
+test "of several offices that won't carry the mail, the last is blamed" {
+  // Offices 1 and 2 both refuse, and then so does 3, whose own route is as short as can be.
+  deals = [equals(0, 1), equals(1, 2), equals(2, 3), pays(4, 3), pays(5, 4)]
+  expect reason(deals, 0, 5) == :unpaid(2, 1, 3)
+  expect reason(deals + [equals(3, 4)], 0, 5) == :unpaid(3, 2, 4)
 }
 
 test "a reason is true of the treaties" (deals: [Deal; 12], sender: Few, addressee: Few) {
@@ -37,7 +44,7 @@ test "a reason is true of the treaties" (deals: [Deal; 12], sender: Few, address
       expect treaties.role(carrier, from) is :equal | :supplier
       expect treaties.role(carrier, to) is :equal | :supplier
     }
-    :preferred(office, via, role) | :would_prefer(office, via, role, _) =>
+    :prefers(office, via, role, _) =>
       expect routes.next_stop(office, addressee) == via and role is :customer | :equal
   }
 }
@@ -106,7 +113,7 @@ test "among all twenty offices, each reason is true, and is about a shortest cha
             and to_go[to] is some(after)
             and before + 2 + after == shortest
         }
-        :preferred(office, via, role) | :would_prefer(office, via, role, _) => {
+        :prefers(office, via, role, spurned) => {
           // No mere preference is blamed for stranding mail.
           expect routes.path(sender, addressee) is not none
           expect from_sender[office] is some(before)
@@ -114,13 +121,13 @@ test "among all twenty offices, each reason is true, and is about a shortest cha
             and before + after == shortest
           expect routes.next_stop(office, addressee) == via and treaties.role(office, via) == role
           expect knows_a_shorter_way(treaties, routes, office, addressee, role)
-            == (found is :preferred(..))
+            == (spurned == :offered)
 
           // It would turn the chain down, and every office before it would take it.
           chain = model_chain(treaties, from_sender, addressee)
           at = chain.find(office) else panic("the office that's blamed is on the chain")
           for i in 0..=at { expect would_take(treaties, routes, chain[i..]) == (i < at) }
-          if found is :would_prefer(_, _, _, spurned) { expect spurned == chain[at + 1] }
+          if spurned is :not_offered(through) { expect through == chain[at + 1] }
         }
         :shortest | :no_chain => {}
       }
