@@ -82,25 +82,19 @@ pub fn Routes.tells(
   will_carry(treaties.role(teller, listener), treaties.role(teller, next))
 }
 
-// A route that an office has been told of, through its neighbor `via`.
-data Offer { via: Office, role: Role, length: Size }
-
-fn Offer.beats(self, other: Offer) -> Bool {
-  @role.rank < other.role.rank or (@role == other.role and @length < other.length)
-}
-
-// An office ignores a route that would come back through itself.
-fn Routes.offer(
+// How many treaties the office's route would cross if it took this neighbor's offer. It's none if
+// there's no offer, or if that would come back through the office.
+fn Routes.offered_length(
   self,
   treaties: Treaties,
   office: Office,
-  via: Office,
+  neighbor: Office,
   addressee: Office,
-) -> Offer? {
-  if not @tells(treaties, via, office, addressee) { return none }
-  path = try @path(via, addressee)
-  if path.has(office) { return none }
-  Offer { via, role: treaties.role(office, via), length: path.size }
+) -> Size? {
+  if not @tells(treaties, neighbor, office, addressee) { return none }
+  onward = try @path(neighbor, addressee)
+  if onward.has(office) { return none }
+  1 + onward.size  // The first treaty is the one with the neighbor.
 }
 
 // Whether a neighbor offers the office a way that's shorter than its route.
@@ -111,8 +105,8 @@ pub fn Routes.has_shorter_offer(
   addressee: Office,
 ) -> Bool {
   own = @length(office, addressee) else return false
-  for via in 0..office_count {
-    if @offer(treaties, office, via, addressee) is some(offer) and offer.length + 1 < own {
+  for neighbor in 0..office_count {
+    if @offered_length(treaties, office, neighbor, addressee) is some(length) and length < own {
       return true
     }
   }
@@ -121,34 +115,49 @@ pub fn Routes.has_shorter_offer(
 }
 
 // A customer's offer is best, then an equal's, and then a supplier's. Length only settles a tie.
-fn Routes.best_offer(self, treaties: Treaties, office: Office, addressee: Office) -> Offer? {
-  claim if result is some(best) { @offer(treaties, office, best.via, addressee) == best }
-  claim every via: Office {
-    if @offer(treaties, office, via, addressee) is some(offer) {
-      result is some(best) and not offer.beats(best) and (best.beats(offer) or best.via <= via)
-    }
-  }
+// No offer's path is built here, since that's slow on a crowded map.
+fn Routes.best_neighbor(self, treaties: Treaties, office: Office, addressee: Office) -> Office? {
+  claim @is_best_below(office_count, result, treaties, office, addressee)
 
-  var best: Offer? = none
-  for via in 0..office_count {
+  var best: Office? = none, best_rank = 0, best_length = 0
+  for neighbor in 0..office_count {
+    invariant @is_best_below(neighbor, best, treaties, office, addressee)
     invariant if best is some(leader) {
-      leader.via < via and @offer(treaties, office, leader.via, addressee) == leader
+      treaties.role(office, leader).rank == best_rank
+        and @offered_length(treaties, office, leader, addressee) == best_length
     }
 
-    invariant every earlier in 0..via {
-      if @offer(treaties, office, earlier, addressee) is some(rival) {
-        best is some(leader)
-          and not rival.beats(leader)
-          and (leader.beats(rival) or leader.via <= earlier)
-      }
+    length = @offered_length(treaties, office, neighbor, addressee) else continue
+    rank = treaties.role(office, neighbor).rank
+    if best is none or rank < best_rank or (rank == best_rank and length < best_length) {
+      (best, best_rank, best_length) = (neighbor, rank, length)
     }
-
-    offer = @offer(treaties, office, via, addressee) else continue
-    if best is some(leader) and not offer.beats(leader) { continue }
-    best = offer
   }
 
   best
+}
+
+// Whether this neighbor makes the best offer of those below `end`, and is the lowest-numbered of
+// any that tie. It's none just if none of them makes an offer.
+spec fn Routes.is_best_below(
+  self,
+  end: Int,
+  best: Office?,
+  treaties: Treaties,
+  office: Office,
+  addressee: Office,
+) -> Bool {
+  leader = best else return every rival: Office {
+    rival >= end or @offered_length(treaties, office, rival, addressee) is none
+  }
+
+  own = @offered_length(treaties, office, leader, addressee) else return false
+  leader < end and every rival: Office {
+    if rival < end and @offered_length(treaties, office, rival, addressee) is some(length) {
+      (treaties.role(office, leader).rank, own, leader)
+        <= (treaties.role(office, rival).rank, length, rival)
+    }
+  }
 }
 
 pub fn Routes.choose(self, treaties: Treaties, office: Office, addressee: Office) -> Path? {
@@ -190,9 +199,9 @@ pub fn Routes.choose(self, treaties: Treaties, office: Office, addressee: Office
   claim terminates
 
   if office == addressee { return Path() }
-  best = try @best_offer(treaties, office, addressee)
-  var path: Path = [best.via]
-  path.extend(try @path(best.via, addressee))
+  best = try @best_neighbor(treaties, office, addressee)
+  var path: Path = [best]
+  path.extend(try @path(best, addressee))
   proof pigeonhole_in_range(path + [office], stop => stop, 0, office_count)
   path
 }
