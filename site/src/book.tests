@@ -1,9 +1,9 @@
 import random
 import ./helpers/first_page { run }
 import ./leaf { Leaf }
-import ./map/atlas { Pair }
-import ./marks { ticks_per_round }
 import ./rules/examples { Deal, Shape, any_change, equals, pays, treaties_from, whole_map }
+import ./rules/news { ticks_per_round }
+import ./rules/pairs { Pair }
 import ./rules/treaties { Treaty }
 
 // Each line's neighbor, and what's said of it.

@@ -2,7 +2,7 @@ import test_tabs { BrowserTab, becomes_true, css, wait }
 import ./helpers/first_page { first_page_under, run }
 import ./helpers/margin { meddle }
 import ./helpers/tabs { open_album }
-import ./map/atlas { Pair }
+import ./rules/pairs { Pair }
 import ./rules/treaties { Office, Treaties, Treaty }
 
 fn settled_under(take treaties: Treaties, from: Office, to: Office, seconds: Int = 12) -> World {

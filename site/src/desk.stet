@@ -4,8 +4,8 @@ import widgets/toasts
 import ./album
 import ./commemoratives { Commemorative }
 import ./leaf { Leaf }
-import ./map/atlas { Pair }
 import ./pace { Pace }
+import ./rules/pairs { Pair }
 import ./rules/treaties { Office, Role, Treaties, Treaty }
 import ./world { World }
 

@@ -1,7 +1,8 @@
 // While the player only watches, the diplomats quarrel and make up by themselves. They tear up a
 // treaty, mend whatever that strands, and now and then cut a long way short.
 import random { Rng }
-import ./map/atlas { Atlas, Pair }
+import ./map/atlas { Atlas }
+import ./rules/pairs { Pair }
 import ./rules/post { Post }
 import ./rules/treaties { Office, Treaty, office_count }
 

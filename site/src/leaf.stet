@@ -1,6 +1,6 @@
 // What's kept of a page that the player has changed. Its map is invented again from its number.
 import json { Json }
-import ./map/atlas { Pair }
+import ./rules/pairs { Pair }
 import ./rules/treaties { Office, Treaties, Treaty }
 
 pub type Leaf { signed: List<Treaty>, pub readonly followed: Pair }

@@ -1,4 +1,4 @@
-import ./map/atlas { Pair }
+import ./rules/pairs { Pair }
 
 type Width = Int where 290 <= it <= 2500
 type Height = Int where 220 <= it <= 1500

@@ -1,10 +1,7 @@
 // Things that have just happened, which show on the map for a moment.
 import ./rules/letters { Envelope }
-import ./rules/news { Notice }
+import ./rules/news { Notice, ticks_per_round }
 import ./rules/treaties { Treaty }
-
-// News takes this long to cross a treaty.
-pub const ticks_per_round = 27
 
 pub type Event = signed(Treaty) | torn(Treaty) | told(Notice) | delivered(Envelope)
 

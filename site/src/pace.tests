@@ -1,8 +1,8 @@
 import random
 import ./draw/ribbons
 import ./helpers/first_page { quarrel }
-import ./marks { ticks_per_round }
 import ./rules/examples { any_change }
+import ./rules/news { ticks_per_round }
 import ./rules/treaties { Treaties, Treaty }
 
 // A page that stops for the news, beside one that never pauses.

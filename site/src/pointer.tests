@@ -13,9 +13,9 @@ import ./helpers/pointing {
 }
 import ./helpers/tabs { develop, open_album, open_undrawn }
 import ./leaf { Leaf }
-import ./map/atlas { Pair }
 import ./map/founding { Founding }
 import ./map/road { Road }
+import ./rules/pairs { Pair }
 import ./rules/treaties { Treaties, office_count }
 
 with test_tabs

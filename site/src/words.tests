@@ -1,8 +1,8 @@
 import random
 import ./helpers/first_page { first_page_under, first_page_with, mail_between, run, treaty_between }
 import ./leaf { Leaf }
-import ./map/atlas { Pair }
 import ./rules/examples { Deal, any_change, equals, pays, treaties_from }
+import ./rules/pairs { Pair }
 import ./rules/routes { Routes }
 
 fn spelled(pieces: [Piece], world: World) -> Text {

@@ -1,12 +1,13 @@
 // One page of the album, and all that happens on it.
 import ./diplomats { Diplomats }
 import ./leaf { Leaf }
-import ./map/atlas { Atlas, Pair }
+import ./map/atlas { Atlas }
 import ./map/clearings { Clearing }
 import ./map/founding { Founding }
-import ./marks { Event, Mark, ticks_per_round }
+import ./marks { Event, Mark }
 import ./rules/letters { ticks_per_second }
-import ./rules/news { Affairs, Notice }
+import ./rules/news { Affairs, Notice, ticks_per_round }
+import ./rules/pairs { Pair }
 import ./rules/post { Post }
 import ./rules/reasons { Reason }
 import ./rules/routes { Path }

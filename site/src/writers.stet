@@ -1,8 +1,9 @@
 // The people who write the letters. Each country fills one mailbag at a time, for one addressee, so
 // its stamps set out in little trains.
 import random { Rng }
-import ./map/atlas { Atlas, Pair }
+import ./map/atlas { Atlas }
 import ./rules/letters { ticks_per_second }
+import ./rules/pairs { Pair }
 import ./rules/post { Post }
 import ./rules/treaties { Office, office_count }
 

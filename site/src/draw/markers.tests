@@ -5,8 +5,8 @@ import ../helpers/first_page { seal, without_diplomats }
 import ../helpers/margin { sign_in_margin, tear_up }
 import ../helpers/picture { count_ink }
 import ../helpers/tabs { develop, open_album }
-import ../marks { ticks_per_round }
 import ../rules/examples { any_change }
+import ../rules/news { ticks_per_round }
 import ../words
 
 test "the map has a barrier just while the margin says that an office won't carry the mail" {

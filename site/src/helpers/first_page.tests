@@ -1,9 +1,10 @@
 // The first page of the album, whose countries the tests call by name.
 import shading { Vec2 }
-import ../map/atlas { Atlas, Pair }
+import ../map/atlas { Atlas }
 import ../map/founding { Founding }
 import ../map/road { Road }
 import ../rules/letters { ticks_per_second }
+import ../rules/pairs { Pair }
 import ../rules/treaties { Office, Role, Treaties, Treaty, office_count }
 import ../world { World }
 

@@ -1,7 +1,8 @@
 // One page's geography: the countries, their names, and the roads that mail takes between them.
 import random { Rng }
 import shading { Vec2, vec2 }
-import ../rules/letters { Envelope, Timetable, ticks_per_second }
+import ../rules/letters { Timetable, ticks_per_second }
+import ../rules/pairs { Pair }
 import ../rules/treaties { Office, office_count }
 import ./capitals
 import ./land { Land }
@@ -19,28 +20,6 @@ const country_names: List<Text> = [
 const mail_speed: F32 = 11
 
 const farthest_next_door: F32 = 37
-
-pub data Pair { from: Office, to: Office } where from != to
-
-pub fn Pair.reversed(self) -> Pair { Pair { from: @to, to: @from } }
-
-// The addressee writes next, to `office`. If that's the addressee itself, it's next already.
-pub fn Pair.passed_on(self, office: Office) -> Pair {
-  if office == @to { self } else { Pair { from: @to, to: office } }
-}
-
-// Whatever was followed before, choosing two countries in turn follows the mail between them.
-claim every before: Pair {
-  every wanted: Pair { before.passed_on(wanted.from).passed_on(wanted.to) == wanted }
-}
-
-pub fn Pair.joins(self, a: Office, b: Office) -> Bool {
-  (@from, @to) == (a, b) or (@from, @to) == (b, a)
-}
-
-pub fn Pair.matches(self, envelope: Envelope) -> Bool {
-  envelope.sender == @from and envelope.addressee == @to
-}
 
 pub type Atlas { pub readonly land: Land, names: List<Text>, pub readonly timetable: Timetable }
 

@@ -1,8 +1,9 @@
 // A new page of the album: a map, and first treaties under which all mail gets through.
 import random { Rng }
+import ../rules/pairs { Pair }
 import ../rules/routes { Routes }
-import ../rules/treaties { Office, Treaties, office_count }
-import ./atlas { Atlas, Pair }
+import ../rules/treaties { Treaties, office_count }
+import ./atlas { Atlas }
 
 // A page is only worth showing if it has a detour of at least this many treaties.
 const least_detour = 9

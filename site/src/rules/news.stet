@@ -2,6 +2,9 @@
 import ./routes { Path, Routes }
 import ./treaties { Office, Treaties, office_count }
 
+// News takes this long to cross a treaty.
+pub const ticks_per_round = 27
+
 // All that decides what the offices tell each other.
 pub data Affairs { treaties: Treaties, routes: Routes }
 

@@ -1,8 +1,8 @@
 // The mail that's being followed: whose it is, which way it goes, and the treaty between its ends.
 import icons { Icon }
 import ../desk
-import ../map/atlas { Pair }
 import ../reading
+import ../rules/pairs { Pair }
 import ../rules/treaties { Office, Role, Treaty }
 import ../sieve
 import ../words { Piece }

@@ -9,10 +9,10 @@ import ../helpers/margin { tear_up }
 import ../helpers/picture { count_ink }
 import ../helpers/tabs { develop, open_album, open_undrawn }
 import ../leaf { Leaf }
-import ../map/atlas { Pair }
 import ../map/clearings
 import ../map/founding { Founding }
 import ../rules/examples { shuffled_offices }
+import ../rules/pairs { Pair }
 import ../rules/treaties { Treaties }
 
 with test_tabs

@@ -1,9 +1,11 @@
+import json
 import test_tabs { BoundingBox, BrowserTab, css, open_tab, wait }
-import ../helpers/first_page { first_atlas, office_named }
+import ../helpers/first_page { first_atlas, mail_between, office_named }
 import ../helpers/layout { are_controls_in_view, is_within }
 import ../helpers/margin { book_lines, book_route, followed, meddle, sign_in_margin, tally }
 import ../helpers/tabs { open_undrawn }
-import ../rules/treaties { office_count }
+import ../leaf { Leaf }
+import ../rules/treaties { Treaties, office_count }
 
 with test_tabs
 
@@ -133,11 +135,9 @@ test "a book ends with its office's held letters, and an entry follows that mail
   tab.type("Route book", "Mirabel")
   expect tab.is_visible("No letters are held here.")
 
-  // With no treaties, the page opens with mail held everywhere. This is written out as the browser
-  // has it, so that a page that was kept by an earlier version is known to open.
-  (mirabel, lumley) = (office_named("Mirabel"), office_named("Lumley"))
-  mail = "\{\"from\":{mirabel},\"to\":{lumley}}"
-  tab.store(:local, "album/page/1", `{"signed":[],"followed":` + mail + "}")
+  // With no treaties, the page opens with mail held everywhere.
+  leaf = Leaf(Treaties(), mail_between("Mirabel", "Lumley"))
+  tab.store(:local, "album/page/1", json.encode(leaf))
   tab.reload()
   tab.click(meddle)
   tab.type("Route book", "Mirabel")
@@ -146,7 +146,7 @@ test "a book ends with its office's held letters, and an entry follows that mail
 
   tab.click(entries[1])
   (from, to) = followed(tab)
-  expect from == mirabel and entries[1].ends_with(" for {first_atlas().name(to)}")
+  expect from == office_named("Mirabel") and entries[1].ends_with(" for {first_atlas().name(to)}")
   expect tab.value("Route book") == "{from}" and not tab.is_checked(meddle)
 
   // The addressee holds other people's mail too.
