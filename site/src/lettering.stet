@@ -20,28 +20,35 @@ pub fn tag(count: Int, lens: Lens) -> Text {
   if font_size(lens) > smallest_font { "{count} held" } else { "{count}" }
 }
 
-// All that the labels' places depend on. It's cheap to make and seldom changes, unlike a world.
-// `wishes` has each office's tag, and then each office's name.
-pub type Plan { wishes: List<Wish>, frame: Box, obstacles: List<Box>, step: Int }
+type Kind = tag | name
 
-pub fn Plan.new(world: World, lens: Lens) -> Plan {
+data Label { kind: Kind, wish: Wish }
+
+// All that the labels' places depend on. It's cheap to make and seldom changes, unlike a world.
+pub type LabelLayout { labels: List<Label>, frame: Box, obstacles: List<Box>, step: Int }
+
+pub fn LabelLayout.new(world: World, lens: Lens) -> LabelLayout {
   (scale, held) = (lens.scale(), world.post.held_by_office())
   seals =
     world.atlas.land.capitals.map(place => box_at(place * scale, vec2(2, 2) * seal_radius * scale))
   tags = List.filled_by(office_count, office => {
     heap = box_at(world.clearings[office].heap * scale, heap_size * scale)
-    Wish { home: tag_box(world, office, held[office], lens), subject: heap }
+    home = tag_box(world, office, held[office], lens)
+    Label { kind: :tag, wish: Wish { home, subject: heap } }
   })
 
   names = List.filled_by(office_count, office => {
-    Wish { home: name_box(world, office, lens), subject: seals[office] }
+    Label {
+      kind: :name,
+      wish: Wish { home: name_box(world, office, lens), subject: seals[office] },
+    }
   })
 
   // The followed sender's heap is kept clear even while it's empty, so that nothing moves.
-  followed_heap = tags[world.followed.from].subject
+  followed_heap = tags[world.followed.from].wish.subject
   whole = lens.size * lens.zoom
-  Plan {
-    wishes: tags + names,
+  LabelLayout {
+    labels: tags + names,
     frame: box_at(Vec2.zero(), whole - 4),
     obstacles: seals + [followed_heap, box_at((whole - zoom_buttons) / 2, zoom_buttons)],
     step: pixels(font_size(lens) / 4),
@@ -52,10 +59,21 @@ pub fn Plan.new(world: World, lens: Lens) -> Plan {
 pub data Lettering { names: List<Box>, tags: List<Box> }
 
 // A label that finds no room stays where it would like to be, since it still has to show.
-pub fn Plan.lettering(self) -> Lettering {
-  found = @arrange()
-  places = List.filled_by(found.size, i => found[i] else @wishes[i].home)
-  Lettering { tags: places[..office_count], names: places[office_count..] }
+pub fn LabelLayout.lettering(self) -> Lettering {
+  var placed = Lettering { names: [], tags: [] }
+  for i, found in @arrange() {
+    box = found else @labels[i].wish.home
+    match @labels[i].kind {
+      :name => placed.names.push(box)
+      :tag => placed.tags.push(box)
+    }
+  }
+
+  placed
+}
+
+fn LabelLayout.arrange(self) -> List<Box?> {
+  boxes.arrange(@labels.map(label => label.wish), @frame, @obstacles, @step)
 }
 
 // Whose name or tag is at this point. An office has a tag only while it holds some letters.
@@ -82,8 +100,6 @@ pub fn Lettering.shown(self, held: [Int]) -> List<Box> {
 fn covers(box: Box, point: Vec2) -> Bool {
   F32(box.left) <= point.x <= F32(box.right) and F32(box.top) <= point.y <= F32(box.bottom)
 }
-
-fn Plan.arrange(self) -> List<Box?> { boxes.arrange(@wishes, @frame, @obstacles, @step) }
 
 fn name_box(world: World, office: Office, lens: Lens) -> Box {
   width = width_of(world.atlas.name(office))

@@ -13,7 +13,7 @@ test "on a map of 290 by 220 pixels or more, every name and tag finds room" (
   var world = World(Int(page) + 1)
   world.followed = followed
   for size in [vec2(290, 220), vec2(F32(width), 220), vec2(F32(width), F32(height))] {
-    expect Plan(world, Lens { size }).arrange().all(box => box is not none)
+    expect LabelLayout(world, Lens { size }).arrange().all(box => box is not none)
   }
 }
 
@@ -30,12 +30,12 @@ test "on such a map, no name or tag covers the middle of the followed sender's h
   for size in [vec2(290, 220), vec2(F32(width), 220), vec2(F32(width), F32(height))] {
     lens = Lens { size }
     middle = world.clearings[followed.from].heap * lens.scale()
-    expect Plan(world, lens).lettering().office_at(middle, every_tag) is none
+    expect LabelLayout(world, lens).lettering().office_at(middle, every_tag) is none
   }
 }
 
 test "a map that has no room for its labels still has a place for each" {
-  places = Plan(World(1), Lens { size: vec2(1, 1) }).lettering()
+  places = LabelLayout(World(1), Lens { size: vec2(1, 1) }).lettering()
   expect places.names.size == office_count and places.tags.size == office_count
 }
 

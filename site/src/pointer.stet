@@ -5,7 +5,7 @@ import extra/gestures { Motion }
 import ./desk
 import ./hand { Draft, Target }
 import ./lens { Lens }
-import ./lettering { Plan }
+import ./lettering { LabelLayout }
 import ./reading
 import ./rules/treaties { Office, Treaty }
 
@@ -15,8 +15,8 @@ pub var lens = Lens {}
 pub var draft: Draft? = none
 var pointers = gestures.Pointers.new()
 
-live plan = Plan(desk.world, @lens)
-pub live labels = @plan.lettering()
+live label_layout = LabelLayout(desk.world, @lens)
+pub live labels = @label_layout.lettering()
 
 // The map may move under a pointer that's resting, but a press keeps hold of its place on the map.
 // It keeps hold of its label too, since a tag may go, and uncover a treaty.

@@ -17,7 +17,7 @@ import ./signals { Signal }
 const phone = Lens { size: vec2(363, 324) }
 
 fn labels_on(world: World, lens: Lens) -> List<Box> {
-  lettering.Plan(world, lens).lettering().shown(world.post.held_by_office())
+  lettering.LabelLayout(world, lens).lettering().shown(world.post.held_by_office())
 }
 
 fn perches_on(world: World, lens: Lens) -> List<Perch> {
@@ -87,7 +87,7 @@ test "each stop of a quarrel shows who's about to tell whom, and on a phone no l
     stops.push(described(world))
     expect_clear(world, phone)
     for call in calls_on(world, perches_on(world, phone)) {
-      labels = lettering.Plan(world, phone).lettering()
+      labels = lettering.LabelLayout(world, phone).lettering()
       held = world.post.held_by_office()
       ink = inked(call)
       hidden = ink.count(place => labels.office_at(place * phone.scale(), held) is not none)
