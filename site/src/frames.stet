@@ -4,10 +4,10 @@ import graphics
 import shading { vec2 }
 import ./desk
 import ./display
+import ./draw/arcs { ArcLayout, News }
 import ./draw/flock { Flock }
 import ./draw/painter { Painter }
-import ./draw/perches { Plan }
-import ./draw/scene { Scene }
+import ./draw/scene { Scene, Viewer }
 import ./pointer
 import ./reading
 import ./rules/letters { ticks_per_second }
@@ -18,15 +18,18 @@ const tick_seconds = 1.0 / F64(ticks_per_second)
 var screen: HTMLCanvasElement? = none
 live page = desk.world.page
 
-// The news stands clear of the seals at a stop, and goes on from there to the next one.
-live plan = if desk.pace.stops_for_news or desk.pace.pause is some(:stop(_)) {
+// A stop keeps its arcs even if the switch has gone off since.
+live is_stepping = desk.pace.stops_for_news or desk.pace.pause is some(:stop(_))
+
+// The arcs are placed again only when their layout changes.
+live arc_layout = if @is_stepping {
   labels = pointer.labels.shown(desk.world.post.held_by_office())
-  some(Plan(desk.world, labels, pointer.lens.scale()))
+  some(ArcLayout(desk.world, labels, pointer.lens.scale()))
 } else {
   none
 }
 
-live perched = @plan?.perches()
+live news = if @arc_layout is some(layout) { News.stepping(layout.place()) } else { News.running }
 
 pub fn draw_on(canvas: HTMLCanvasElement) { @screen = canvas }
 
@@ -51,16 +54,17 @@ task play {
     pointer.resize(vec2(F32(max(canvas.client_width, 1)), F32(max(canvas.client_height, 1))))
     world = desk.world
     flock.follow(world, F32(seconds))
-    scene = Scene.of(
-      world,
-      flock,
-      pointer.hovered,
-      pointer.draft,
-      open: reading.office,
-      traced: reading.traced?.path else [],
-      only_followed: sieve.is_on,
-      perches: @perched,
-    )
-    painter.draw(canvas, scene, pointer.lens.camera())
+    painter.draw(canvas, Scene.of(world, flock, viewer()), pointer.lens.camera())
+  }
+}
+
+fn viewer() -> Viewer {
+  Viewer {
+    hovered: pointer.hovered,
+    draft: pointer.draft,
+    open: reading.office,
+    traced: reading.traced?.path else [],
+    only_followed: sieve.is_on,
+    news: @news,
   }
 }

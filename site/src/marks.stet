@@ -3,12 +3,12 @@ import ./rules/letters { Envelope }
 import ./rules/news { Notice, ticks_per_round }
 import ./rules/treaties { Treaty }
 
-pub type Event = signed(Treaty) | torn(Treaty) | told(Notice) | delivered(Envelope)
+pub type Event = signed(Treaty) | torn(Treaty) | notice(Notice) | delivered(Envelope)
 
 table lifetime(event: Event) -> Int {
   :signed(_)    => 24
   :torn(_)      => 60
-  :told(_)      => ticks_per_round
+  :notice(_)    => ticks_per_round
   :delivered(_) => 40
 }
 

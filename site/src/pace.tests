@@ -91,9 +91,9 @@ test "at a stop, the ribbons come to show just the treaties in force" {
   var page = twins()
   signed = Treaty { first: 0, second: 1, role: :equal }
   page.change(page.world.post.treaties.amended(quarrel()).amended(signed))
-  notices = page.world.marks.filter(mark => mark.event is :told(_))
+  notices = page.world.marks.filter(mark => mark.event is :notice(_))
   for _ in 0..60 { page.step() }
   shown = ribbons.all(page.world, none)
   expect shown.size == 27 and shown.all(ribbon => ribbon.drawn == 1 and ribbon.torn == 0)
-  expect page.world.marks.filter(mark => mark.event is :told(_)) == notices and notices.size > 0
+  expect page.world.marks.filter(mark => mark.event is :notice(_)) == notices and notices.size > 0
 }

@@ -200,7 +200,7 @@ pub fn World.adopt(edit self, take treaties: Treaties) {
   known = @affairs()
   @post.set_treaties(treaties)
   if @next_round is none { @next_round = @ticks + ticks_per_round }
-  @announce(known)
+  @mark_notices(known)
 }
 
 // The mail that's most likely to change is the customer's, so that's what is followed next.
@@ -246,7 +246,7 @@ fn World.spread_news(edit self) {
   known = @affairs()
   @post.spread_news()
   @heard = known
-  @announce(known)
+  @mark_notices(known)
   @rounds += 1
   changed = @post.routes.changes_since(known.routes)
   if changed > 0 { @bulletin = :round(@rounds, changed) }
@@ -263,13 +263,13 @@ pub fn World.finish_ribbons(edit self) {
 fn World.affairs(self) -> Affairs { Affairs { treaties: @post.treaties, routes: @post.routes } }
 
 // The notices that set out now are what the offices will act on in the next round.
-fn World.announce(edit self, known: Affairs) {
-  for notice in news.notices(known, @affairs()) { @marks.push(Mark { event: :told(notice) }) }
+fn World.mark_notices(edit self, known: Affairs) {
+  for notice in news.notices(known, @affairs()) { @marks.push(Mark { event: :notice(notice) }) }
 }
 
 // Who will tell whom something new in the next round. The marks can't say, since they outlast a
 // treaty that's torn up under them, and a round that was already on its way when they set out.
-pub fn World.untold(self) -> List<Notice> {
+pub fn World.notices_to_come(self) -> List<Notice> {
   claim news.are_notices(result, @heard, @affairs())
 
   // The next round changes no route of an office that has its old treaties and no news coming.

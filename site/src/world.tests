@@ -14,7 +14,7 @@ test "after a treaty is torn up, the news goes round and then stops" {
   world.adopt(treaties)
   expect not world.is_settled()
   expect world.marks.count(mark => mark.event is :torn(_)) == 1
-  expect world.marks.any(mark => mark.event is :told(_))
+  expect world.marks.any(mark => mark.event is :notice(_))
 
   run(edit world, 10)
   expect world.is_settled() and world.post.routes == Routes.settled(treaties)
@@ -129,7 +129,7 @@ fn reports(world: World) -> List<Path?> {
   }))
 }
 
-test "whenever the treaties change, the untold news is just what the next round will bring" {
+test "whenever the treaties change, the notices to come are just what the next round will bring" {
   set_time_limit(2m)
   var rng = random.new(each(1..=4)), world = without_diplomats()
   var heard = reports(world), found = 0
@@ -154,7 +154,7 @@ test "whenever the treaties change, the untold news is just what the next round 
       expected.push(Notice { teller: pair.from, listener: pair.to, is_withdrawal })
     }
 
-    expect world.untold() == expected
+    expect world.notices_to_come() == expected
     found += expected.size
   }
 

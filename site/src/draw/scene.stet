@@ -1,15 +1,15 @@
 // All that one frame shows, as plain values for the GPU.
-import shading { mix }
 import ../hand { Draft, Target }
 import ../map/land { Land }
 import ../map/road { Road }
 import ../rules/letters { Envelope }
+import ../rules/routes { Path }
 import ../rules/treaties { Office, office_count }
 import ../world { World }
+import ./arcs { News }
 import ./flock { Flock }
 import ./highlights { Highlight }
 import ./markers { Marker }
-import ./perches { Perch }
 import ./ribbons { Ribbon }
 import ./seals { Seal }
 import ./signals { Signal }
@@ -30,23 +30,23 @@ pub data Scene {
   markers: List<Marker>,
 }
 
-// `open` is the office whose book is open, and `traced` is the path of an offer in it. The flock
-// has all the mail even if `only_followed`, so that hidden stamps keep their places. If the news
-// has `perches`, it sets out from those and not from the seals.
-pub fn Scene.of(
-  world: World,
-  flock: Flock,
-  hovered: Target,
-  draft: Draft?,
+// What the player is pointing at and has asked to see. `open` is the office whose book is open, and
+// `traced` is the path of an offer in it.
+pub data Viewer {
+  hovered: Target = :nothing,
+  draft: Draft? = none,
   open: Office? = none,
-  traced: [Office] = [],
+  traced: Path = [],
   only_followed: Bool = false,
-  perches: List<Perch>? = none,
-) -> Scene {
+  news: News = :running,
+}
+
+// The flock has all the mail even if only some is shown, so that hidden stamps keep their places.
+pub fn Scene.of(world: World, flock: Flock, viewer: Viewer = Viewer {}) -> Scene {
   proved require flock.shows(world.post.letters)
 
   // Every letter's stamp is in the scene, however many there are.
-  claim if not only_followed {
+  claim if not viewer.only_followed {
     result.stamps.size == world.post.letters.size and every letter in world.post.letters {
       any stamp in result.stamps { identical(some(stamp), flock.stamp_of(letter)) }
     }
@@ -59,7 +59,7 @@ pub fn Scene.of(
     }
   }
 
-  claim if only_followed {
+  claim if viewer.only_followed {
     result.stamps.size == world.post.letters.count(letter => is_followed(letter.envelope, world))
       and every stamp in result.stamps {
         any letter in world.post.letters {
@@ -70,7 +70,7 @@ pub fn Scene.of(
 
   // Nor has it a delivery ring.
   claim every signal in result.signals {
-    if only_followed and signal.form == :ring {
+    if viewer.only_followed and signal.form == :ring {
       any mark in world.marks {
         mark.event is :delivered(envelope)
           and is_followed(envelope, world)
@@ -84,6 +84,7 @@ pub fn Scene.of(
       and result.seals[office].in_profit == (world.post.purses.of(office) > 0)
   }
 
+  Viewer { hovered, draft, open, traced, only_followed, news } = viewer
   var treaties = ribbons.all(world, if hovered is :treaty(treaty) { treaty } else { none })
   if draft is some(drawn) {
     road = Road.between(world.atlas.place(drawn.from), drawn.tip)
@@ -98,11 +99,7 @@ pub fn Scene.of(
   letters = world.post.letters.filter(letter => is_shown(letter.envelope, world, only_followed))
   marks = world.marks.filter(mark => match mark.event {
     :delivered(envelope) => is_shown(envelope, world, only_followed)
-    else => perches is none
-  })
-
-  calls = (perches else []).map(perch => {
-    Signal.telling(perch.notice, mix(perch.progress, 1, world.news_progress()), world.atlas)
+    else => true
   })
 
   Scene {
@@ -113,7 +110,7 @@ pub fn Scene.of(
     ribbons: treaties,
     stamps: flock.stamps(letters),
     traces: if open is some(office) { traces.along(office, traced, world.atlas) } else { [] },
-    signals: marks.filter_map(mark => Signal.of(mark, world.atlas)) + calls,
+    signals: signals.all(world, marks, news),
     seals: List.filled_by(office_count, office => Seal {
       office,
       center: world.atlas.place(office),

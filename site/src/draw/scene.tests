@@ -26,7 +26,7 @@ test "on a stranded page, each of over 700 letters shows in its own office's hea
   world.has_diplomats = false
   world.adopt(Treaties())
   play(edit world, edit flock, 60)
-  scene = Scene.of(world, flock, :nothing, none)
+  scene = Scene.of(world, flock)
   expect world.post.held() == world.post.letters.size > 700
   expect scene.stamps.size == world.post.letters.size
 
@@ -54,7 +54,7 @@ test "through a quarrel, each stamp keeps near its letter's treaty, pigeon or he
 
   for _ in 0..12 {
     play(edit world, edit flock, 1)
-    scene = Scene.of(world, flock, :nothing, none)
+    scene = Scene.of(world, flock)
     for letter in world.post.letters {
       // A stamp takes a moment to catch up.
       if letter.ticks < ticks_per_second { continue }
@@ -95,8 +95,8 @@ test "through quarrels, showing only the followed mail takes out all other mail 
     for pair in [world.followed, world.followed.reversed()] + rng.sample(world.atlas.pairs(), 8) {
       var page = copy world
       page.followed = pair
-      all = Scene.of(page, flock, :nothing, none)
-      only = Scene.of(page, flock, :nothing, none, only_followed: true)
+      all = Scene.of(page, flock)
+      only = Scene.of(page, flock, Viewer { only_followed: true })
       expect only == Scene { ..all, stamps: only.stamps, signals: only.signals }
 
       mail = page.post.letters.filter(letter => ends(letter.envelope) == (pair.from, pair.to))
@@ -104,8 +104,8 @@ test "through quarrels, showing only the followed mail takes out all other mail 
       expect only.stamps == all.stamps.filter(stamp => stamps.has(stamp))
       expect only.stamps.size == mail.size
 
-      (ringed, calls) = (only.signals.filter(is_ring), only.signals.filter(s => not is_ring(s)))
-      expect calls == all.signals.filter(signal => not is_ring(signal))
+      (ringed, news) = (only.signals.filter(is_ring), only.signals.filter(s => not is_ring(s)))
+      expect news == all.signals.filter(signal => not is_ring(signal))
       expect ringed.all(ring => all.signals.has(ring) and ring.center == page.atlas.place(pair.to))
       expect ringed.size == page.marks.count(mark => {
         mark.event is :delivered(envelope) and ends(envelope) == (pair.from, pair.to)

@@ -1,18 +1,31 @@
-// Small things that flash over the map: news on its way along a treaty, and the postmark's ring
-// where a letter is delivered.
-import shading { Quad, Rgb, Rgba, Vec2, abs, clamp, round, smoothstep, vec2 }
+// Small things that flash over the map: the news's arcs, and the postmark's ring where a letter is
+// delivered. They're drawn as one list, so that each lies over those that began before it.
+import shading { Quad, Rgba, Vec2, vec2 }
 import ../map/atlas { Atlas }
 import ../marks { Mark }
-import ../rules/news { Notice }
+import ../world { World }
+import ./arcs { Arcs, News }
 import ./inks
 import ./seals { seal_radius }
-import ./shapes { inside, stroke }
+import ./shapes { stroke }
 
-pub type Form = ring | call
+pub type Form = ring | arcs
 
 pub data Signal { form: Form, center: Vec2, heading: Vec2 = vec2(1, 0), radius: F32, color: Rgba }
 
-pub fn Signal.of(mark: Mark, atlas: Atlas) -> Signal? {
+// `marks` are those of the world's that are to be shown.
+pub fn all(world: World, marks: [Mark], news: News) -> List<Signal> {
+  match news {
+    :running => marks.filter_map(mark => Signal.of(mark, world.atlas))
+    :stepping(standing) => {
+      deliveries = marks.filter(mark => mark.event is :delivered(_))
+      deliveries.filter_map(mark => Signal.of(mark, world.atlas))
+        + standing.map(set => Signal.of_arcs(set.sent_on(world), world.atlas))
+    }
+  }
+}
+
+fn Signal.of(mark: Mark, atlas: Atlas) -> Signal? {
   progress = mark.progress()
   match mark.event {
     :delivered(envelope) => Signal {
@@ -21,16 +34,16 @@ pub fn Signal.of(mark: Mark, atlas: Atlas) -> Signal? {
       radius: seal_radius + (1 - (1 - progress).powi(2)) * 2.6,
       color: inks.of(envelope.sender).with_alpha(1 - progress),
     }
-    :told(notice) => Signal.telling(notice, progress, atlas)
+    :notice(notice) => Signal.of_arcs(Arcs { notice, progress }, atlas)
     else => none
   }
 }
 
-// `progress` runs from 0 at the teller to 1 at the listener.
-pub fn Signal.telling(notice: Notice, progress: F32, atlas: Atlas) -> Signal {
+fn Signal.of_arcs(set: Arcs, atlas: Atlas) -> Signal {
+  Arcs { notice, progress } = set
   road = atlas.road(notice.teller, notice.listener)
   Signal {
-    form: :call,
+    form: :arcs,
     center: road.point(progress),
     heading: road.heading(progress),
     radius: 4,
@@ -45,14 +58,6 @@ pub fn Signal.color_at(self, place: Vec2, pixel: F32) -> Rgba {
   at = vec2((place - @center).dot(@heading), @heading.cross(place - @center))
   match @form {
     :ring => @color.rgb().opaque() * (stroke(at.length() - @radius, 0.3, pixel) * @color.a)
-    :call => call(at, @color.rgb(), pixel)
+    :arcs => arcs.color_at(at, @color.rgb(), pixel)
   }
-}
-
-// Three arcs, like a voice in a cartoon, edged in white so that they show over any stamp.
-fn call(at: Vec2, ink: Rgb, pixel: F32) -> Rgba {
-  from_mouth = at + vec2(3, 0)
-  arc = clamp(round(from_mouth.length() / 1.5), 1, 3) * 1.5
-  outline = max(abs(from_mouth.length() - arc) - 0.36, (abs(at.y) - from_mouth.x * 0.8) * 0.78)
-  inks.stamp_paper.mix(ink, inside(outline, pixel)).opaque() * inside(outline - 0.26, pixel)
 }

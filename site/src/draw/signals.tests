@@ -13,9 +13,9 @@ fn signal_for(mark: Mark, atlas: Atlas) -> Signal {
 test "news sets out from its teller, and faces its listener" {
   atlas = Founding(1).atlas
   notice = Notice { teller: 4, listener: 9, is_withdrawal: false }
-  call = signal_for(Mark { event: :told(notice) }, atlas)
-  expect call.center == atlas.place(4) and call.color == inks.green.opaque()
-  expect call.heading.dot((atlas.place(9) - atlas.place(4)).normalize_or_zero()) > 0.9
+  signal = signal_for(Mark { event: :notice(notice) }, atlas)
+  expect signal.center == atlas.place(4) and signal.color == inks.green.opaque()
+  expect signal.heading.dot((atlas.place(9) - atlas.place(4)).normalize_or_zero()) > 0.9
 }
 
 test "a delivery rings the addressee's seal, in the sender's ink" {

@@ -11,7 +11,7 @@ import ../rules/examples { Shape, any_change, whole_map }
 import ../rules/treaties { Role, Treaty }
 import ./flock { Flock }
 import ./inks
-import ./scene { Scene }
+import ./scene { Scene, Viewer }
 import ./signals { Signal }
 
 const phone = Lens { size: vec2(363, 324) }
@@ -20,37 +20,38 @@ fn labels_on(world: World, lens: Lens) -> List<Box> {
   lettering.LabelLayout(world, lens).lettering().shown(world.post.held_by_office())
 }
 
-fn perches_on(world: World, lens: Lens) -> List<Perch> {
-  Plan(world, labels_on(world, lens), lens.scale()).perches()
+fn standing_on(world: World, lens: Lens) -> List<Arcs> {
+  ArcLayout(world, labels_on(world, lens), lens.scale()).place()
 }
 
 // The arcs in the scene of a page that stops for the news.
-fn calls_on(world: World, perches: List<Perch>) -> List<Signal> {
+fn arcs_in_scene(world: World, standing: List<Arcs>) -> List<Signal> {
   var flock = Flock()
   flock.follow(world, 0)
-  Scene.of(world, flock, :nothing, none, perches: perches).signals.filter(s => s.form == :call)
+  scene = Scene.of(world, flock, Viewer { news: :stepping(standing) })
+  scene.signals.filter(signal => signal.form == :arcs)
 }
 
 // The places that its shader covers, on a grid.
-fn inked(call: Signal) -> List<Vec2> {
+fn inked(set: Signal) -> List<Vec2> {
   List
-    .filled_by(21 * 21, k => call.center + vec2(F32(k % 21) - 10, F32(k / 21) - 10) * 0.4)
-    .filter(place => call.color_at(place, 0.05).a > 0)
+    .filled_by(21 * 21, k => set.center + vec2(F32(k % 21) - 10, F32(k / 21) - 10) * 0.4)
+    .filter(place => set.color_at(place, 0.05).a > 0)
 }
 
 // Checks that each notice has one set of arcs, on its treaty and facing its listener, and clear of
 // every seal and of the arcs that come the other way.
 fn expect_clear(world: World, lens: Lens) {
-  notices = world.untold()
-  calls = calls_on(world, perches_on(world, lens))
-  expect calls.size == notices.size
+  notices = world.notices_to_come()
+  drawn = arcs_in_scene(world, standing_on(world, lens))
+  expect drawn.size == notices.size
   for i, notice in notices {
-    (call, road) = (calls[i], world.atlas.road(notice.teller, notice.listener))
-    expect call.color == (if notice.is_withdrawal { inks.red } else { inks.green }).opaque()
-    expect road.distance_to(call.center) < 0.01
-    expect call.heading.dot((road.to - road.from) / road.length()) > 0.9
+    (set, road) = (drawn[i], world.atlas.road(notice.teller, notice.listener))
+    expect set.color == (if notice.is_withdrawal { inks.red } else { inks.green }).opaque()
+    expect road.distance_to(set.center) < 0.01
+    expect set.heading.dot((road.to - road.from) / road.length()) > 0.9
 
-    ink = inked(call)
+    ink = inked(set)
     expect ink.size > 50
     for seal in world.atlas.land.capitals {
       expect ink.all(place => (place - seal).length() > seal_radius + 0.1)
@@ -60,7 +61,7 @@ fn expect_clear(world: World, lens: Lens) {
       (other.listener, other.teller) == (notice.teller, notice.listener)
     }) else continue
 
-    expect ink.all(place => calls[answer].color_at(place, 0.05).a == 0)
+    expect ink.all(place => drawn[answer].color_at(place, 0.05).a == 0)
   }
 }
 
@@ -73,7 +74,7 @@ fn run_to_a_stop(edit world: World) -> Bool {
 
 // Such as "red from Lumley to Ister".
 fn described(world: World) -> List<Text> {
-  world.untold()
+  world.notices_to_come()
     .map(notice => {
       color = if notice.is_withdrawal { "red" } else { "green" }
       "{color} from {world.atlas.name(notice.teller)} to {world.atlas.name(notice.listener)}"
@@ -86,10 +87,10 @@ test "each stop of a quarrel shows who's about to tell whom, and on a phone no l
   while stops.is_empty() or run_to_a_stop(edit world) {
     stops.push(described(world))
     expect_clear(world, phone)
-    for call in calls_on(world, perches_on(world, phone)) {
+    for set in arcs_in_scene(world, standing_on(world, phone)) {
       labels = lettering.LabelLayout(world, phone).lettering()
       held = world.post.held_by_office()
-      ink = inked(call)
+      ink = inked(set)
       hidden = ink.count(place => labels.office_at(place * phone.scale(), held) is not none)
       expect hidden * 10 < ink.size
     }
@@ -116,7 +117,7 @@ test "a change that's undone before anyone hears of it has no arcs" {
   change = treaty_between("Lumley", each("Mirabel", "Orvia"), each(Role.stranger, Role.equal))
   var world = first_page_with(change)
   world.adopt(copy world.first_treaties)
-  expect calls_on(world, perches_on(world, phone)) == []
+  expect arcs_in_scene(world, standing_on(world, phone)) == []
 }
 
 test "on any page, with any treaties, the arcs at each stop are clear" {
@@ -137,20 +138,20 @@ test "on any page, with any treaties, the arcs at each stop are clear" {
   }
 }
 
-test "after a stop the news goes on from its perch, and is at its listener for the next round" {
+test "after a stop the news goes on from where it stood, and is at its listener for the next round" {
   var world = first_page_with(quarrel())
   for _ in 0..each(0, 10) { world.step() }
   world.adopt(world.post.treaties.amended(Treaty { first: 0, second: 1, role: :equal }))
-  perches = perches_on(world, phone)
-  road = world.atlas.road(perches[0].notice.teller, perches[0].notice.listener)
+  standing = standing_on(world, phone)
+  road = world.atlas.road(standing[0].notice.teller, standing[0].notice.listener)
   var places = List<Vec2>()
   while world.rounds == 0 {
-    places.push(calls_on(world, perches)[0].center)
+    places.push(arcs_in_scene(world, standing)[0].center)
     world.step()
   }
 
   gaps = places.map(place => (place - road.to).length())
-  expect places[0] == road.point(perches[0].progress) and gaps == gaps.sorted().reversed()
+  expect places[0] == road.point(standing[0].progress) and gaps == gaps.sorted().reversed()
   expect gaps[gaps.size - 1] < gaps[0] / 10
 }
 
