@@ -25,7 +25,7 @@ test "offers run from best to worst, and each is judged beside the best" {
 }
 
 test "a neighbor that's silent for several reasons is given the first, and they go by name" {
-  // Offices 1 to 3 are Tolvay, Tessaly and Ammery. Tessaly wouldn't tell an equal of its route
+  // Offices 1 to 3 are Tolvay, Tessaly and Paravel. Tessaly wouldn't tell an equal of its route
   // either.
   var world = settled_on([pays(0, 6), equals(0, 1), equals(0, 3), equals(3, 6), pays(2, 0)])
   world.adopt(world.post.treaties.amended(Treaty { first: 0, second: 2, role: :equal }))
@@ -40,7 +40,7 @@ test "the addressee's own book has no lines, and nor has that of an office with 
   expect lines(Book.of(world, 1)) == [] and Book.of(world, 1).route is none
 }
 
-// The ticket's words, one neighbor at a time. It's none for an offer.
+// README.md's four answers, one neighbor at a time. It's none for an offer.
 fn model_silence(world: World, office: Office, neighbor: Office) -> Text? {
   (treaties, addressee) = (world.post.treaties, world.followed.to)
   if neighbor == addressee { return none }

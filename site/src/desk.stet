@@ -52,7 +52,8 @@ fn award_commemoratives() {
   }
 }
 
-// The diplomats stand aside as soon as the player does anything, and come back when they're asked.
+// The diplomats stand aside when the player changes a treaty, presses Undo or chooses mail to
+// follow, and come back when they're asked. A book, a pause or the other switches leave them in.
 pub fn set_diplomats(are_wanted: Bool) {
   if @has_stay_changed_any { @history.record(@before_stay) }
   @before_stay = @world.post.treaties

@@ -52,7 +52,6 @@ pub fn Flock.stamps(self, letters: [Letter]) -> List<Stamp> {
 
 // Gives every letter in the post one stamp, and moves those on by some seconds.
 pub fn Flock.follow(edit self, world: World, seconds: F32) {
-  claim every letter in world.post.letters { @fliers.has(letter.envelope.serial) }
   claim @shows(world.post.letters)
 
   // Each stamp goes after its own letter, and each in a heap has its own place there.

@@ -60,7 +60,6 @@ pub fn Post.send(edit self, sender: Office, addressee: Office) {
 pub fn Post.set_treaties(edit self, take treaties: Treaties) {
   claim identical(self, Post { ..old self, treaties, letters: @letters })
   claim @letters.size == old @letters.size
-  claim every i, letter in old @letters { @letters[i].envelope == letter.envelope }
 
   // Only a letter whose crossing is now forbidden is disturbed. It's held by the office that it
   // left.

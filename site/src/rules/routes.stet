@@ -1,7 +1,7 @@
 // How offices learn their routes. No office sees the map. In each round of news, it hears what its
 // neighbors are willing to tell it, and keeps the offer that suits it best.
 import ./settling { agree_below, follows, is_settled, most_rounds }
-import ./treaties { Office, Role, Treaties, office_count, will_carry }
+import ./treaties { Office, Treaties, office_count, will_carry }
 
 // The offices that a letter will visit, ending with its addressee's. An office's path to itself is
 // empty.
@@ -235,11 +235,6 @@ pub fn Routes.settled(treaties: Treaties) -> Routes {
   // No route is of a grade that's still to be fixed, so another round would change nothing.
   proof settling.every_grade_is_fixed(routes, next, treaties)
   routes
-}
-
-// How many other offices this one knows no way to.
-pub fn Routes.unreachable_from(self, office: Office) -> Size {
-  @paths[office].count(path => path is none)
 }
 
 // How many treaties the longest route of all crosses.

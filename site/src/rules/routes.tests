@@ -2,6 +2,7 @@ import random
 import ./examples {
   Deal, Shape, any_change, equals, few, horseshoe, pays, treaties_from, whole_map,
 }
+import ./treaties { Role }
 
 fn settled_path(deals: [Deal], from: Office, to: Office) -> Path? {
   Routes.settled(treaties_from(deals)).path(from, to)
@@ -45,7 +46,7 @@ test "tearing up one treaty sends next-door mail the long way round" {
 
 test "stranded pairs are counted in each direction" {
   routes = Routes.settled(treaties_from([equals(0, 1), equals(1, 2)]))
-  expect (routes.unreachable_from(0), routes.unreachable_from(1)) == (18, 17)
+  expect routes.paths[..2].map(row => row.count(path => path is none)) == [18, 17]
   expect routes.stranded_pairs() == 20 * 19 - 4
 }
 

@@ -1,7 +1,7 @@
 // Why the news always settles, even if offices pay each other in a circle. A route is worse for the
 // office that's told of it than for the one that tells. So the best routes stop changing first, and
 // each round fixes those that are one grade worse.
-import ./routes { Path, Routes }
+import ./routes { Routes }
 import ./treaties { Office, Treaties, office_count }
 
 // A route goes through one of three kinds of neighbor, and crosses fewer than twenty treaties.
