@@ -1,11 +1,11 @@
 import json
 import shading { vec2 }
-import test_tabs { becomes_true, css, wait }
+import test_tabs { css, wait }
 import ./draw/inks
 import ./helpers/first_page { first_atlas, office_named, road_between, seal }
 import ./helpers/layout { is_within, on_canvas }
 import ./helpers/margin {
-  book_lines, book_route, followed, headline, meddle, tear_up, treaty_count,
+  book_lines, book_route, followed, headline, meddle, tear_up, treaty_count, wait_for_the_news,
 }
 import ./helpers/picture { along, count_ink }
 import ./helpers/pointing {
@@ -231,7 +231,7 @@ test "a drag the other way along a treaty makes its supplier pay" {
   wait(500ms)
   drag_on_map(tab, seal("Corvane"), seal("Paravel"))
   expect headline(tab) == "Signed: Corvane pays Paravel."
-  expect becomes_true(30s, () => not tab.is_visible("The news is still spreading…"))
+  wait_for_the_news(tab)
   expect tab.is_visible("With 27 treaties, 34 of the 380 routes are cut.")
 }
 

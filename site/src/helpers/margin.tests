@@ -1,5 +1,5 @@
 // Works the margin's controls, and reads what's written around the map.
-import test_tabs { BoundingBox, BrowserTab, css }
+import test_tabs { BoundingBox, BrowserTab, becomes_true, css }
 
 pub const meddle = "Let the diplomats meddle"
 
@@ -12,6 +12,11 @@ pub fn sign_in_margin(tab: BrowserTab, first: Str, second: Str, terms: Str) {
 
 pub fn tear_up(tab: BrowserTab, first: Str, second: Str) {
   sign_in_margin(tab, first, second, "{first} and {second} have no treaty")
+}
+
+// That takes at most 60 rounds.
+pub fn wait_for_the_news(tab: BrowserTab) {
+  expect becomes_true(30s, () => not tab.is_visible("The news is still spreading…"))
 }
 
 // How many treaties the gazette says that there are.

@@ -1,8 +1,8 @@
 // The lists for the two ends of the followed mail, and what the margin says of its route.
 import random
-import test_tabs { BrowserTab, becomes_true, css, open_tab, wait }
+import test_tabs { BrowserTab, css, open_tab, wait }
 import ../helpers/first_page { office_named, seal }
-import ../helpers/margin { followed, sign_in_margin }
+import ../helpers/margin { followed, sign_in_margin, wait_for_the_news }
 import ../helpers/pointing { click_on_map }
 import ../helpers/tabs { open_album, open_undrawn }
 import ../rules/treaties { office_count }
@@ -117,7 +117,7 @@ test "the reason is that an office won't carry the mail, though its sender prefe
   sign_in_margin(tab, "Ammery", "Orvia", "Ammery pays Orvia")
   tab.type("From", "Orvia")
   tab.type("To", "Corvane")
-  expect becomes_true(30s, () => not tab.is_visible("The news is still spreading…"))
+  wait_for_the_news(tab)
   expect tab.texts(css(".stops, .reason")) == [
     "Orvia › Ammery › Ebrin › Corvane",
     "Paravel won't carry it from Orvia to Corvane, since neither is its customer.",
