@@ -69,9 +69,9 @@ fn move_lens(motion: Motion) {
 pub view GuardedPage(children: view(), ...main) {
   <main
     on.pointerdown={note_press(event.client_x, event.client_y, event.time_stamp)}
-    // A mouse moves the focus and opens a list as it goes down, and a finger does as it lifts. This
-    // is for a second tap that's off the map, since `GuardedMap` cancels every touchend on it.
+    // A mouse moves the focus and opens a list as it goes down.
     on.mousedown={if @is_repeat { event.prevent_default() }}
+    // A finger does as it lifts. On the map, `GuardedMap` has already canceled every touchend.
     on.touchend={if @is_repeat { event.prevent_default() }}
     on.mount={element.on_click(click => intercept(click), capture: true)}
     ...
